@@ -1,0 +1,64 @@
+// A stockpile, and whether its test is good enough for it to go in a blend.
+import ./grading { Grading }
+import ./sample { Sample }
+import ./units { Allowance, Price, Tenths }
+
+pub data Pile {
+  key id: Int,
+  name: Text,
+  price: Price? = none,
+  sample: Sample,
+  is_chosen: Bool = false,
+}
+
+// A pile that may be blended. Blends are made of nothing else, and only `Pile.assess` makes one.
+pub type Ingredient {
+  pub readonly pile_id: Int,
+  pub readonly grading: Grading,
+  pub readonly price: Price,
+}
+
+pub type Fault =
+  | unfinished(blanks: Int)
+  | lost(weight: Tenths, allowed: Tenths)
+  | gained(weight: Tenths, allowed: Tenths)
+  | weightless
+  | unpriced
+
+pub type Assessment = ready(Ingredient) | kept_out(Fault)
+
+// A pile's curve can be shown even if the pile is kept out of blends.
+pub fn Pile.grading(self) -> Grading? { (try @sample.weighed()).grading() }
+
+pub spec fn passed_its_test(pile: Pile, allowance: Allowance) -> Bool {
+  pile.sample.weighed() is some(weights) and sample.adds_up(weights, allowance)
+}
+
+pub fn Pile.assess(self, allowance: Allowance) -> Assessment {
+  claim (result is :ready(_))
+    == (passed_its_test(self, allowance) and @grading() is not none and @price is not none)
+  claim if result is :ready(it) {
+    it.pile_id == @id and @grading() == it.grading and @price == it.price
+  }
+
+  weights = @sample.weighed() else return :kept_out(:unfinished(@sample.blanks()))
+  match weights.balance(allowance) {
+    :lost_too_much => return :kept_out(:lost(weights.lost(), weights.allowed(allowance)))
+    :gained_too_much => return :kept_out(:gained(-weights.lost(), weights.allowed(allowance)))
+    :sound => {}
+  }
+
+  curve = weights.grading() else return :kept_out(:weightless)
+  price = @price else return :kept_out(:unpriced)
+  :ready(Ingredient { pile_id: @id, grading: curve, price })
+}
+
+pub fn Pile.ingredient(self, allowance: Allowance) -> Ingredient? {
+  :ready(ingredient) = @assess(allowance) else return none
+  ingredient
+}
+
+pub fn Pile.fault(self, allowance: Allowance) -> Fault? {
+  :kept_out(fault) = @assess(allowance) else return none
+  fault
+}
