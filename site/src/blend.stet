@@ -1,0 +1,75 @@
+// The curve and the cost of a mixture of piles.
+import ./grading { Grading }
+import ./pile { Ingredient }
+import ./shares { Shares, most_piles }
+
+// The exact cost of a tonne. A whole percentage of a price has four decimal places.
+pub type Cost = Decimal(4)
+
+// The piles that are being blended. If there are fewer than three, the first also stands in for
+// those that are missing, which get no share.
+pub type Mixer {
+  pub readonly count: Int,
+  pub readonly first: Ingredient,
+  pub readonly second: Ingredient,
+  pub readonly third: Ingredient,
+}
+  claim 1 <= @count <= most_piles
+  claim @second.grading.passing.size == @first.grading.passing.size
+  claim @third.grading.passing.size == @first.grading.passing.size
+
+pub fn Mixer.new(piles: [Ingredient]) -> Mixer {
+  require 1 <= piles.size <= most_piles
+  require every it in piles { it.grading.passing.size == piles[0].grading.passing.size }
+  claim result.ingredients() == piles
+
+  Mixer {
+    count: piles.size,
+    first: piles[0],
+    second: piles.get(1) else piles[0],
+    third: piles.get(2) else piles[0],
+  }
+}
+
+pub fn Mixer.ingredients(self) -> List<Ingredient> { [@first, @second, @third][..@count] }
+
+pub fn Mixer.sieve_count(self) -> Size { @first.grading.passing.size }
+
+pub fn Mixer.cost(self, split: Shares) -> Cost {
+  Cost.units(
+    split.first * @first.price.units
+      + split.second * @second.price.units
+      + split.third * @third.price.units
+  )
+}
+
+// Whether `parts / whole` is the sum of each pile's share times its fraction passing sieve i. Both
+// sides have been multiplied by all the denominators.
+spec fn is_average(parts: i128, whole: i128, mixer: Mixer, split: Shares, i: Int) -> Bool {
+  require 0 <= i < mixer.sieve_count()
+
+  (a, b, c) = (mixer.first.grading, mixer.second.grading, mixer.third.grading)
+  from_a = split.first * a.passing[i] * b.whole * c.whole
+  from_b = split.second * a.whole * b.passing[i] * c.whole
+  from_c = split.third * a.whole * b.whole * c.passing[i]
+  parts * 100 * a.whole * b.whole * c.whole == whole * (from_a + from_b + from_c)
+}
+
+// The piles' curves, averaged by their shares. Every blend from one mixer has the same `whole`,
+// which lets their distances from a band be compared.
+pub fn Mixer.grading(self, split: Shares) -> Grading {
+  claim result.passing.size == @sieve_count()
+  claim result.whole == 100 * @first.grading.whole * @second.grading.whole * @third.grading.whole
+  claim every i, parts in result.passing { is_average(parts, result.whole, self, split, i) }
+
+  (a, b, c) = (@first.grading, @second.grading, @third.grading)
+  scale_a = b.whole * c.whole * split.first
+  scale_b = a.whole * c.whole * split.second
+  scale_c = a.whole * b.whole * split.third
+  passing = List.filled_by(
+    a.passing.size,
+    i => scale_a * a.passing[i] + scale_b * b.passing[i] + scale_c * c.passing[i],
+  )
+
+  Grading(passing, scale_a * a.whole + scale_b * b.whole + scale_c * c.whole)
+}

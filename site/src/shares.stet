@@ -1,0 +1,61 @@
+// How a blend is divided among up to three piles.
+
+pub const most_piles = 3
+
+pub type Share = Int where 0 <= it <= 100
+
+pub type Shares { pub readonly first: Share, pub readonly second: Share, pub readonly third: Share }
+  // Shares total exactly one hundred.
+  claim @first + @second + @third == 100
+
+// The first pile gets what the other two leave.
+pub fn Shares.new(second: Share, third: Share) -> Shares {
+  require second + third <= 100
+
+  Shares { first: 100 - second - third, second, third }
+}
+
+// Whether these shares can be used when there are only `count` piles.
+pub fn Shares.suits(self, count: Int) -> Bool {
+  1 <= count <= most_piles and (count >= 2 or @second == 0) and (count >= 3 or @third == 0)
+}
+
+// A share for each of `count` piles.
+pub fn Shares.list(self, count: Int) -> List<Share> {
+  require @suits(count)
+  claim result.size == count and result.sum(share => Int(share)) == 100
+
+  match count {
+    1 => [@first]
+    2 => [@first, @second]
+    else => [@first, @second, @third]
+  }
+}
+
+// Every way to divide a blend among `count` piles in whole percentages. For three there are 5,151.
+pub fn every_split(count: Int) -> List<Shares> {
+  require 1 <= count <= most_piles
+  claim every split in result { split.suits(count) }
+  claim every split: Shares {
+    if split.suits(count) { result.has(split) }
+  }
+
+  var splits = List<Shares>()
+  most_third = if count >= 3 { 100 } else { 0 }
+  for third in 0..=most_third {
+    invariant every split: Shares {
+      if split.suits(count) and split.third < third { splits.has(split) }
+    }
+
+    most_second = if count >= 2 { 100 - third } else { 0 }
+    for second in 0..=most_second {
+      invariant every split: Shares {
+        if split.third == third and split.second < second { splits.has(split) }
+      }
+
+      splits.push(Shares(second, third))
+    }
+  }
+
+  splits
+}
