@@ -1,0 +1,73 @@
+import ./fixtures { ingredient }
+import ./pile { Ingredient }
+import ./units { Grams, Percent, Price }
+
+// These pass 10% and 90% of the one sieve.
+fn stone_and_sand(stone_price: Price, sand_price: Price) -> Mixer {
+  Mixer([ingredient(stone_price, [90], 10), ingredient(sand_price, [10], 90)])
+}
+
+fn between(low: Percent, high: Percent) -> List<Sieve> { [Sieve { opening: 4.75, low, high }] }
+
+test "the cheapest blend has as much of the cheaper pile as the band allows" {
+  found = survey(stone_and_sand(20, 10), between(30, 50))
+  expect found.best.split.list(2) == [50, 50] and found.best.cost == 15
+  expect found.trials.count(it => it.is_fit()) == 26
+  expect survey(stone_and_sand(10, 20), between(30, 50)).best.split.list(2) == [75, 25]
+}
+
+test "at equal prices, the blend is in the middle of the band" {
+  expect survey(stone_and_sand(10, 10), between(30, 54)).best.split.list(2) == [60, 40]
+}
+
+test "a band that falls between two whole percentages isn't met" {
+  // 25% of sand passes 30.0%, and 26% passes 30.8%.
+  best = survey(stone_and_sand(20, 10), between(30.1, 30.5)).best
+  expect not best.is_fit() and best.split.list(2) == [75, 25]
+}
+
+test "a pile that doesn't help gets no share" {
+  mixer = Mixer([ingredient(99, [50], 50), ingredient(20, [90], 10), ingredient(10, [10], 90)])
+  expect survey(mixer, between(30, 50)).best.split.list(3) == [0, 50, 50]
+}
+
+type Small = Int where 1 <= it <= 40
+data Drawn { price: Small, coarse: Small, fine: Small, pan: Small }
+
+fn Drawn.total(self) -> Int { @coarse + @fine + @pan }
+
+fn Drawn.tested(self) -> Ingredient {
+  ingredient(Price(@price), [Grams(@coarse), Grams(@fine)], Grams(@pan))
+}
+
+// The model weighs out a real batch, large enough for every amount to be whole, and sieves that.
+fn batch_fits(piles: [Drawn], percents: [Int], low: Int, high: Int) -> Bool {
+  batch = 100 * piles[0].total() * piles[1].total() * piles[2].total()
+  var fine = 0, pan = 0
+  for i, it in piles {
+    samples = batch / 100 * percents[i] / it.total()
+    fine += samples * it.fine
+    pan += samples * it.pan
+  }
+
+  (fine + pan) * 100 >= low * batch and pan * 100 <= high * batch
+}
+
+test "the search agrees with sieving every batch" (piles: [Drawn; 3], above: Small, high: Small) {
+  set_time_limit(120s)
+  low = 45 + above
+  var costs = List<Int>()
+  for a in 0..=100 {
+    for b in 0..=100 - a {
+      if batch_fits(piles, [a, b, 100 - a - b], low, high) {
+        costs.push(a * piles[0].price + b * piles[1].price + (100 - a - b) * piles[2].price)
+      }
+    }
+  }
+
+  sieves = [Sieve { opening: 9.5, low: Percent(low) }, Sieve { opening: 1, high: Percent(high) }]
+  found = survey(Mixer(piles.map(it => it.tested())), sieves)
+  expect found.trials.count(it => it.is_fit()) == costs.size
+  expect found.best.is_fit() == not costs.is_empty()
+  if costs.min() is some(least) { expect found.best.cost.units == least * 100 }
+}
