@@ -27,6 +27,10 @@ pub type Fault =
 
 pub type Assessment = ready(Ingredient) | kept_out(Fault)
 
+pub fn Pile.title(self) -> Text {
+  if @name.is_blank() { "Pile {@id}" } else { @name.trim() }
+}
+
 // A pile's curve can be shown even if the pile is kept out of blends.
 pub fn Pile.grading(self) -> Grading? { (try @sample.weighed()).grading() }
 

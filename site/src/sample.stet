@@ -15,6 +15,15 @@ pub fn Sample.blanks(self) -> Int {
   @caught.count(weight => weight is none) + [@start, @pan].count(weight => weight is none)
 }
 
+// What a sieve caught would have fallen to the one below it, so its weight is moved there.
+pub fn Sample.remove_sieve(edit self, row: Size) {
+  require row < @caught.size
+
+  fallen = @caught.remove(row) else return
+  edit below = if row < @caught.size { @caught[row] } else { @pan }
+  if below is some(weight) { below = Grams.of(weight + fallen) }
+}
+
 pub fn Sample.weighed(self) -> Weighed? {
   claim (result is none) == (@start is none or @pan is none or @caught.any(it => it is none))
   claim if result is some(all) {

@@ -1,0 +1,148 @@
+// All that the technician has typed for one job, and the ways in which it can change.
+import json { Json }
+import ./band { Sieve }
+import ./blend { Mixer }
+import ./pile { Ingredient, Pile, passed_its_test }
+import ./sample { Sample }
+import ./shares { most_piles }
+import ./units { Allowance, Grams, Opening, Percent, Price, Tonnes }
+
+// A pile's id picks its color, and there are eight that can be told apart.
+pub const max_piles = 8
+
+// This keeps the exact fractions of a blend well inside an i128.
+pub const max_sieves = 30
+
+pub type Worksheet {
+  pub job: Text = "",
+  pub allowance: Allowance = 0.3,
+  pub order: Tonnes? = none,
+  pub readonly sieves: List<Sieve>,
+  pub readonly piles: List<Pile>,
+}
+  claim 1 <= @sieves.size <= max_sieves
+  // Each sieve is finer than the one above it.
+  claim every i in 1..@sieves.size { @sieves[i].opening < @sieves[i - 1].opening }
+  claim every it in @piles {
+    it.sample.caught.size == @sieves.size and 1 <= it.id <= max_piles
+  }
+  claim every later in 0..@piles.size {
+    every earlier in 0..later { @piles[earlier].id != @piles[later].id }
+  }
+  claim @piles.count(it => it.is_chosen) <= most_piles
+
+pub Worksheet is Json
+
+// Where in a sample a weight goes.
+pub type Place = start | sieve(Opening) | pan
+
+pub fn Worksheet.new(opening: Opening) -> Worksheet {
+  Worksheet { sieves: [Sieve { opening }], piles: [] }
+}
+
+// The piles that go into the search.
+pub fn Worksheet.ingredients(self) -> List<Ingredient> {
+  claim result.size <= most_piles
+
+  // A sample that lost more than the allowed weight is kept out, even if its pile is chosen.
+  claim every used in result {
+    any it in @piles {
+      it.id == used.pile_id
+        and it.is_chosen
+        and passed_its_test(it, @allowance)
+        and it.grading() == used.grading
+        and it.price == used.price
+    }
+  }
+
+  claim every it in @piles {
+    if it.is_chosen and it.assess(@allowance) is :ready(used) { result.has(used) }
+  }
+
+  @piles.filter(it => it.is_chosen).filter_map(it => it.ingredient(@allowance))
+}
+
+pub fn Worksheet.mixer(self) -> Mixer? {
+  claim (result is none) == @ingredients().is_empty()
+  claim if result is some(mixer) { mixer.ingredients() == @ingredients() }
+
+  ingredients = @ingredients()
+  if ingredients.is_empty() { none } else { Mixer(ingredients) }
+}
+
+pub fn Worksheet.pile(self, id: Int) -> Pile? { @piles.first_where(it => it.id == id) }
+
+fn Worksheet.column_of(self, id: Int) -> Size? { @piles.find_where(it => it.id == id) }
+
+pub fn Worksheet.row_of(self, opening: Opening) -> Size? {
+  @sieves.find_where(it => it.opening == opening)
+}
+
+pub fn Worksheet.can_choose_more(self) -> Bool { @piles.count(it => it.is_chosen) < most_piles }
+
+// A change does nothing if there's no room for it, or if its pile or its sieve has gone, as it may
+// have in another tab.
+
+pub fn Worksheet.add_pile(edit self) {
+  for id in 1..=max_piles {
+    if @piles.any(it => it.id == id) { continue }
+    blank = Sample { caught: List.filled(@sieves.size, none) }
+    is_chosen = @can_choose_more()
+    @piles.push(Pile { id, name: "", sample: blank, is_chosen })
+    return
+  }
+}
+
+pub fn Worksheet.remove_pile(edit self, id: Int) {
+  column = @column_of(id) else return
+  _ = @piles.remove(column)
+}
+
+pub fn Worksheet.rename(edit self, id: Int, name: Str) {
+  column = @column_of(id) else return
+  @piles[column].name = name
+}
+
+pub fn Worksheet.set_price(edit self, id: Int, price: Price?) {
+  column = @column_of(id) else return
+  @piles[column].price = price
+}
+
+pub fn Worksheet.choose(edit self, id: Int, is_chosen: Bool) {
+  column = @column_of(id) else return
+  if is_chosen and not @can_choose_more() { return }
+  @piles[column].is_chosen = is_chosen
+}
+
+pub fn Worksheet.weigh(edit self, id: Int, place: Place, weight: Grams?) {
+  column = @column_of(id) else return
+  match place {
+    :start => @piles[column].sample.start = weight
+    :pan => @piles[column].sample.pan = weight
+    :sieve(opening) => {
+      row = @row_of(opening) else return
+      @piles[column].sample.caught[row] = weight
+    }
+  }
+}
+
+pub fn Worksheet.set_limits(edit self, opening: Opening, low: Percent?, high: Percent?) {
+  row = @row_of(opening) else return
+  @sieves[row].low = low
+  @sieves[row].high = high
+}
+
+// Nothing has been weighed on a new sieve, so every sample gets a blank there.
+pub fn Worksheet.add_sieve(edit self, opening: Opening) {
+  if @sieves.size == max_sieves or @row_of(opening) is not none { return }
+  row = @sieves.find_where(it => it.opening < opening) else @sieves.size
+  @sieves.insert(row, Sieve { opening })
+  for edit it in @piles { it.sample.caught.insert(row, none) }
+}
+
+pub fn Worksheet.remove_sieve(edit self, opening: Opening) {
+  row = @row_of(opening) else return
+  if @sieves.size == 1 { return }
+  _ = @sieves.remove(row)
+  for edit it in @piles { it.sample.remove_sieve(row) }
+}

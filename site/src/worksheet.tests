@@ -1,0 +1,90 @@
+import ./search
+import ./starters { example }
+import ./units { Thousandths }
+
+fn Worksheet.blended_ids(self) -> List<Int> { @ingredients().map(it => it.pile_id) }
+
+test "a fourth pile can't be chosen" {
+  var sheet = example()
+  sheet.choose(4, true)
+  expect sheet.blended_ids() == [1, 2, 3]
+}
+
+test "a chosen pile that lost too much is kept out until the allowance covers it" {
+  var sheet = example()
+  sheet.choose(2, false)
+  sheet.choose(5, true)
+  expect sheet.blended_ids() == [1, 3]
+
+  // It lost 62 g of 5,000.
+  sheet.allowance = 1.23
+  expect sheet.blended_ids() == [1, 3]
+  sheet.allowance = 1.24
+  expect sheet.blended_ids() == [1, 3, 5]
+}
+
+test "a new sieve goes in by its size, once, and has to be weighed" {
+  var sheet = example()
+  sheet.add_sieve(16)
+  sheet.add_sieve(16)
+  expect sheet.row_of(16) == 3 and sheet.sieves.size == 13
+  expect sheet.blended_ids().is_empty()
+  sheet.weigh(3, :sieve(16), 0)
+  expect sheet.blended_ids() == [3]
+  sheet.remove_sieve(16)
+  expect sheet == example()
+}
+
+test "removing a sieve changes nothing that passes the others" {
+  row = each(0..12)
+  before = example()
+  var after = example()
+  after.remove_sieve(before.sieves[row].opening)
+  for column, it in before.piles {
+    var expected = it.grading()?.passing else panic("the example is fully weighed")
+    _ = expected.remove(row)
+    expect after.piles[column].grading()?.passing == expected
+  }
+}
+
+test "a new pile takes the first color that's free" {
+  var sheet = example()
+  sheet.remove_pile(2)
+  for _ in 0..9 { sheet.add_pile() }
+  expect sheet.piles.map(it => it.id) == [1, 3, 4, 5, 2, 6, 7, 8]
+}
+
+test "a saved worksheet is read back, unless it breaks a rule" {
+  saved = json.encode(example())
+  expect json.try_decode<Worksheet>(saved) == example()
+
+  (good, bad) = each(
+    (`"opening":25.000`, `"opening":2.000`),
+    (`"is_chosen":false`, `"is_chosen":true`),
+    (`1230.0,`, ""),
+    (`1230.0`, `-1230.0`),
+    (`"id":2`, `"id":1`),
+  )
+
+  expect json.try_decode<Worksheet>(saved.replace(good, bad)) is none
+}
+
+test "the largest worksheet doesn't overflow" {
+  var sheet = Worksheet(500)
+  for size in 1..max_sieves { sheet.add_sieve(Thousandths(size)) }
+  for id in 1..=3 {
+    sheet.add_pile()
+    sheet.set_price(id, 10_000_000)
+    sheet.weigh(id, :start, 1_000_000)
+    sheet.weigh(id, :pan, 1_000_000)
+    for it in copy sheet.sieves {
+      sheet.weigh(id, :sieve(it.opening), 3333.3)
+      sheet.set_limits(it.opening, 0, 0)
+    }
+  }
+
+  sheet.allowance = 10
+  mixer = sheet.mixer() else panic("each gained just under 10%")
+  best = search.survey(mixer, sheet.sieves).best
+  expect mixer.count == 3 and not best.is_fit() and best.cost == 10_000_000
+}
