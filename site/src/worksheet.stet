@@ -26,6 +26,7 @@ pub type Worksheet {
   claim every it in @piles {
     it.sample.caught.size == @sieves.size and 1 <= it.id <= max_piles
   }
+  // allow(slow-guard): There are only eight ids, so this stops by the ninth pile.
   claim every later in 0..@piles.size {
     every earlier in 0..later { @piles[earlier].id != @piles[later].id }
   }

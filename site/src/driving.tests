@@ -1,0 +1,27 @@
+// Steps and questions that the page tests share.
+import test_tabs { BrowserTab, css }
+
+fn cell_target(column: Str, row: Str) -> Text { css("[data-cell='{column}, {row}']") }
+
+pub fn cell(tab: BrowserTab, column: Str, row: Str) -> Text {
+  tab.texts(cell_target(column, row)).join("|")
+}
+
+pub fn select_cell(tab: BrowserTab, column: Str, row: Str) { tab.click(cell_target(column, row)) }
+
+// Types into the current cell, and presses Enter.
+pub fn key_in(tab: BrowserTab, text: Str) {
+  tab.press("enter")
+  tab.type(css("td input"), text)
+  tab.press("enter")
+}
+
+pub fn enter(tab: BrowserTab, column: Str, row: Str, text: Str) {
+  select_cell(tab, column, row)
+  key_in(tab, text)
+}
+
+pub fn fill(tab: BrowserTab, field: Str, text: Str) {
+  tab.type(field, text)
+  tab.press("enter")
+}

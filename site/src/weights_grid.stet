@@ -1,0 +1,118 @@
+// The grid in which weights are typed, with a column for each pile.
+import fields
+import extra/data_table
+import extra/data_table/grid
+import ./desk
+import ./number_editor { NumberEditor }
+import ./per_pile { PerPile }
+import ./pile { Pile }
+import ./section { Section }
+import ./units { Grams }
+import ./words
+import ./worksheet { Place, Worksheet }
+
+type Kind = typed(Place) | recovered | lost | allowed
+
+data Line { label: Text, kind: Kind, piles: PerPile<Grams> }
+Line is fields.Fields
+
+fn line(sheet: Worksheet, label: Str, kind: Kind, weight: fn(Pile) -> Grams?) -> Line {
+  Line { label, kind, piles: per_pile.cells(sheet.piles, weight) }
+}
+
+fn lines(sheet: Worksheet) -> List<Line> {
+  var all: List<Line> = [line(sheet, "Whole sample", :typed(:start), it => it.sample.start)]
+  for row, sieve in sheet.sieves {
+    label = words.sieve_size(sieve.opening)
+    all.push(line(sheet, label, :typed(:sieve(sieve.opening)), it => it.sample.caught[row]))
+  }
+
+  all.push(line(sheet, "Pan", :typed(:pan), it => it.sample.pan))
+  all.push(line(sheet, "Recovered", :recovered, _ => none))
+  all.push(line(sheet, "Lost", :lost, _ => none))
+  all.push(line(sheet, "May lose", :allowed, _ => none))
+  all
+}
+
+fn save(edits: [grid.Edit<Line>]) {
+  piles = desk.sheet.piles
+  desk.change(sheet => {
+    for change in edits {
+      :typed(place) = change.before.kind else continue
+      for it in piles {
+        if not change.fields.has(per_pile.field(it)) { continue }
+        sheet.weigh(it.id, place, change.after.piles.get(it.id))
+      }
+    }
+  })
+}
+
+pub view WeightsSection() {
+  <Section
+    id="weights"
+    title="Weights, in grams"
+    hint="Type each sample's weight before shaking, and then what each sieve caught, with 0 for an empty one. You can paste from a spreadsheet."
+  >
+    view tools() {
+      <label class="inline-field">
+        "Allowed loss"
+        <input
+          aria-label="Allowed loss, in percent"
+          inputmode="decimal"
+          value={desk.sheet.allowance}
+          on.change={desk.change(sheet => sheet.allowance = value)}
+        />
+        "%"
+      </label>
+    }
+    <WeightsGrid/>
+  </Section>
+}
+
+view WeightsGrid() {
+  live columns = [data_table.column("label", "Sieve", sortable: false, width: 116)]
+    + per_pile.columns(desk.sheet.piles)
+  live table = data_table.table(lines(desk.sheet), it => it.label, @columns, is_paged: false)
+  live cursor = grid.cursor(
+    @table,
+    can_edit: (it, field) => it.kind is :typed(_) and field != "label",
+    on.edit: save(value),
+  )
+
+  <grid.Grid
+    table={@table}
+    cursor={@cursor}
+    label="Weights in grams"
+    class="pin-first figures weights"
+  >
+    view editor(editing) { <NumberEditor cursor={@cursor} editing={editing}/> }
+    view cell(row, field) {
+      if desk.sheet.piles.first_where(it => per_pile.field(it) == field) is some(owner) {
+        <WeightCell row={row} owner={owner}/>
+      } else {
+        {row.label}
+      }
+    }
+  </grid.Grid>
+}
+
+view WeightCell(row: Line, owner: Pile) {
+  <span data-cell="{owner.title()}, {row.label}">
+    match (row.kind, owner.sample.weighed()) {
+      (:typed(_), _) => if row.piles.get(owner.id) is some(weight) {
+        "{weight}"
+      } else {
+        <span class="blank">"…"</span>
+      }
+      (_, none) => <span class="muted">"–"</span>
+      (:recovered, some(weights)) => <span class="sum">"{weights.recovered()}"</span>
+      (:allowed, some(weights)) => <span class="sum">
+        "{weights.allowed(desk.sheet.allowance)}"
+      </span>
+      (:lost, some(weights)) => {
+        is_sound = weights.balance(desk.sheet.allowance) == :sound
+        <span class="sum" class.wrong={not is_sound}>"{weights.lost()}"</span>
+      }
+    }
+  </span>
+}

@@ -1,0 +1,72 @@
+import test_tabs { css, open_tab }
+import ./driving { cell, enter, fill, key_in, select_cell }
+
+with test_tabs
+
+test "each column is added up, and a loss over the allowance is marked" {
+  tab = open_tab("/")
+  expect cell(tab, "Stone", "Recovered") == "7988.0"
+  expect cell(tab, "Stone", "Lost") == "12.0" and cell(tab, "Stone", "May lose") == "24.0"
+  expect tab.texts(css(".weights .wrong")) == ["62.0"]
+  fill(tab, "Allowed loss, in percent", "0.14")
+  expect tab.texts(css(".weights .wrong")) == ["12.0", "1.5", "62.0"]
+}
+
+test "Enter goes down the stack, and the weights outlast a reload" {
+  tab = open_tab("/")
+  enter(tab, "Pit run", "0.075 mm", "120.5")
+  key_in(tab, "200")
+  enter(tab, "Pit run", "Whole sample", "4990")
+  tab.reload()
+  expect cell(tab, "Pit run", "0.075 mm") == "120.5" and cell(tab, "Pit run", "Pan") == "200.0"
+  expect cell(tab, "Pit run", "Lost") == "4.5"
+  expect tab.count(css(".weights .wrong")) == 0
+}
+
+test "what isn't a weight is refused, and Escape brings back the old one" {
+  tab = open_tab("/")
+  for typed in ["-4", "12g", "1.25", "1000001"] {
+    enter(tab, "Stone", "25 mm", typed)
+    expect tab.has_text(css("#weights"), "Stone: ")
+    tab.press("escape")
+    expect cell(tab, "Stone", "25 mm") == "1230.0"
+  }
+}
+
+test "a column with a blank isn't added up" {
+  tab = open_tab("/")
+  select_cell(tab, "Stone", "Pan")
+  tab.press("delete")
+  expect cell(tab, "Stone", "Pan") == "…" and cell(tab, "Stone", "Lost") == "–"
+}
+
+test "a block from a spreadsheet is pasted from the current cell" {
+  tab = open_tab("/")
+  select_cell(tab, "Pea gravel", "19 mm")
+  tab.paste(css(":focus"), "1\t2\n3\t4.5\n")
+  expect cell(tab, "Pea gravel", "19 mm") == "1.0" and cell(tab, "Rock dust", "19 mm") == "2.0"
+  expect cell(tab, "Pea gravel", "12.5 mm") == "3.0" and cell(tab, "Rock dust", "12.5 mm") == "4.5"
+  expect cell(tab, "Stone", "19 mm") == "2410.0"
+}
+
+test "two tabs that type in one row at the same time keep both weights" {
+  (first, second) = (open_tab("/"), open_tab("/"))
+  select_cell(first, "Stone", "Pan")
+  first.press("7")
+  enter(second, "Pit run", "Pan", "9")
+  first.press("enter")
+  for tab in [first, second] {
+    expect cell(tab, "Stone", "Pan") == "7.0" and cell(tab, "Pit run", "Pan") == "9.0"
+  }
+}
+
+test "a weight is kept by leaving its cell, but not after Escape" {
+  tab = open_tab("/")
+  select_cell(tab, "Stone", "25 mm")
+  tab.press("7")
+  tab.click("Allowed loss, in percent")
+  select_cell(tab, "Stone", "19 mm")
+  tab.press("8")
+  tab.press("escape")
+  expect cell(tab, "Stone", "25 mm") == "7.0" and cell(tab, "Stone", "19 mm") == "2410.0"
+}
