@@ -58,6 +58,26 @@ main {
 .inline-field { display: flex; align-items: center; gap: 0.4rem; font-weight: 400; white-space: nowrap }
 .inline-field input { width: 4.75rem; min-height: 0; height: 1.9rem; padding-inline: 0.5rem; text-align: end }
 
+/* Each pile has its own color wherever it appears. Green and red are kept for verdicts. */
+
+.pile-1 { --pile: light-dark(#2f6fb5, #6fa8e6) }
+.pile-2 { --pile: light-dark(#c47a0c, #eeb04e) }
+.pile-3 { --pile: light-dark(#8a52b8, #bd92e4) }
+.pile-4 { --pile: light-dark(#0f8f97, #4cc7cf) }
+.pile-5 { --pile: light-dark(#c2508a, #ec8dbb) }
+.pile-6 { --pile: light-dark(#7d5a3c, #c7a283) }
+.pile-7 { --pile: light-dark(#7f8a12, #bcc74f) }
+.pile-8 { --pile: light-dark(#5d6b7c, #a3b1c2) }
+
+.heap {
+  display: inline-block;
+  flex: none;
+  width: 1.15rem;
+  height: 0.8rem;
+  background: var(--pile);
+  clip-path: polygon(0 100%, 40% 8%, 50% 0, 60% 8%, 100% 100%);
+}
+
 /* Tables */
 
 .figures { --row-background: var(--card) }

@@ -1,4 +1,5 @@
 import icons { Icon }
+import ./pile_list { PilesSection }
 import ./weights_grid { WeightsSection }
 
 view Page() {
@@ -7,7 +8,10 @@ view Page() {
       <h1><Icon name={icons.layers}/>"Gravel Sieve Worksheet"</h1>
     </header>
     <main>
-      <div class="entries"><WeightsSection/></div>
+      <div class="entries">
+        <PilesSection/>
+        <WeightsSection/>
+      </div>
     </main>
   </div>
 }

@@ -1,0 +1,21 @@
+ul { margin: 0; padding: 0; list-style: none; outline: 0; container-type: inline-size }
+
+li {
+  display: grid;
+  grid-template-columns: auto auto minmax(0, 1fr) minmax(0, 1.6fr) auto auto;
+  align-items: center;
+  gap: 0 0.5rem;
+  margin: 0;
+  padding-block: 0.2rem;
+  border-top: 1px solid var(--border);
+}
+
+.name { height: 1.9rem; min-height: 0; padding-inline: 0.4rem; font-weight: 600; text-overflow: ellipsis }
+.name:not(:hover, :focus, :placeholder-shown) { border-color: transparent; background: none; box-shadow: none }
+.status { font-size: 0.82rem; white-space: normal }
+.status.danger { color: var(--destructive) }
+
+@container (width < 30rem) {
+  li { grid-template-columns: auto auto minmax(0, 1fr) auto auto }
+  .status { grid-area: 2 / 3 / auto / -1; padding-inline-start: 0.45rem }
+}

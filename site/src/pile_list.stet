@@ -1,0 +1,82 @@
+// The stockpiles, with their prices and how their tests stand.
+import icons { Icon }
+import ./desk
+import ./pile { Pile }
+import ./section { Section }
+import ./words
+import ./worksheet { max_piles }
+
+fn add_pile() {
+  desk.change(sheet => sheet.add_pile())
+  if desk.sheet.piles.last() is some(added) { Window.focus("pile-name-{added.id}") }
+}
+
+pub view PilesSection() {
+  live hint = if desk.sheet.piles.is_empty() {
+    "There are no stockpiles yet. Add one for each sample."
+  } else if desk.sheet.can_choose_more() {
+    "Tick up to three to blend."
+  } else {
+    "Three are ticked for the blend. Untick one to try another."
+  }
+
+  <Section id="piles" title="Stockpiles" hint={@hint}>
+    view tools() {
+      <button class="small" disabled={desk.sheet.piles.size >= max_piles} on.click={add_pile()}>
+        <Icon name={icons.plus}/>"Add a pile"
+      </button>
+    }
+    <ul class="piles" tabindex="-1">
+      for it in desk.sheet.piles { <PileRow shown={it}/> }
+    </ul>
+  </Section>
+}
+
+view PileRow(shown: Pile) {
+  (id, title) = (shown.id, shown.title())
+
+  <li class="pile-{id}">
+    <input
+      type="checkbox"
+      aria-label="Blend {title}"
+      checked={shown.is_chosen}
+      disabled={not shown.is_chosen and not desk.sheet.can_choose_more()}
+      on.change={desk.change(sheet => sheet.choose(id, checked))}
+    />
+    <span class="heap"></span>
+    <input
+      id="pile-name-{id}"
+      class="name"
+      aria-label="Name of pile {id}"
+      placeholder="Pile {id}"
+      autocomplete="off"
+      value={shown.name}
+      on.change={desk.change(sheet => sheet.rename(id, value))}
+    />
+    match shown.fault(desk.sheet.allowance) {
+      none => <span class="status success">"Weights add up"</span>
+      some(
+        fault
+      ) => <span class="status {if fault is :lost(..) | :gained(..) { "danger" } else { "warning" }}">
+        {words.fault(fault)}
+      </span>
+    }
+    <label class="inline-field">
+      <input
+        aria-label="Price of {title}"
+        inputmode="decimal"
+        placeholder="Price"
+        value={shown.price}
+        on.change={desk.change(sheet => sheet.set_price(id, value))}
+      />
+      <span class="muted">"a tonne"</span>
+    </label>
+    <button
+      class="ghost icon small"
+      aria-label="Remove {title}"
+      on.click={desk.change(sheet => sheet.remove_pile(id))}
+    >
+      <Icon name={icons.x}/>
+    </button>
+  </li>
+}

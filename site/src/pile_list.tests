@@ -1,0 +1,45 @@
+import test_tabs { css, open_tab }
+import ./driving { cell, enter, fill }
+
+with test_tabs
+
+test "each pile says why it's kept out" {
+  tab = open_tab("/")
+  enter(tab, "Stone", "Pan", "60")
+  enter(tab, "Pea gravel", "Pan", "")
+  fill(tab, "Price of Rock dust", "")
+  expect tab.texts(css(".piles .status")) == [
+    "Kept out: gained 26.0 g, limit 24.0",
+    "1 weight still to type",
+    "Needs a price",
+    "Weights add up",
+    "Kept out: lost 62.0 g, limit 15.0",
+  ]
+}
+
+test "a fourth pile can be ticked only after another is unticked" {
+  tab = open_tab("/")
+  expect tab.is_disabled("Blend Sharp sand")
+  tab.click("Blend Stone")
+  tab.click("Blend Sharp sand")
+  expect tab.is_checked("Blend Sharp sand") and tab.is_disabled("Blend Stone")
+}
+
+test "a new pile has nothing of the one that was removed" {
+  tab = open_tab("/")
+  tab.click("Remove Pea gravel")
+  tab.click("Add a pile")
+  expect tab.is_focused("Name of pile 2")
+  fill(tab, "Name of pile 2", "Grit")
+  expect cell(tab, "Grit", "Pan") == "…" and tab.value("Price of Grit") == ""
+  enter(tab, "Grit", "Pan", "5")
+  expect cell(tab, "Grit", "Pan") == "5.0" and cell(tab, "Rock dust", "Pan") == "192.5"
+}
+
+test "a price that isn't one is never saved" {
+  tab = open_tab("/")
+  fill(tab, "Price of Stone", "-3")
+  fill(tab, "Price of Pit run", "cheap")
+  tab.reload()
+  expect tab.value("Price of Stone") == "18.50" and tab.value("Price of Pit run") == "6.50"
+}
