@@ -29,6 +29,9 @@ body { background: var(--ground); font-variant-numeric: tabular-nums }
 
 .top-bar h1 { display: flex; align-items: center; gap: 0.5rem; margin: 0; font-size: 1.05rem }
 .top-bar h1 svg { flex: none; color: var(--primary-text) }
+.top-bar nav { display: flex }
+.top-bar nav a { padding: 0.35rem 0.6rem; border-radius: var(--radius); color: var(--muted-foreground); text-decoration: none }
+.top-bar nav a:hover { background: var(--secondary); color: var(--foreground) }
 
 main {
   display: grid;
@@ -86,6 +89,7 @@ main {
 .figures th { background: var(--card); color: var(--foreground); font-weight: 600 }
 .figures tr:has(.sum) { --row-background: var(--muted) }
 .figures .blank { color: var(--muted-foreground) }
+.figures .kept-out { color: var(--muted-foreground); font-style: italic }
 .wrong { color: var(--destructive); font-weight: 600 }
 
 /* A press gives a grid the focus, which would scroll all of it into view and leave the pointer over

@@ -1,4 +1,6 @@
 import icons { Icon }
+import ./limits_grid { LimitsSection }
+import ./passing_table { PassingSection }
 import ./pile_list { PilesSection }
 import ./weights_grid { WeightsSection }
 
@@ -6,11 +8,19 @@ view Page() {
   <div class="app">
     <header class="top-bar">
       <h1><Icon name={icons.layers}/>"Gravel Sieve Worksheet"</h1>
+      <nav aria-label="Sections">
+        <a href="#piles">"Piles"</a>
+        <a href="#weights">"Weights"</a>
+        <a href="#passing">"Passing"</a>
+        <a href="#limits">"Limits"</a>
+      </nav>
     </header>
     <main>
       <div class="entries">
         <PilesSection/>
         <WeightsSection/>
+        <PassingSection/>
+        <LimitsSection/>
       </div>
     </main>
   </div>

@@ -7,6 +7,10 @@ pub fn cell(tab: BrowserTab, column: Str, row: Str) -> Text {
   tab.texts(cell_target(column, row)).join("|")
 }
 
+pub fn column(tab: BrowserTab, name: Str) -> Text {
+  tab.texts(css("[data-cell^='{name}, ']")).join(" ")
+}
+
 pub fn select_cell(tab: BrowserTab, column: Str, row: Str) { tab.click(cell_target(column, row)) }
 
 // Types into the current cell, and presses Enter.

@@ -19,6 +19,10 @@ pub fn PerPile.get<T: Copy>(self, id: Int) -> T? {
 // The name of a pile's column, in a row that calls its PerPile `piles`.
 pub fn field(of: Pile) -> Text { "piles.p{of.id}" }
 
+pub fn owner(piles: [Pile], column: Str) -> Pile? { piles.first_where(it => field(it) == column) }
+
+// The row's `label` comes first, and then the piles.
 pub fn columns(piles: [Pile]) -> List<data_table.Column> {
-  piles.map(it => data_table.column(field(it), it.title(), sortable: false, numeric: true))
+  [data_table.column("label", "Sieve", sortable: false, width: 116)]
+    + piles.map(it => data_table.column(field(it), it.title(), sortable: false, numeric: true))
 }

@@ -70,8 +70,7 @@ pub view WeightsSection() {
 }
 
 view WeightsGrid() {
-  live columns = [data_table.column("label", "Sieve", sortable: false, width: 116)]
-    + per_pile.columns(desk.sheet.piles)
+  live columns = per_pile.columns(desk.sheet.piles)
   live table = data_table.table(lines(desk.sheet), it => it.label, @columns, is_paged: false)
   live cursor = grid.cursor(
     @table,
@@ -87,7 +86,7 @@ view WeightsGrid() {
   >
     view editor(editing) { <NumberEditor cursor={@cursor} editing={editing}/> }
     view cell(row, field) {
-      if desk.sheet.piles.first_where(it => per_pile.field(it) == field) is some(owner) {
+      if per_pile.owner(desk.sheet.piles, field) is some(owner) {
         <WeightCell row={row} owner={owner}/>
       } else {
         {row.label}

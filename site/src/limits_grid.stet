@@ -1,0 +1,69 @@
+// The grid in which the customer's limits are typed.
+import fields
+import extra/data_table
+import extra/data_table/grid
+import ./band { Sieve }
+import ./desk
+import ./number_editor { NumberEditor }
+import ./section { Section }
+import ./units { Percent }
+import ./words
+
+data Line { label: Text, sieve: Sieve }
+Line is fields.Fields
+
+live lines = desk.sheet.sieves.map(sieve => Line { label: words.sieve_size(sieve.opening), sieve })
+
+fn save(edits: [grid.Edit<Line>]) {
+  desk.change(sheet => {
+    for change in edits {
+      // Another tab may have changed the limit that wasn't edited here.
+      typed = change.after.sieve
+      saved = sheet.sieves[sheet.row_of(typed.opening) else continue]
+      low = if change.fields.has("sieve.low") { typed.low } else { saved.low }
+      high = if change.fields.has("sieve.high") { typed.high } else { saved.high }
+      sheet.set_limits(typed.opening, low, high)
+    }
+  })
+}
+
+pub view LimitsSection() {
+  <Section
+    id="limits"
+    title="Customer's limits"
+    hint="Type the least and the most that may pass each sieve, in percent. A blank is no limit."
+  >
+    <LimitsGrid/>
+  </Section>
+}
+
+view LimitsGrid() {
+  live columns = [
+    data_table.column("label", "Sieve", sortable: false, width: 88),
+    data_table.column("sieve.low", "Least", sortable: false),
+    data_table.column("sieve.high", "Most", sortable: false),
+  ]
+  live table = data_table.table(@lines, it => it.label, @columns, is_paged: false)
+  live cursor = grid.cursor(
+    @table,
+    can_edit: (_, field) => field is "sieve.low" | "sieve.high",
+    on.edit: save(value),
+  )
+
+  <grid.Grid table={@table} cursor={@cursor} label="Limits in percent" class="pin-first figures">
+    view editor(editing) { <NumberEditor cursor={@cursor} editing={editing}/> }
+    view cell(row, field) {
+      match field {
+        "sieve.low" => <Limit row={row} column="Least" limit={row.sieve.low}/>
+        "sieve.high" => <Limit row={row} column="Most" limit={row.sieve.high}/>
+        else => "{row.label}"
+      }
+    }
+  </grid.Grid>
+}
+
+view Limit(row: Line, column: Str, limit: Percent?) {
+  <span data-cell="{column}, {row.label}" class.wrong={row.sieve.is_crossed()}>
+    if limit is some(percent) { "{percent}" } else { <span class="blank">"…"</span> }
+  </span>
+}

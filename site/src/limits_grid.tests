@@ -1,0 +1,18 @@
+import test_tabs { css, open_tab }
+import ./driving { column, enter }
+
+with test_tabs
+
+test "limits are typed and cleared one at a time, and marked if they cross" {
+  tab = open_tab("/")
+  tab.click("Limits")
+  enter(tab, "Least", "25 mm", "80.5")
+  enter(tab, "Most", "19 mm", "")
+  enter(tab, "Least", "4.75 mm", "60")
+  expect column(tab, "Least") == "95.0 80.5 70.0 … 50.0 60.0 … … 12.0 … … 0.0"
+  expect column(tab, "Most") == "100.0 … … … 70.0 55.0 … … 25.0 … … 8.0"
+  expect tab.texts(css("#limits .wrong")) == ["60.0", "55.0"]
+
+  enter(tab, "Most", "25 mm", "101")
+  expect tab.has_text(css("#limits"), "from 0 to 100")
+}
