@@ -43,7 +43,16 @@ main {
   padding: var(--gutter);
 }
 
-.entries { display: grid; grid-template-columns: minmax(0, 1fr); gap: var(--gutter) }
+/* The answer stays in view while the worksheet scrolls beside it. */
+.answer {
+  grid-area: 1 / 2;
+  position: sticky;
+  top: calc(var(--bar-height) + var(--gutter));
+  max-height: calc(100dvh - var(--bar-height) - 2 * var(--gutter));
+  overflow-y: auto;
+}
+
+.entries { grid-area: 1 / 1; display: grid; grid-template-columns: minmax(0, 1fr); gap: var(--gutter) }
 
 .part {
   padding: 1rem 1.25rem;

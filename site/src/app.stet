@@ -2,6 +2,7 @@ import icons { Icon }
 import ./limits_grid { LimitsSection }
 import ./passing_table { PassingSection }
 import ./pile_list { PilesSection }
+import ./verdict { Verdict }
 import ./weights_grid { WeightsSection }
 
 view Page() {
@@ -16,6 +17,7 @@ view Page() {
       </nav>
     </header>
     <main>
+      <section class="part answer" aria-label="Blend"><Verdict/></section>
       <div class="entries">
         <PilesSection/>
         <WeightsSection/>

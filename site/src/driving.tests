@@ -29,3 +29,10 @@ pub fn fill(tab: BrowserTab, field: Str, text: Str) {
   tab.type(field, text)
   tab.press("enter")
 }
+
+// The verdict's heading, its shares and its cost.
+pub fn answer(tab: BrowserTab) -> Text {
+  [".verdict h2", ".portion strong", ".cost strong"]
+    .flat_map(part => tab.texts(css(part)))
+    .join(" ")
+}

@@ -3,16 +3,38 @@ import fields
 import extra/data_table
 import extra/data_table/grid
 import ./band { Sieve }
+import ./blending
 import ./desk
 import ./number_editor { NumberEditor }
+import ./recipe { Recipe }
 import ./section { Section }
-import ./units { Percent }
+import ./units { Percent, Tenths }
 import ./words
 
-data Line { label: Text, sieve: Sieve }
+data Line {
+  label: Text,
+  sieve: Sieve,
+  blend: Tenths? = none,
+  result: Text = "",
+  is_missed: Bool = false,
+}
+
 Line is fields.Fields
 
-live lines = desk.sheet.sieves.map(sieve => Line { label: words.sieve_size(sieve.opening), sieve })
+live lines =
+  List.filled_by(desk.sheet.sieves.size, row => line(desk.sheet.sieves[row], row, blending.shown))
+
+fn line(sieve: Sieve, row: Size, shown: Recipe?) -> Line {
+  label = words.sieve_size(sieve.opening)
+  blend = shown else return Line { label, sieve }
+  Line {
+    label,
+    sieve,
+    blend: blend.curve.rounded(row),
+    result: words.standing(blend.standings[row], sieve, blend.curve),
+    is_missed: blend.standings[row] != :within,
+  }
+}
 
 fn save(edits: [grid.Edit<Line>]) {
   desk.change(sheet => {
@@ -31,7 +53,7 @@ pub view LimitsSection() {
   <Section
     id="limits"
     title="Customer's limits"
-    hint="Type the least and the most that may pass each sieve, in percent. A blank is no limit."
+    hint="Type the least and the most that may pass each sieve, in percent. A blank is no limit. The blend is judged before it's rounded."
   >
     <LimitsGrid/>
   </Section>
@@ -42,6 +64,8 @@ view LimitsGrid() {
     data_table.column("label", "Sieve", sortable: false, width: 88),
     data_table.column("sieve.low", "Least", sortable: false),
     data_table.column("sieve.high", "Most", sortable: false),
+    data_table.column("blend", "Blend", sortable: false),
+    data_table.column("result", "Result", sortable: false, width: 150, numeric: true),
   ]
   live table = data_table.table(@lines, it => it.label, @columns, is_paged: false)
   live cursor = grid.cursor(
@@ -56,6 +80,15 @@ view LimitsGrid() {
       match field {
         "sieve.low" => <Limit row={row} column="Least" limit={row.sieve.low}/>
         "sieve.high" => <Limit row={row} column="Most" limit={row.sieve.high}/>
+        "blend" => <b data-cell="Blend, {row.label}">
+          if row.blend is some(percent) { "{percent}" } else { "–" }
+        </b>
+        "result" => <span
+          data-cell="Result, {row.label}"
+          class={if row.is_missed { "wrong" } else { "success" }}
+        >
+          {row.result}
+        </span>
         else => "{row.label}"
       }
     }

@@ -9,11 +9,11 @@ test "each pile says why it's kept out" {
   enter(tab, "Pea gravel", "Pan", "")
   fill(tab, "Price of Rock dust", "")
   expect tab.texts(css(".piles .status")) == [
-    "Kept out: gained 26.0 g, limit 24.0",
+    "Kept out: gained 26.0 g, limit 24.0 g",
     "1 weight still to type",
     "Needs a price",
     "Weights add up",
-    "Kept out: lost 62.0 g, limit 15.0",
+    "Kept out: lost 62.0 g, limit 15.0 g",
   ]
 }
 

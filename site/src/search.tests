@@ -11,24 +11,24 @@ fn between(low: Percent, high: Percent) -> List<Sieve> { [Sieve { opening: 4.75,
 
 test "the cheapest blend has as much of the cheaper pile as the band allows" {
   found = survey(stone_and_sand(20, 10), between(30, 50))
-  expect found.best.split.list(2) == [50, 50] and found.best.cost == 15
+  expect found.best.split == Shares(50, 0) and found.best.cost == 15
   expect found.trials.count(it => it.is_fit()) == 26
-  expect survey(stone_and_sand(10, 20), between(30, 50)).best.split.list(2) == [75, 25]
+  expect survey(stone_and_sand(10, 20), between(30, 50)).best.split == Shares(25, 0)
 }
 
 test "at equal prices, the blend is in the middle of the band" {
-  expect survey(stone_and_sand(10, 10), between(30, 54)).best.split.list(2) == [60, 40]
+  expect survey(stone_and_sand(10, 10), between(30, 54)).best.split == Shares(40, 0)
 }
 
 test "a band that falls between two whole percentages isn't met" {
   // 25% of sand passes 30.0%, and 26% passes 30.8%.
   best = survey(stone_and_sand(20, 10), between(30.1, 30.5)).best
-  expect not best.is_fit() and best.split.list(2) == [75, 25]
+  expect not best.is_fit() and best.split == Shares(25, 0)
 }
 
 test "a pile that doesn't help gets no share" {
   mixer = Mixer([ingredient(99, [50], 50), ingredient(20, [90], 10), ingredient(10, [10], 90)])
-  expect survey(mixer, between(30, 50)).best.split.list(3) == [0, 50, 50]
+  expect survey(mixer, between(30, 50)).best.split == Shares(50, 50)
 }
 
 type Small = Int where 1 <= it <= 40

@@ -20,18 +20,6 @@ pub fn Shares.suits(self, count: Int) -> Bool {
   1 <= count <= most_piles and (count >= 2 or @second == 0) and (count >= 3 or @third == 0)
 }
 
-// A share for each of `count` piles.
-pub fn Shares.list(self, count: Int) -> List<Share> {
-  require @suits(count)
-  claim result.size == count and result.sum(share => Int(share)) == 100
-
-  match count {
-    1 => [@first]
-    2 => [@first, @second]
-    else => [@first, @second, @third]
-  }
-}
-
 // Every way to divide a blend among `count` piles in whole percentages. For three there are 5,151.
 pub fn every_split(count: Int) -> List<Shares> {
   require 1 <= count <= most_piles

@@ -1,6 +1,8 @@
 // How the page writes its figures and its findings.
+import ./band { Sieve, Standing }
+import ./grading { Grading }
 import ./pile { Fault }
-import ./units { Opening }
+import ./units { Hundredths, Opening }
 
 // Drops the zeros at the end of a decimal, as in 4.750 or 19.000.
 pub fn short(number: Str) -> Text {
@@ -16,9 +18,29 @@ expect [Opening(100), 37.5, 0.075].map(sieve_size) == ["100 mm", "37.5 mm", "0.0
 pub fn fault(found: Fault) -> Text {
   match found {
     :unfinished(blanks) => "{blanks.with_noun("weight", "weights")} still to type"
-    :lost(weight, allowed) => "Kept out: lost {weight} g, limit {allowed}"
-    :gained(weight, allowed) => "Kept out: gained {weight} g, limit {allowed}"
+    :lost(weight, allowed) => "Kept out: lost {weight} g, limit {allowed} g"
+    :gained(weight, allowed) => "Kept out: gained {weight} g, limit {allowed} g"
     :weightless => "The sample weighs nothing"
     :unpriced => "Needs a price"
   }
 }
+
+pub fn money(amount: Hundredths) -> Text {
+  "{(amount.units / 100).with_commas()}.{(amount.units % 100).zero_pad(2)}"
+}
+
+pub fn standing(found: Standing, sieve: Sieve, curve: Grading) -> Text {
+  match found {
+    :within => if sieve.has_limits() { "Within" } else { "" }
+    :under(distance) => "{gap(distance, curve)} under {short("{sieve.lowest()}")}%"
+    :over(distance) => "{gap(distance, curve)} over {short("{sieve.highest()}")}%"
+  }
+}
+
+// A miss is never shown as nothing, however small it is.
+fn gap(distance: i128, curve: Grading) -> Text {
+  points = band.points(distance, curve)
+  if points == 0 { "<0.01" } else { "{points}" }
+}
+
+expect gap(1, Grading([], 1000)) == "<0.01"

@@ -71,7 +71,9 @@ pub fn Worksheet.mixer(self) -> Mixer? {
   if ingredients.is_empty() { none } else { Mixer(ingredients) }
 }
 
-pub fn Worksheet.pile(self, id: Int) -> Pile? { @piles.first_where(it => it.id == id) }
+pub fn Worksheet.title_of(self, id: Int) -> Text {
+  @piles.first_where(it => it.id == id)?.title() else ""
+}
 
 fn Worksheet.column_of(self, id: Int) -> Size? { @piles.find_where(it => it.id == id) }
 

@@ -1,0 +1,48 @@
+// One blend as the page reports it: what goes in, what it costs and how it stands at each sieve.
+import ./band { Sieve, Standing, fits, meets }
+import ./blend { Cost, Mixer }
+import ./grading { Grading }
+import ./shares { Share, Shares }
+import ./units { Hundredths, Thousandths, Tonnes }
+
+pub data Portion { key pile_id: Int, share: Share }
+
+pub type Recipe {
+  pub readonly portions: List<Portion>,
+  pub readonly cost: Cost,
+  pub readonly curve: Grading,
+  pub readonly standings: List<Standing>,
+}
+  claim @portions.sum(it => Int(it.share)) == 100
+
+pub fn Recipe.new(mixer: Mixer, sieves: [Sieve], split: Shares) -> Recipe {
+  require split.suits(mixer.count) and mixer.sieve_count() == sieves.size
+  claim result.curve == mixer.grading(split) and result.cost == mixer.cost(split)
+  claim result.is_fit() == fits(result.curve, sieves)
+  claim result.standings.size == sieves.size and every i, sieve in sieves {
+    (result.standings[i] == :within) == meets(sieve, result.curve.passing[i], result.curve.whole)
+  }
+
+  var portions: List<Portion> = [Portion { pile_id: mixer.first.pile_id, share: split.first }]
+  if mixer.count >= 2 {
+    portions.push(Portion { pile_id: mixer.second.pile_id, share: split.second })
+  }
+
+  if mixer.count >= 3 {
+    portions.push(Portion { pile_id: mixer.third.pile_id, share: split.third })
+  }
+
+  curve = mixer.grading(split)
+  Recipe { portions, cost: mixer.cost(split), standings: band.standings(curve, sieves), curve }
+}
+
+pub fn Recipe.is_fit(self) -> Bool { @standings.all(it => it == :within) }
+
+// The cost of an order, rounded once, at the end.
+pub fn Recipe.cost_of(self, order: Tonnes) -> Hundredths {
+  Hundredths.units((@cost.units * order.units + 500) / 1000)
+}
+
+pub fn Portion.tonnes(self, order: Tonnes) -> Thousandths {
+  Thousandths.units(order.units * @share)
+}

@@ -1,0 +1,69 @@
+// The expected blends were worked out apart from the page, in exact fractions.
+import test_tabs { css, open_tab }
+import ./driving { answer, cell, column, enter, fill }
+
+with test_tabs
+
+test "the example's cheapest blend, and what an order of it takes" {
+  tab = open_tab("/")
+  expect answer(tab) == "Cheapest blend that fits 26% 34% 40% 12.87"
+  expect tab.texts(css(".portion .title")) == ["Stone", "Pea gravel", "Rock dust"]
+  expect tab.is_visible("Blends that fit: 329 of 5,151") and tab.is_visible("costs 3,217.50")
+
+  fill(tab, "Order, in tonnes", "12.5")
+  expect tab.texts(css(".portion .muted")) == ["3.25 t", "4.25 t", "5 t"]
+  expect tab.is_visible("costs 160.88")
+
+  tab.click("Limits")
+  expect column(tab, "Blend") == "100.0 96.0 88.2 78.6 69.5 45.4 31.4 22.9 17.2 13.1 10.1 7.9"
+}
+
+test "when nothing fits, the closest blend's failing sieves are named" {
+  tab = open_tab("/")
+  tab.click("Blend Rock dust")
+  expect answer(tab) == "Nothing fits. This comes closest 18% 82% 14.81"
+  expect tab.texts(css(".misses li")) == ["4.75 mm: 18.96 under 35%", "0.6 mm: 10.80 under 12%"]
+
+  tab.click("Blend Rock dust")
+  tab.click("Blend Pea gravel")
+  expect answer(tab) == "Nothing fits. This comes closest 55% 45% 13.89"
+  expect tab.texts(css(".misses li")) == ["0.075 mm: 0.83 over 8%"]
+}
+
+test "a spilled sample is kept out, though it's ticked and cheap, until it's weighed again" {
+  tab = open_tab("/")
+  tab.click("Blend Pea gravel")
+  tab.click("Blend Pit run")
+  expect tab.texts(css(".portion .title")) == ["Stone", "Rock dust"]
+
+  enter(tab, "Pit run", "Pan", "209.9")
+  expect tab.texts(css(".left-out")) == ["Pit run isn't used. Kept out: lost 15.1 g, limit 15.0 g."]
+
+  enter(tab, "Pit run", "Pan", "210")
+  expect answer(tab) == "Cheapest blend that fits 0% 0% 100% 6.50"
+  expect tab.count(css(".left-out")) == 0
+}
+
+test "a blend that shows as its limit fails if it's really past it" {
+  tab = open_tab("/")
+  for name in ["Pea gravel", "Rock dust"] { tab.click("Blend {name}") }
+  tab.click("Limits")
+
+  // Of the stone, 84.602% passes 25 mm.
+  enter(tab, "Most", "25 mm", "84.6")
+  expect cell(tab, "Blend", "25 mm") == "84.6"
+  expect cell(tab, "Result", "25 mm") == "<0.01 over 84.6%"
+  enter(tab, "Most", "25 mm", "84.7")
+  expect cell(tab, "Result", "25 mm") == "Within"
+}
+
+test "the page says what stands in the way of a search" {
+  tab = open_tab("/")
+  tab.click("Limits")
+  enter(tab, "Least", "9.5 mm", "71")
+  expect tab.is_visible("At 9.5 mm, the customer's least is above the most.")
+  expect answer(tab) == "No blend yet" and cell(tab, "Blend", "9.5 mm") == "–"
+
+  for name in ["Stone", "Pea gravel", "Rock dust"] { tab.click("Remove {name}") }
+  expect tab.has_text(css(".verdict"), "Tick at least one stockpile")
+}
