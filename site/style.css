@@ -50,6 +50,7 @@ main {
   top: calc(var(--bar-height) + var(--gutter));
   max-height: calc(100dvh - var(--bar-height) - 2 * var(--gutter));
   overflow-y: auto;
+  --chart-width: max(28rem, (100dvh - 23.5rem) * 1.62);
 }
 
 .entries { grid-area: 1 / 1; display: grid; grid-template-columns: minmax(0, 1fr); gap: var(--gutter) }
@@ -95,7 +96,8 @@ main {
 .figures { --row-background: var(--card) }
 .figures table { min-width: calc(var(--columns-width) * 0.76px) }
 .figures :is(td, th) { height: 1.75rem; padding: 0 0.5rem; overflow: hidden; text-overflow: ellipsis }
-.figures th { background: var(--card); color: var(--foreground); font-weight: 600 }
+.figures thead th { background: var(--card); color: var(--foreground); font-weight: 600 }
+.figures thead th[class*="pile-"] { box-shadow: inset 0 -3px var(--pile) }
 .figures tr:has(.sum) { --row-background: var(--muted) }
 .figures .blank { color: var(--muted-foreground) }
 .figures .kept-out { color: var(--muted-foreground); font-style: italic }

@@ -1,4 +1,5 @@
 import icons { Icon }
+import ./chart { Chart }
 import ./limits_grid { LimitsSection }
 import ./passing_table { PassingSection }
 import ./pile_list { PilesSection }
@@ -17,7 +18,7 @@ view Page() {
       </nav>
     </header>
     <main>
-      <section class="part answer" aria-label="Blend"><Verdict/></section>
+      <section class="part answer" aria-label="Blend"><Verdict/><Chart/></section>
       <div class="entries">
         <PilesSection/>
         <WeightsSection/>
