@@ -1,4 +1,5 @@
 import icons { Icon }
+import ./blend_map { MapSection }
 import ./chart { Chart }
 import ./limits_grid { LimitsSection }
 import ./passing_table { PassingSection }
@@ -15,6 +16,7 @@ view Page() {
         <a href="#weights">"Weights"</a>
         <a href="#passing">"Passing"</a>
         <a href="#limits">"Limits"</a>
+        <a href="#map">"Map"</a>
       </nav>
     </header>
     <main>
@@ -24,6 +26,7 @@ view Page() {
         <WeightsSection/>
         <PassingSection/>
         <LimitsSection/>
+        <MapSection/>
       </div>
     </main>
   </div>

@@ -4,6 +4,7 @@ import ./blend { Mixer }
 import ./desk
 import ./recipe { Recipe }
 import ./search { Survey }
+import ./shares { Shares }
 import ./units { Opening }
 
 // Why there's nothing to search.
@@ -21,11 +22,30 @@ pub live survey: Survey? = if @obstacle is none and @mixer is some(mixer) {
   none
 }
 
-pub live shown: Recipe? = if @mixer is some(mixer) and @survey is some(survey) {
-  Recipe(mixer, @sieves, survey.best.split)
+// A blend that was picked by hand. It's shown only for the piles and the band that it was picked
+// for.
+data Pick { mixer: Mixer?, sieves: List<Sieve>, split: Shares }
+
+var pick: Pick? = none
+
+pub live split: Shares? = match @pick {
+  some(own) if own.mixer == @mixer and own.sieves == @sieves => own.split
+  else => @survey?.best.split
+}
+
+pub live is_own = @split != @survey?.best.split
+
+pub live shown: Recipe? = if @mixer is some(mixer) and @split is some(split) {
+  Recipe(mixer, @sieves, split)
 } else {
   none
 }
+
+pub fn try_out(picked: Shares) {
+  @pick = Pick { mixer: @mixer, sieves: @sieves, split: picked }
+}
+
+pub fn show_best() { @pick = none }
 
 fn find_obstacle(piles: Mixer?, stack: [Sieve]) -> Obstacle? {
   if piles is none { return :no_piles }

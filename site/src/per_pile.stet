@@ -23,6 +23,13 @@ pub fn owner(piles: [Pile], column: Str) -> Pile? { piles.first_where(it => fiel
 
 // The row's `label` comes first, and then the piles.
 pub fn columns(piles: [Pile]) -> List<data_table.Column> {
-  [data_table.column("label", "Sieve", sortable: false, width: 116)]
-    + piles.map(it => data_table.column(field(it), it.title(), sortable: false, numeric: true, cell_class: "pile-{it.id}"))
+  [data_table.column("label", "Sieve", sortable: false, width: 116)] + piles.map(
+    it => data_table.column(
+      field(it),
+      it.title(),
+      sortable: false,
+      numeric: true,
+      cell_class: "pile-{it.id}",
+    )
+  )
 }

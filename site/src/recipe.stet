@@ -39,8 +39,8 @@ pub fn Recipe.new(mixer: Mixer, sieves: [Sieve], split: Shares) -> Recipe {
 pub fn Recipe.is_fit(self) -> Bool { @standings.all(it => it == :within) }
 
 // The cost of an order, rounded once, at the end.
-pub fn Recipe.cost_of(self, order: Tonnes) -> Hundredths {
-  Hundredths.units((@cost.units * order.units + 500) / 1000)
+pub fn cost_of(order: Tonnes, per_tonne: Cost) -> Hundredths {
+  Hundredths.units((per_tonne.units * order.units + 500) / 1000)
 }
 
 pub fn Portion.tonnes(self, order: Tonnes) -> Thousandths {

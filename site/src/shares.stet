@@ -20,6 +20,32 @@ pub fn Shares.suits(self, count: Int) -> Bool {
   1 <= count <= most_piles and (count >= 2 or @second == 0) and (count >= 3 or @third == 0)
 }
 
+// Gives one pile a new share. The others divide the rest in the proportion that they had.
+pub fn Shares.adjusted(self, position: Size, share: Share, count: Int) -> Shares {
+  require 2 <= count <= most_piles and position < count
+  claim result.suits(count)
+  claim [result.first, result.second, result.third][position] == share
+
+  rest = 100 - share
+  if count == 2 {
+    return Shares(if position == 0 { rest } else { share }, 0)
+  }
+
+  match position {
+    0 => {
+      second = part_of(rest, @second, @third)
+      Shares(second, rest - second)
+    }
+    1 => Shares(share, part_of(rest, @third, @first))
+    else => Shares(part_of(rest, @second, @first), share)
+  }
+}
+
+fn part_of(rest: Share, own: Share, other: Share) -> Share {
+  both = own + other
+  if both == 0 { rest / 2 } else { (rest * own + both / 2) / both }
+}
+
 // Every way to divide a blend among `count` piles in whole percentages. For three there are 5,151.
 pub fn every_split(count: Int) -> List<Shares> {
   require 1 <= count <= most_piles

@@ -2,7 +2,7 @@
 import icons { Icon }
 import ./blending { Obstacle }
 import ./desk
-import ./recipe { Recipe }
+import ./recipe { Recipe, cost_of }
 import ./words
 
 fn advice(obstacle: Obstacle) -> Text {
@@ -11,6 +11,13 @@ fn advice(obstacle: Obstacle) -> Text {
     :no_limits => "Type the customer's limits for at least one sieve."
     :crossed(opening) => "At {words.sieve_size(opening)}, the customer's least is above the most."
   }
+}
+
+table heading(is_own: Bool, is_fit: Bool) -> Str {
+  false | true  => "Cheapest blend that fits"
+  false | false => "Nothing fits. This comes closest"
+  true  | true  => "Your own blend fits"
+  true  | false => "Your own blend doesn't fit"
 }
 
 pub view Verdict() {
@@ -42,12 +49,16 @@ view Headline(blend: Recipe) {
       if blend.is_fit() { <Icon name={icons.check}/> } else { <Icon name={icons.x}/> }
     </span>
     <hgroup>
-      <h2>
-        if blend.is_fit() { "Cheapest blend that fits" } else { "Nothing fits. This comes closest" }
-      </h2>
-      <p>"Blends that fit: {@fitting.with_commas()} of {@tried.with_commas()}"</p>
+      <h2>{heading(blending.is_own, blend.is_fit())}</h2>
+      <p>
+        if blending.is_own {
+          <button class="link" on.click={blending.show_best()}>"Back to the best blend"</button>
+        } else {
+          "Blends that fit: {@fitting.with_commas()} of {@tried.with_commas()}"
+        }
+      </p>
     </hgroup>
-    <p class="cost"><strong>{words.money(blend.cost_of(1))}</strong>" a tonne"</p>
+    <p class="cost"><strong>{words.per_tonne(blend.cost)}</strong>" a tonne"</p>
   </header>
 }
 
@@ -84,7 +95,7 @@ view Order(blend: Recipe) {
       "t"
     </label>
     if desk.sheet.order is some(order) {
-      <p class="muted">"costs {words.money(blend.cost_of(order))}"</p>
+      <p class="muted">"costs {words.money(cost_of(order, blend.cost))}"</p>
     }
   </div>
 }

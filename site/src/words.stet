@@ -1,5 +1,7 @@
 // How the page writes its figures and its findings.
 import ./band { Sieve, Standing }
+import ./blend { Cost }
+import ./recipe
 import ./grading { Grading }
 import ./pile { Fault }
 import ./units { Hundredths, Opening }
@@ -28,6 +30,8 @@ pub fn fault(found: Fault) -> Text {
 pub fn money(amount: Hundredths) -> Text {
   "{(amount.units / 100).with_commas()}.{(amount.units % 100).zero_pad(2)}"
 }
+
+pub fn per_tonne(cost: Cost) -> Text { money(recipe.cost_of(1, cost)) }
 
 pub fn standing(found: Standing, sieve: Sieve, curve: Grading) -> Text {
   match found {

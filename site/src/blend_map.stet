@@ -1,0 +1,124 @@
+// A map of every blend that was tried, on which any of them can be picked.
+import ./blend { Mixer }
+import ./blending
+import ./desk
+import ./search { Survey }
+import ./section { Section }
+import ./shares { Share, Shares }
+import ./triangle
+import ./words
+
+pub view MapSection() {
+  <Section
+    id="map"
+    title="Every blend"
+    hint="Each mark is a blend, with more of a pile the nearer it is to that pile's name. Drag on the map or move a slider to try one."
+  >
+    if blending.mixer is some(mixer)
+        and mixer.count > 1
+        and blending.survey is some(survey)
+        and blending.split is some(split) {
+      <BlendMap mixer={mixer} survey={survey} split={split}/>
+      <Key survey={survey}/>
+      <Sliders count={mixer.count} split={split}/>
+    } else {
+      <p class="empty">"The map appears when two or three piles are being blended."</p>
+    }
+  </Section>
+}
+
+view BlendMap(mixer: Mixer, survey: Survey, split: Shares) {
+  var is_dragging = false
+  live marks = triangle.marks(survey.trials, mixer.count)
+
+  fn pick(event: PointerEvent) {
+    scale = triangle.width / event.width
+    blending.try_out(triangle.split_at(event.x * scale, event.y * scale, mixer.count))
+  }
+
+  <svg
+    viewBox="0 0 {triangle.width} {triangle.base(mixer.count) + 38.0}"
+    role="img"
+    aria-label="A map of the blends that fit"
+    on.pointerdown={
+      @is_dragging = event.button == 0
+      if @is_dragging { pick(event) }
+    }
+    on.pointermove={if @is_dragging { pick(event) }}
+    on.pointerup={@is_dragging = false}
+    on.pointercancel={@is_dragging = false}
+  >
+    for shade in 0..triangle.shades {
+      <path class="missing shade-{shade}" d={@marks.missing[shade]}/>
+      <path class="fitting shade-{shade}" d={@marks.fitting[shade]}/>
+    }
+    <Corners mixer={mixer}/>
+    (best_x, best_y) = triangle.place(survey.best.split, mixer.count)
+    <circle class="best" cx={best_x.round()} cy={best_y.round()} r="3.5"/>
+    (x, y) = triangle.place(split, mixer.count)
+    <circle class="shown" cx={x.round()} cy={y.round()} r="8"/>
+  </svg>
+}
+
+view Corners(mixer: Mixer) {
+  below = triangle.base(mixer.count) + if mixer.count == 3 { 24.0 } else { 32.0 }
+
+  <Corner id={mixer.first.pile_id} x={triangle.left} y={below}/>
+  <Corner id={mixer.second.pile_id} x={triangle.left + triangle.side} y={below} text-anchor="end"/>
+  if mixer.count == 3 {
+    <Corner id={mixer.third.pile_id} x={triangle.width / 2.0} y="18" text-anchor="middle"/>
+  }
+}
+
+view Corner(id: Int, ...text) {<text class="pile-{id}" ...>{desk.sheet.title_of(id)}</text>}
+
+view Key(survey: Survey) {
+  <ul class="key">
+    if triangle.cost_range(survey.trials) is some((cheapest, dearest)) {
+      <li>
+        "Fits, from {words.per_tonne(cheapest)} "
+        <i class="fitting"></i>
+        " to {words.per_tonne(dearest)}"
+      </li>
+    }
+    <li>"Misses, by a little " <i class="missing"></i>" or a lot"</li>
+  </ul>
+}
+
+data Slide { position: Size, from: Shares, reached: Shares }
+
+view Sliders(count: Int, split: Shares) {
+  var slide: Slide? = none
+
+  // A slider moves a point at a time. Rounding each step from the last would take every point from
+  // the same pile, so the proportions come from where the slide began.
+  fn move(position: Size, share: Share) {
+    from = match @slide {
+      some(last) if last.position == position and last.reached == split => last.from
+      else => split
+    }
+
+    reached = from.adjusted(position, share, count)
+    @slide = Slide { position, from, reached }
+    blending.try_out(reached)
+  }
+
+  portions = blending.shown?.portions else return
+
+  for position, portion in portions {
+    title = desk.sheet.title_of(portion.pile_id)
+    <div class="slider pile-{portion.pile_id}">
+      <span class="heap"></span>
+      <span class="title">{title}</span>
+      <input
+        type="range"
+        min="0"
+        max="100"
+        aria-label="Share of {title}"
+        value={portion.share}
+        on.input={move(position, value)}
+      />
+      <b>"{portion.share}%"</b>
+    </div>
+  }
+}

@@ -1,0 +1,58 @@
+import test_tabs { BrowserTab, css, open_tab }
+import ./driving { answer, fill }
+
+with test_tabs
+
+const map = css("#map svg")
+
+fn marks(tab: BrowserTab, kind: Str, shade: Int) -> Text {
+  tab.attribute(css("path.{kind}.shade-{shade}"), "d") else ""
+}
+
+fn count_marks(tab: BrowserTab, kind: Str) -> Int {
+  [0, 1, 2, 3, 4].sum(shade => marks(tab, kind, shade).bytes.count(it => it == 'M'))
+}
+
+test "every blend has a mark, and the cheapest is ringed" {
+  tab = open_tab("/")
+  expect count_marks(tab, "fitting") == 329 and count_marks(tab, "missing") == 5151 - 329
+  expect tab.texts(css("#map text")) == ["Stone", "Pea gravel", "Rock dust"]
+  expect tab.has_text(css(".key"), "from 12.87") and tab.has_text(css(".key"), "to 14.46")
+
+  // 34% of the second pile and 40% of the third are 216 along and 138.6 up.
+  expect marks(tab, "fitting", 0).contains("M246 239.8v")
+  expect tab.count(css("#map circle[cx='246'][cy='240']")) == 2
+}
+
+test "a drag tries blends until it's let go, and the search's own can be had back" {
+  tab = open_tab("/")
+  tab.click("Map")
+  tab.point_at(map, 230.0, 5.0)
+  tab.pointer_down()
+  expect answer(tab) == "Your own blend doesn't fit 0% 0% 100% 8.25"
+  tab.point_at(map, 206.0, 267.6)
+  tab.pointer_up()
+  tab.point_at(map, 100.0, 350.0)
+  expect answer(tab) == "Your own blend fits 40% 28% 32% 13.96"
+  tab.click("Back to the best blend")
+  expect answer(tab) == "Cheapest blend that fits 26% 34% 40% 12.87"
+}
+
+test "a slider takes from the other piles in proportion, until the worksheet changes" {
+  tab = open_tab("/")
+  for share in 27..=40 { tab.type("Share of Stone", "{share}") }
+  expect answer(tab) == "Your own blend fits 40% 28% 32% 13.96"
+  fill(tab, "Price of Stone", "19.5")
+  expect answer(tab) == "Cheapest blend that fits 26% 34% 40% 13.13"
+}
+
+test "two piles make a strip, and one makes no map" {
+  tab = open_tab("/")
+  tab.type("Share of Rock dust", "90")
+  for name in ["Pea gravel", "Rock dust"] { tab.click("Blend {name}") }
+  expect tab.count(map) == 0
+  tab.click("Blend Sharp sand")
+  expect count_marks(tab, "fitting") == 11 and count_marks(tab, "missing") == 90
+  tab.type("Share of Sharp sand", "56")
+  expect answer(tab) == "Your own blend doesn't fit 44% 56% 14.30"
+}

@@ -1,0 +1,79 @@
+// Where blends go on the map. Each corner is one pile alone: the first at the bottom left, the
+// second at the bottom right and the third at the top. Blends of two piles are all on the base.
+import ./blend { Cost }
+import ./search { Trial }
+import ./shares { Shares }
+
+pub const width = 460.0
+pub const left = 30.0
+pub const side = 400.0
+pub const top = 32.0
+
+const rise = side * 0.866
+
+// Blends that fit have this many shades by cost, and the others as many by how far they miss.
+pub const shades = 5
+
+pub fn base(count: Int) -> F64 {
+  if count == 3 { top + rise } else { top }
+}
+
+pub fn place(split: Shares, count: Int) -> (F64, F64) {
+  (along, up) = (F64(split.second) / 100.0, F64(split.third) / 100.0)
+  (left + side * (along + up / 2.0), base(count) - rise * up)
+}
+
+// The blend at a point. A point outside the map gives one on its edge.
+pub fn split_at(x: F64, y: F64, count: Int) -> Shares {
+  up = 100.0 * (base(count) - y) / rise
+  third = if count == 3 { up.round().to_int_clamped(0, 100) } else { 0 }
+  along = 100.0 * (x - left) / side - F64(third) / 2.0
+  Shares(along.round().to_int_clamped(0, 100 - third), third)
+}
+
+// The least and the most that a blend which fits can cost.
+pub fn cost_range(trials: [Trial]) -> (Cost, Cost)? {
+  costs = trials.filter(it => it.is_fit()).map(it => it.cost)
+  (try costs.min(), try costs.max())
+}
+
+// All the marks of one shade are a single path, since 5,151 elements would be slow to draw.
+pub data Marks { fitting: List<Text>, missing: List<Text> }
+
+pub fn marks(trials: [Trial], count: Int) -> Marks {
+  (cheapest, dearest) = cost_range(trials) else (0, 0)
+  worst = trials.map(it => it.miss).max() else 0
+  var paths = Marks { fitting: List.filled(shades, ""), missing: List.filled(shades, "") }
+  for it in trials {
+    if it.is_fit() {
+      shade = (it.cost - cheapest).units * shades / ((dearest - cheapest).units + 1)
+      paths.fitting[shade].add(mark(it.split, count))
+    } else {
+      // The root gives more of the shades to near misses.
+      shade = ((F64(it.miss) / F64(worst)).sqrt() * F64(shades)).floor()
+      paths.missing[shade.to_int_clamped(0, shades - 1)].add(mark(it.split, count))
+    }
+  }
+
+  paths
+}
+
+// A line with round ends is a dot if it has no length. A single row has room for taller marks.
+fn mark(split: Shares, count: Int) -> Text {
+  (x, y) = place(split, count)
+  reach = if count == 3 { 0.0 } else { 12.0 }
+  "M{x.to_fixed(0)} {(y - reach).to_fixed(1)}v{2.0 * reach}"
+}
+
+test "every blend is found again at its own place" {
+  count = each(2, 3)
+  for split in shares.every_split(count) {
+    (x, y) = place(split, count)
+    expect split_at(x, y, count) == split
+  }
+}
+
+test "any point gives a blend of the piles that there are" (x: i16, y: i16) {
+  count = each(2, 3)
+  expect split_at(F64(x), F64(y), count).suits(count)
+}
