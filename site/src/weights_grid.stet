@@ -7,6 +7,7 @@ import ./number_editor { NumberEditor }
 import ./per_pile { PerPile }
 import ./pile { Pile }
 import ./section { Section }
+import ./stack_dialog { StackButton }
 import ./units { Grams }
 import ./words
 import ./worksheet { Place, Worksheet }
@@ -64,6 +65,7 @@ pub view WeightsSection() {
         />
         "%"
       </label>
+      <StackButton/>
     }
     <WeightsGrid/>
   </Section>

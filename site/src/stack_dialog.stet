@@ -1,0 +1,75 @@
+// Where sieves are put into the stack and taken out of it.
+import icons { Icon }
+import widgets/dialog
+import ./desk
+import ./units { Opening }
+import ./words
+import ./worksheet { max_sieves }
+
+pub view StackButton() {
+  var is_open = false
+
+  <button class="small" on.click={@is_open = true}>
+    <Icon name={icons.layers}/>"Change sieves"
+  </button>
+  if @is_open {
+    <dialog.Dialog aria-label="The stack of sieves" on.close={@is_open = false}>
+      <div class="stack">
+        <h2>"The stack of sieves"</h2>
+        <p class="hint">
+          "If you take a sieve out, its limits go too, and what it caught falls to the one below. "
+          "A new sieve needs a weight from every sample."
+        </p>
+        <Sieves/>
+        <NewSieve/>
+        <button class="primary" on.click={@is_open = false}>"Done"</button>
+      </div>
+    </dialog.Dialog>
+  }
+}
+
+view Sieves() {
+  <ul class="sieves" tabindex="-1">
+    for sieve in desk.sheet.sieves key sieve.opening.units {
+      size = words.sieve_size(sieve.opening)
+      <li>
+        {size}
+        <button
+          class="ghost icon small"
+          aria-label="Take out {size}"
+          disabled={desk.sheet.sieves.size == 1}
+          on.click={desk.change(sheet => sheet.remove_sieve(sieve.opening))}
+        >
+          <Icon name={icons.x}/>
+        </button>
+      </li>
+    }
+  </ul>
+}
+
+view NewSieve() {
+  var typed: Opening? = none
+  var refusal = ""
+
+  fn add() {
+    opening = @typed else return
+    if desk.sheet.row_of(opening) is not none {
+      @refusal = "The stack already has a {words.sieve_size(opening)} sieve."
+    } else if desk.sheet.sieves.size == max_sieves {
+      @refusal = "The stack is full, at {max_sieves} sieves."
+    } else {
+      desk.change(sheet => sheet.add_sieve(opening))
+      @typed = none
+      @refusal = ""
+    }
+  }
+
+  <form class="row" on.submit={add()}>
+    <label class="inline-field">
+      "New sieve, in mm"
+      <input inputmode="decimal" required autofocus value={edit @typed} on.input={@refusal = ""}/>
+    </label>
+    <button class="small">"Add"</button>
+  </form>
+  if not @refusal.is_empty() { <p class="wrong" role="alert">{@refusal}</p> }
+}

@@ -1,0 +1,33 @@
+import test_tabs { css, open_tab }
+import ./driving { answer, cell, fill }
+
+with test_tabs
+
+test "what a sieve caught falls to the one below when it's taken out" {
+  tab = open_tab("/")
+  tab.click("Change sieves")
+  tab.click("Take out 25 mm")
+  tab.click("Done")
+  expect cell(tab, "Stone", "19 mm") == "3640.0"
+  expect answer(tab) == "Cheapest blend that fits 26% 34% 40% 12.87"
+}
+
+test "a new sieve goes in once, in its place, and waits for its weights" {
+  tab = open_tab("/")
+  tab.click("Change sieves")
+  for typed in ["", "0", "wide", "31.5", "31.50"] { fill(tab, "New sieve, in mm", typed) }
+  expect tab.is_visible("The stack already has a 31.5 mm sieve.")
+  sizes = tab.texts(css(".sieves li"))
+  expect sizes.size == 13 and sizes[..3] == ["37.5 mm", "31.5 mm", "25 mm"]
+  tab.press("escape")
+  expect tab.is_visible("Stone isn't used. 1 weight still to type.")
+}
+
+test "the last sieve can't be taken out" {
+  tab = open_tab("/")
+  tab.click("Change sieves")
+  for size in tab.texts(css(".sieves li"))[1..] { tab.click("Take out {size}") }
+  expect tab.is_disabled("Take out 37.5 mm")
+  tab.click("Done")
+  expect answer(tab) == "Cheapest blend that fits 0% 0% 100% 8.25"
+}
