@@ -20,15 +20,17 @@ body { background: var(--ground); font-variant-numeric: tabular-nums }
   z-index: 10;
   display: flex;
   align-items: center;
-  gap: 1.5rem;
+  gap: 0.4rem 1rem;
   height: var(--bar-height);
   padding-inline: var(--gutter);
   background: var(--card);
   border-bottom: 1px solid var(--border);
 }
 
-.top-bar h1 { display: flex; align-items: center; gap: 0.5rem; margin: 0; font-size: 1.05rem }
+.top-bar h1 { flex: none; display: flex; align-items: center; gap: 0.5rem; margin: 0; font-size: 1.05rem }
 .top-bar h1 svg { flex: none; color: var(--primary-text) }
+.top-bar .job { flex: 0 1 18rem; min-width: 0; text-overflow: ellipsis }
+.top-bar .tools { flex: none; gap: 0 }
 .top-bar nav { display: flex }
 .top-bar nav a { padding: 0.35rem 0.6rem; border-radius: var(--radius); color: var(--muted-foreground); text-decoration: none }
 .top-bar nav a:hover { background: var(--secondary); color: var(--foreground) }

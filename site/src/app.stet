@@ -1,24 +1,42 @@
 import icons { Icon }
+import widgets/shortcuts { Command }
+import widgets/toasts
+import widgets/tooltips
 import ./blend_map { MapSection }
 import ./chart { Chart }
+import ./desk
 import ./limits_grid { LimitsSection }
 import ./passing_table { PassingSection }
 import ./pile_list { PilesSection }
+import ./toolbar { Toolbar }
 import ./verdict { Verdict }
 import ./weights_grid { WeightsSection }
 
+type Step = back | forward
+
+const commands: List<Command<Step>> = [
+  Command { id: :back, label: "Undo", keys: "mod+z" },
+  Command { id: :forward, label: "Redo", keys: "mod+shift+z" },
+]
+
 view Page() {
-  <div class="app">
-    <header class="top-bar">
-      <h1><Icon name={icons.layers}/>"Gravel Sieve Worksheet"</h1>
-      <nav aria-label="Sections">
-        <a href="#piles">"Piles"</a>
-        <a href="#weights">"Weights"</a>
-        <a href="#passing">"Passing"</a>
-        <a href="#limits">"Limits"</a>
-        <a href="#map">"Map"</a>
-      </nav>
-    </header>
+  var listener = shortcuts.Listener()
+
+  fn press(key: KeyEvent) {
+    step = @listener.press(key, commands) else return
+    match step {
+      :back => desk.step_back()
+      :forward => desk.step_forward()
+    }
+  }
+
+  <div on.keydown={press(event)}>
+    <TopBar/>
+    if desk.is_unreadable {
+      <p class="alert warning" role="alert">
+        "The worksheet that was saved in this browser couldn't be read, so this is the example."
+      </p>
+    }
     <main>
       <section class="part answer" aria-label="Blend"><Verdict/><Chart/></section>
       <div class="entries">
@@ -29,5 +47,28 @@ view Page() {
         <MapSection/>
       </div>
     </main>
+    <toasts.ToastList/>
+    <tooltips.Tooltips/>
   </div>
+}
+
+view TopBar() {
+  <header class="top-bar">
+    <h1><Icon name={icons.layers}/>"Gravel Sieve Worksheet"</h1>
+    <input
+      class="job"
+      aria-label="Job or customer"
+      placeholder="Job or customer"
+      value={desk.sheet.job}
+      on.change={desk.change(sheet => sheet.job = value)}
+    />
+    <nav aria-label="Sections">
+      <a href="#piles">"Piles"</a>
+      <a href="#weights">"Weights"</a>
+      <a href="#passing">"Passing"</a>
+      <a href="#limits">"Limits"</a>
+      <a href="#map">"Map"</a>
+    </nav>
+    <Toolbar/>
+  </header>
 }

@@ -1,5 +1,6 @@
 // The grid in which the customer's limits are typed.
 import fields
+import icons { Icon }
 import extra/data_table
 import extra/data_table/grid
 import ./band { Sieve }
@@ -55,6 +56,15 @@ pub view LimitsSection() {
     title="Customer's limits"
     hint="Type the least and the most that may pass each sieve, in percent. A blank is no limit. The blend is judged before it's rounded."
   >
+    view tools() {
+      <button
+        class="small"
+        disabled={not desk.sheet.sieves.any(it => it.has_limits())}
+        on.click={desk.change(sheet => sheet.clear_limits())}
+      >
+        <Icon name={icons.eraser}/>"Clear the limits"
+      </button>
+    }
     <LimitsGrid/>
   </Section>
 }

@@ -42,7 +42,7 @@ pub fn blank() -> Worksheet {
 // The first visit shows a finished job, in which one sample was spilled.
 pub fn example() -> Worksheet {
   var sheet = with_no_piles()
-  sheet.job = "Road base for Mill Lane"
+  sheet.job = "Example: road base"
   sheet.order = 250
   for (opening, low, high) in road_base { sheet.set_limits(opening, low, high) }
   for tested in ExamplePile.all { add_tested(edit sheet, tested) }

@@ -135,6 +135,10 @@ pub fn Worksheet.set_limits(edit self, opening: Opening, low: Percent?, high: Pe
   @sieves[row].high = high
 }
 
+pub fn Worksheet.clear_limits(edit self) {
+  @sieves = @sieves.map(it => Sieve { opening: it.opening })
+}
+
 // Nothing has been weighed on a new sieve, so every sample gets a blank there.
 pub fn Worksheet.add_sieve(edit self, opening: Opening) {
   if @sieves.size == max_sieves or @row_of(opening) is not none { return }

@@ -1,0 +1,87 @@
+import test_tabs { css, open_tab, role }
+import ./driving { answer, cell, enter, fill, select_cell }
+
+with test_tabs
+
+const example_answer = "Cheapest blend that fits 26% 34% 40% 12.87"
+
+test "a whole job, from a blank worksheet to a blend" {
+  tab = open_tab("/")
+  tab.click("New")
+  tab.click("Blank worksheet")
+  expect tab.is_visible("Pile 1 isn't used. 14 weights still to type.")
+  fill(tab, "Job or customer", "Farm track")
+  tab.click("Add a pile")
+
+  // These pass 10% and 90% of the 4.75 mm sieve.
+  for (name, price, caught) in [("Pile 1", 20, 900), ("Pile 2", 10, 100)] {
+    fill(tab, "Price of {name}", "{price}")
+    select_cell(tab, name, "Whole sample")
+    tab.paste(css(":focus"), "1000\n{"0\n".repeat(5)}{caught}\n{"0\n".repeat(6)}{1000 - caught}")
+  }
+
+  expect tab.is_visible("Type the customer's limits for at least one sieve.")
+  tab.click("Limits")
+  enter(tab, "Most", "4.75 mm", "42")
+  tab.reload()
+  expect answer(tab) == "Cheapest blend that fits 60% 40% 16.00"
+  expect tab.value("Job or customer") == "Farm track"
+}
+
+test "whatever was thrown away can be had back" {
+  tab = open_tab("/")
+  tab.click("Remove Stone")
+  tab.click("Clear the limits")
+  expect answer(tab) == "No blend yet"
+  tab.click("New")
+  tab.click("Blank worksheet")
+  for _ in 0..3 { tab.click("Undo") }
+  expect answer(tab) == example_answer and tab.is_disabled("Undo")
+  tab.click("Redo")
+  expect tab.count(css(".piles li")) == 4
+}
+
+test "the keys undo and redo in the grid" {
+  tab = open_tab("/")
+  enter(tab, "Stone", "25 mm", "5")
+  tab.press("ctrl+z")
+  expect cell(tab, "Stone", "25 mm") == "1230.0"
+  tab.press("ctrl+shift+z")
+  expect cell(tab, "Stone", "25 mm") == "5.0"
+}
+
+test "Undo can't erase another tab's work" {
+  (first, second) = (open_tab("/"), open_tab("/"))
+  first.click("Blend Stone")
+  expect first.is_enabled("Undo")
+  second.click("Remove Pit run")
+  expect first.is_disabled("Undo") and first.count(css(".piles li")) == 4
+}
+
+test "a saved worksheet that's damaged is reported" {
+  tab = open_tab("/")
+  tab.store(:local, "worksheet", `{"sieves":[],"piles":[]}`)
+  tab.reload()
+  expect tab.has_text(css(".alert"), "couldn't be read") and answer(tab) == example_answer
+}
+
+test "work goes on when the browser can't save it" {
+  tab = open_tab("/")
+  tab.set_storage_full(true)
+  enter(tab, "Stone", "25 mm", "5")
+  enter(tab, "Stone", "19 mm", "6")
+  expect cell(tab, "Stone", "25 mm") == "5.0" and cell(tab, "Stone", "19 mm") == "6.0"
+}
+
+test "a pile can be removed while one of its cells has a refused entry" {
+  tab = open_tab("/")
+  enter(tab, "Stone", "25 mm", "oops")
+  tab.click("Remove Stone")
+  enter(tab, "Pea gravel", "19 mm", "1")
+  expect cell(tab, "Pea gravel", "19 mm") == "1.0" and cell(tab, "Pea gravel", "25 mm") == "0.0"
+}
+
+test "random use doesn't break the page" {
+  set_time_limit(120s)
+  open_tab("/").run_random_steps(80)
+}
