@@ -1,5 +1,8 @@
 // The controls that act on the whole worksheet.
+import browser
 import icons { Icon }
+import json
+import uploads
 import widgets/menus { Menu, MenuItem }
 import widgets/toasts
 import ./desk
@@ -10,6 +13,22 @@ fn open(next: Worksheet, news: Str) {
   if next == desk.sheet { return toasts.show("That worksheet is already open.") }
   desk.change(sheet => sheet = next)
   toasts.show("{news} Undo brings back the one that you had.")
+}
+
+action open_file(file: File) {
+  queue if running
+
+  text = await Files.read_text(file)
+  if text is some(saved) and json.try_decode<Worksheet>(saved) is some(sheet) {
+    open(sheet, "The worksheet was opened.")
+  } else {
+    toasts.show("That file isn't a worksheet from this page, so nothing was changed.", kind: :error)
+  }
+}
+
+fn save_file() {
+  name = if desk.sheet.job.is_blank() { "Worksheet" } else { desk.sheet.job.trim() }
+  Files.download(File([json.encode(desk.sheet)], "{name}.json"))
 }
 
 pub view Toolbar() {
@@ -39,5 +58,16 @@ pub view Toolbar() {
       </MenuItem>
       <MenuItem on.click={open(starters.example(), "This is the example.")}>"The example"</MenuItem>
     </Menu>
+    <uploads.FileButton
+      class="ghost"
+      accept=".json"
+      multiple={false}
+      on.files={for file in value { open_file(file) }}
+    >
+      <Icon name={icons.folder_open}/>"Open"
+    </uploads.FileButton>
+    <button class="ghost" data-tip="Download this worksheet as a file" on.click={save_file()}>
+      <Icon name={icons.download}/>"Save"
+    </button>
   </div>
 }

@@ -1,0 +1,28 @@
+import test_tabs { BrowserTab, css, open_tab }
+import ./driving { answer, fill }
+
+with test_tabs
+
+fn choose_file(tab: BrowserTab, contents: [u8]) {
+  tab.add_file("job.json", "application/json", contents)
+  tab.type(css("input[type=file]"), "job.json")
+}
+
+test "a saved file opens in another browser" {
+  tab = open_tab("/")
+  fill(tab, "Job or customer", "Mill Lane")
+  for name in ["Pea gravel", "Sharp sand"] { tab.click("Blend {name}") }
+  tab.click("Save")
+  saved = tab.downloads()[0]
+  expect saved.name == "Mill Lane.json"
+
+  other = open_tab("/", browser: "phone")
+  choose_file(other, saved.body)
+  expect answer(other) == "Cheapest blend that fits 44% 39% 17% 13.23"
+}
+
+test "any other file changes nothing" {
+  tab = open_tab("/")
+  choose_file(tab, `{"name":"something else"}`)
+  expect tab.has_text(css(".toasts"), "isn't a worksheet") and tab.is_disabled("Undo")
+}
