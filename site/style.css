@@ -6,7 +6,7 @@
   --radius: 8px;
   --bar-height: 3.5rem;
   --gutter: 1.25rem;
-  --ground: light-dark(#f3efe8, #171513);
+  --ground: light-dark(#f3efe8, #100e0c);
   scroll-padding-top: calc(var(--bar-height) + var(--gutter));
 }
 
@@ -96,10 +96,17 @@ main {
 /* Tables */
 
 .figures { --row-background: var(--card) }
-.figures table { min-width: calc(var(--columns-width) * 0.76px) }
+
+/* These figures need less room than a data table allows for, and shouldn't stray far from their sieve. */
+.figures table {
+  min-width: calc(var(--columns-width) * 0.76px);
+  max-width: calc(var(--columns-width) * 1.25px);
+  font-size: 0.875rem;
+}
+
 .figures :is(td, th) { height: 1.75rem; padding: 0 0.5rem; overflow: hidden; text-overflow: ellipsis }
 .figures thead th { background: var(--card); color: var(--foreground); font-weight: 600 }
-.figures thead th[class*="pile-"] { box-shadow: inset 0 -3px var(--pile) }
+.figures td[class*="pile-"] { background-image: linear-gradient(color-mix(in srgb, var(--pile) 7%, transparent) 0 0) }
 .figures tr:has(.sum) { --row-background: var(--muted) }
 .figures .blank { color: var(--muted-foreground) }
 .figures .kept-out { color: var(--muted-foreground); font-style: italic }
@@ -120,6 +127,7 @@ main {
   border-radius: 0;
   outline: 2px solid var(--ring);
   outline-offset: -2px;
+  font-size: var(--font-size);
   text-align: end;
 }
 
@@ -128,3 +136,40 @@ main {
 /* The line under a grid says why an entry was refused, so it has to stay in view. */
 .figures + :not(:empty) { position: sticky; bottom: 0; z-index: 5; padding-block: 0.3rem; background: var(--card) }
 .figures:has([aria-invalid="true"]) + * { color: var(--destructive); font-weight: 600 }
+
+/* Smaller screens, and paper */
+
+.printed-job { display: none }
+
+@media (width < 76rem) {
+  .top-bar nav { display: none }
+}
+
+@media print, (width < 62rem) {
+  :root { --gutter: 0.75rem; scroll-padding-top: 0 }
+  .top-bar { position: static; flex-wrap: wrap; height: auto; padding-block: 0.6rem }
+  .top-bar .job { flex: 1 1 12rem }
+  main { grid-template-columns: minmax(0, 1fr) }
+  .answer { grid-area: auto; position: static; max-height: none; --chart-width: 42rem }
+  .entries { grid-area: auto }
+}
+
+@media (width < 34rem) {
+  .top-bar .tools { flex: 1 1 100%; justify-content: space-between }
+  .top-bar .tools button:not(.icon) { padding-inline: 0.5rem }
+  .top-bar .tools button:not(.icon) svg { display: none }
+  .part { padding-inline: 0.85rem }
+  #limits table { min-width: 0; table-layout: auto }
+  #limits :is(td, th) { width: auto; min-width: 0; max-width: none; padding-inline: 0.25rem }
+  #limits .number-editor { width: 0; min-width: 100%; padding-inline: 0.25rem }
+}
+
+@media print {
+  :root { --ground: white; print-color-adjust: exact }
+  .printed-job { display: block; margin: 0 0 0 auto; font-weight: 600 }
+  .job, .top-bar .tools, .hint, #map, button { display: none }
+  .part { break-inside: avoid }
+  .part input:not([type="checkbox"]) { border-color: transparent; box-shadow: none }
+  .figures table { min-width: 0; font-size: 0.75rem }
+  .figures :is(td, th) { height: 1.2rem; padding-inline: 0.25rem; outline: 0 }
+}

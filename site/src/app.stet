@@ -62,6 +62,7 @@ view TopBar() {
       value={desk.sheet.job}
       on.change={desk.change(sheet => sheet.job = value)}
     />
+    <p class="printed-job">{desk.sheet.job}</p>
     <nav aria-label="Sections">
       <a href="#piles">"Piles"</a>
       <a href="#weights">"Weights"</a>

@@ -85,3 +85,22 @@ test "random use doesn't break the page" {
   set_time_limit(120s)
   open_tab("/").run_random_steps(80)
 }
+
+test "the page fits a phone and a tablet, with as many piles as it takes" {
+  tab = open_tab("/")
+  for _ in 0..3 { tab.click("Add a pile") }
+  expect tab.is_disabled("Add a pile")
+  fill(tab, "Name of pile 1", "Crushed limestone from the north face, second bench")
+  for width in [360, 800, 1024] {
+    tab.resize(width, 800)
+    expect not tab.overflows_horizontally(css("html"))
+    expect not tab.overflows_horizontally(css(".answer"))
+  }
+}
+
+test "a printout has the job's name and no buttons" {
+  tab = open_tab("/")
+  expect tab.is_visible("Add a pile")
+  tab.set_printing(true)
+  expect tab.is_visible("Example: road base") and not tab.is_visible("Add a pile")
+}

@@ -14,6 +14,16 @@ pub view MapSection() {
     title="Every blend"
     hint="Each mark is a blend, with more of a pile the nearer it is to that pile's name. Drag on the map or move a slider to try one."
   >
+    // On a small screen, the verdict is too far away to be seen from here.
+    view tools() {
+      if blending.shown is some(blend) {
+        if blend.is_fit() {
+          <span class="badge success">"Fits, at {words.per_tonne(blend.cost)} a tonne"</span>
+        } else {
+          <span class="badge danger">"Doesn't fit"</span>
+        }
+      }
+    }
     if blending.mixer is some(mixer)
         and mixer.count > 1
         and blending.survey is some(survey)

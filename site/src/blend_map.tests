@@ -30,10 +30,12 @@ test "a drag tries blends until it's let go, and the search's own can be had bac
   tab.point_at(map, 230.0, 5.0)
   tab.pointer_down()
   expect answer(tab) == "Your own blend doesn't fit 0% 0% 100% 8.25"
+  expect tab.texts(css("#map .badge")) == ["Doesn't fit"]
   tab.point_at(map, 206.0, 267.6)
   tab.pointer_up()
   tab.point_at(map, 100.0, 350.0)
   expect answer(tab) == "Your own blend fits 40% 28% 32% 13.96"
+  expect tab.texts(css("#map .badge")) == ["Fits, at 13.96 a tonne"]
   tab.click("Back to the best blend")
   expect answer(tab) == "Cheapest blend that fits 26% 34% 40% 12.87"
 }

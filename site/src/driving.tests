@@ -1,7 +1,7 @@
 // Steps and questions that the page tests share.
 import test_tabs { BrowserTab, css }
 
-fn cell_target(column: Str, row: Str) -> Text { css("[data-cell='{column}, {row}']") }
+pub fn cell_target(column: Str, row: Str) -> Text { css("[data-cell='{column}, {row}']") }
 
 pub fn cell(tab: BrowserTab, column: Str, row: Str) -> Text {
   tab.texts(cell_target(column, row)).join("|")

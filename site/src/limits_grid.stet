@@ -6,7 +6,7 @@ import extra/data_table/grid
 import ./band { Sieve }
 import ./blending
 import ./desk
-import ./number_editor { NumberEditor }
+import ./number_grid { NumberGrid }
 import ./recipe { Recipe }
 import ./section { Section }
 import ./units { Percent, Tenths }
@@ -54,7 +54,7 @@ pub view LimitsSection() {
   <Section
     id="limits"
     title="Customer's limits"
-    hint="Type the least and the most that may pass each sieve, in percent. A blank is no limit. The blend is judged before it's rounded."
+    hint="Type the least and the most that may pass each sieve, to 0.1%. A blank is no limit. The blend is judged before it's rounded."
   >
     view tools() {
       <button
@@ -84,13 +84,12 @@ view LimitsGrid() {
     on.edit: save(value),
   )
 
-  <grid.Grid table={@table} cursor={@cursor} label="Limits in percent" class="pin-first figures">
-    view editor(editing) { <NumberEditor cursor={@cursor} editing={editing}/> }
+  <NumberGrid table={@table} cursor={@cursor} label="Limits in percent">
     view cell(row, field) {
       match field {
         "sieve.low" => <Limit row={row} column="Least" limit={row.sieve.low}/>
         "sieve.high" => <Limit row={row} column="Most" limit={row.sieve.high}/>
-        "blend" => <b data-cell="Blend, {row.label}">
+        "blend" => <b data-cell="Blend, {row.label}" class.wrong={row.is_missed}>
           if row.blend is some(percent) { "{percent}" } else { "–" }
         </b>
         "result" => <span
@@ -102,7 +101,7 @@ view LimitsGrid() {
         else => "{row.label}"
       }
     }
-  </grid.Grid>
+  </NumberGrid>
 }
 
 view Limit(row: Line, column: Str, limit: Percent?) {

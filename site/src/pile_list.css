@@ -17,5 +17,6 @@ li {
 
 @container (width < 30rem) {
   li { grid-template-columns: auto auto minmax(0, 1fr) auto auto }
+  .inline-field span { font-size: 0.75rem }
   .status { grid-area: 2 / 3 / auto / -1; padding-inline-start: 0.45rem }
 }

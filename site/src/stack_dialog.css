@@ -9,3 +9,7 @@ li {
   border: 1px solid var(--border);
   border-radius: var(--radius);
 }
+
+form { display: flex; flex-direction: row; align-items: center; gap: 0.5rem }
+form label { flex: none }
+form button { align-self: center }

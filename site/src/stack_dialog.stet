@@ -64,7 +64,7 @@ view NewSieve() {
     }
   }
 
-  <form class="row" on.submit={add()}>
+  <form on.submit={add()}>
     <label class="inline-field">
       "New sieve, in mm"
       <input inputmode="decimal" required autofocus value={edit @typed} on.input={@refusal = ""}/>

@@ -69,5 +69,6 @@ pub view Toolbar() {
     <button class="ghost" data-tip="Download this worksheet as a file" on.click={save_file()}>
       <Icon name={icons.download}/>"Save"
     </button>
+    <button class="ghost" on.click={Window.print()}><Icon name={icons.printer}/>"Print"</button>
   </div>
 }

@@ -3,7 +3,7 @@ import fields
 import extra/data_table
 import extra/data_table/grid
 import ./desk
-import ./number_editor { NumberEditor }
+import ./number_grid { NumberGrid }
 import ./per_pile { PerPile }
 import ./pile { Pile }
 import ./section { Section }
@@ -52,7 +52,7 @@ pub view WeightsSection() {
   <Section
     id="weights"
     title="Weights, in grams"
-    hint="Type each sample's weight before shaking, and then what each sieve caught, with 0 for an empty one. You can paste from a spreadsheet."
+    hint="Type each sample's weight before shaking, and then what each sieve caught, to 0.1 g. An empty sieve gets a 0. You can paste from a spreadsheet."
   >
     view tools() {
       <label class="inline-field">
@@ -80,13 +80,7 @@ view WeightsGrid() {
     on.edit: save(value),
   )
 
-  <grid.Grid
-    table={@table}
-    cursor={@cursor}
-    label="Weights in grams"
-    class="pin-first figures weights"
-  >
-    view editor(editing) { <NumberEditor cursor={@cursor} editing={editing}/> }
+  <NumberGrid table={@table} cursor={@cursor} label="Weights in grams">
     view cell(row, field) {
       if per_pile.owner(desk.sheet.piles, field) is some(owner) {
         <WeightCell row={row} owner={owner}/>
@@ -94,7 +88,7 @@ view WeightsGrid() {
         {row.label}
       }
     }
-  </grid.Grid>
+  </NumberGrid>
 }
 
 view WeightCell(row: Line, owner: Pile) {

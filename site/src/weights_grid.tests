@@ -1,5 +1,5 @@
-import test_tabs { css, open_tab }
-import ./driving { cell, enter, fill, key_in, select_cell }
+import test_tabs { css, open_blank_tab, open_tab, wait }
+import ./driving { cell, cell_target, enter, fill, key_in, select_cell }
 
 with test_tabs
 
@@ -7,9 +7,9 @@ test "each column is added up, and a loss over the allowance is marked" {
   tab = open_tab("/")
   expect cell(tab, "Stone", "Recovered") == "7988.0"
   expect cell(tab, "Stone", "Lost") == "12.0" and cell(tab, "Stone", "May lose") == "24.0"
-  expect tab.texts(css(".weights .wrong")) == ["62.0"]
+  expect tab.texts(css("#weights .wrong")) == ["62.0"]
   fill(tab, "Allowed loss, in percent", "0.14")
-  expect tab.texts(css(".weights .wrong")) == ["12.0", "1.5", "62.0"]
+  expect tab.texts(css("#weights .wrong")) == ["12.0", "1.5", "62.0"]
 }
 
 test "Enter goes down the stack, and the weights outlast a reload" {
@@ -20,7 +20,7 @@ test "Enter goes down the stack, and the weights outlast a reload" {
   tab.reload()
   expect cell(tab, "Pit run", "0.075 mm") == "120.5" and cell(tab, "Pit run", "Pan") == "200.0"
   expect cell(tab, "Pit run", "Lost") == "4.5"
-  expect tab.count(css(".weights .wrong")) == 0
+  expect tab.count(css("#weights .wrong")) == 0
 }
 
 test "what isn't a weight is refused, and Escape brings back the old one" {
@@ -69,4 +69,16 @@ test "a weight is kept by leaving its cell, but not after Escape" {
   tab.press("8")
   tab.press("escape")
   expect cell(tab, "Stone", "25 mm") == "7.0" and cell(tab, "Stone", "19 mm") == "2410.0"
+}
+
+test "one tap opens a cell, and keeps what was typed in the last" {
+  tab = open_blank_tab()
+  tab.add_touch_screen()
+  tab.visit("/")
+  tab.tap(cell_target("Stone", "25 mm"))
+  wait(100ms)
+  tab.press("7")
+  tab.tap(cell_target("Stone", "19 mm"))
+  expect cell(tab, "Stone", "25 mm") == "7.0"
+  expect tab.value(css("td input")) == "2410.0" and tab.is_focused(css("td input"))
 }

@@ -1,0 +1,56 @@
+// A data grid for typing numbers into, with a finger as well as with the keys.
+import browser
+import fields
+import extra/data_table
+import extra/data_table/grid
+
+pub view NumberGrid<T: fields.Fields + Owned + Copy>(
+  table: data_table.table<T>,
+  cursor: grid.cursor<T>,
+  label: Str,
+  cell: view(T, Text),
+) {
+  // A phone has no keys to begin an edit with. The old number is selected, so typing replaces it.
+  action edit_tapped_cell() {
+    restart if running
+
+    // A tap's mousedown comes after its pointerup, so the grid thinks that a drag has begun. The
+    // next tap would extend that, and throw away what had been typed.
+    cursor.end_drag()
+    if cursor.editing is not none or not cursor.begin() { return }
+
+    // By the next frame, the grid has drawn the field and finished placing its caret.
+    _ = await Window.next_frame()
+    field = document.get_element_by_id(cursor.editor_id)?.as<HTMLInputElement>() else return
+    field.select()
+  }
+
+  <grid.Grid
+    table={table}
+    cursor={cursor}
+    label={label}
+    cell={cell}
+    class="pin-first figures"
+    on.click={if event.touch or event.pen { edit_tapped_cell() }}
+  >
+    view editor(editing) { <NumberEditor cursor={cursor} editing={editing}/> }
+  </grid.Grid>
+}
+
+// The field in a grid's cell. Unlike the grid's own, it brings up a phone's number pad.
+view NumberEditor<T: fields.Fields + Owned + Copy>(
+  cursor: grid.cursor<T>,
+  editing: grid.Editing<T>,
+) {
+  <input
+    id={cursor.editor_id}
+    class="number-editor"
+    inputmode="decimal"
+    autocomplete="off"
+    aria-label={editing.column.label}
+    aria-invalid={editing.problem is not none}
+    value={editing.text}
+    on.input={cursor.set_text(value)}
+    on.blur={_ = cursor.keep()}
+  />
+}
