@@ -30,6 +30,8 @@ pub spec fn fits(curve: Grading, sieves: [Sieve]) -> Bool {
 
 pub fn Sieve.judge(self, parts: i128, whole: i128) -> Standing {
   claim (result == :within) == meets(self, parts, whole)
+  claim if result is :under(distance) { parts * 1000 + distance == @lowest().units * whole }
+  claim if result is :over(distance) { parts * 1000 - distance == @highest().units * whole }
 
   if @low is some(low) and parts * 1000 < whole * low.units {
     return :under(whole * low.units - parts * 1000)

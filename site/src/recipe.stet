@@ -18,6 +18,12 @@ pub type Recipe {
 pub fn Recipe.new(mixer: Mixer, sieves: [Sieve], split: Shares) -> Recipe {
   require split.suits(mixer.count) and mixer.sieve_count() == sieves.size
   claim result.curve == mixer.grading(split) and result.cost == mixer.cost(split)
+  claim result.portions.size == mixer.count
+  claim every i, portion in result.portions {
+    portion.pile_id == mixer.ingredients()[i].pile_id
+      and portion.share == [split.first, split.second, split.third][i]
+  }
+
   claim result.is_fit() == fits(result.curve, sieves)
   claim result.standings.size == sieves.size and every i, sieve in sieves {
     (result.standings[i] == :within) == meets(sieve, result.curve.passing[i], result.curve.whole)
