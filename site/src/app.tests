@@ -1,5 +1,8 @@
+import json
 import test_tabs { css, open_tab, role }
-import ./driving { answer, cell, enter, fill, select_cell }
+import ./starters
+import ./units { Thousandths }
+import ./driving { answer, cell, cell_target, key_in, enter, fill, select_cell }
 
 with test_tabs
 
@@ -103,4 +106,22 @@ test "a printout has the job's name and no buttons" {
   expect tab.is_visible("Add a pile")
   tab.set_printing(true)
   expect tab.is_visible("Example: road base") and not tab.is_visible("Add a pile")
+}
+
+test "the tallest stack shows every sieve, and typing stays in view" {
+  var sheet = starters.example()
+  for size in 40..58 { sheet.add_sieve(Thousandths(size)) }
+  tab = open_tab("/")
+  tab.store(:local, "worksheet", json.encode(sheet))
+  expect tab.count(css("[data-cell^='Stone passing']")) == 30
+
+  select_cell(tab, "Stone", "Whole sample")
+  for _ in 0..29 { tab.press("down") }
+  key_in(tab, "11")
+  expect cell(tab, "Stone", "0.15 mm") == "11.0"
+  expect 56.0 < tab.bounding_box(cell_target("Stone", "0.075 mm")).y < 790.0
+
+  tab.click("Change sieves")
+  fill(tab, "New sieve, in mm", "63")
+  expect tab.is_visible("The stack is full, at 30 sieves.")
 }

@@ -25,16 +25,11 @@ pub view NumberGrid<T: fields.Fields + Owned + Copy>(
     field.select()
   }
 
-  <grid.Grid
-    table={table}
-    cursor={cursor}
-    label={label}
-    cell={cell}
-    class="pin-first figures"
-    on.click={if event.touch or event.pen { edit_tapped_cell() }}
-  >
-    view editor(editing) { <NumberEditor cursor={cursor} editing={editing}/> }
-  </grid.Grid>
+  <div role="presentation" on.click={if event.touch or event.pen { edit_tapped_cell() }}>
+    <grid.Grid table={table} cursor={cursor} label={label} cell={cell} class="pin-first figures">
+      view editor(editing) { <NumberEditor cursor={cursor} editing={editing}/> }
+    </grid.Grid>
+  </div>
 }
 
 // The field in a grid's cell. Unlike the grid's own, it brings up a phone's number pad.

@@ -43,3 +43,13 @@ test "a price that isn't one is never saved" {
   tab.reload()
   expect tab.value("Price of Stone") == "18.50" and tab.value("Price of Pit run") == "6.50"
 }
+
+test "with no piles, the page says what to do" {
+  tab = open_tab("/")
+  for name in ["Stone", "Pea gravel", "Rock dust", "Sharp sand", "Pit run"] {
+    tab.click("Remove {name}")
+  }
+
+  expect tab.is_visible("There are no stockpiles yet. Add one for each sample.")
+  expect tab.is_visible("No blend yet")
+}
