@@ -1,5 +1,5 @@
 import test_tabs { BrowserTab, css, open_tab }
-import ./driving { answer, fill }
+import ./driving { answer, enter, fill }
 
 with test_tabs
 
@@ -45,6 +45,11 @@ test "a slider takes from the other piles in proportion, until the worksheet cha
   for share in 27..=40 { tab.type("Share of Stone", "{share}") }
   expect answer(tab) == "Your own blend fits 40% 28% 32% 13.96"
   fill(tab, "Price of Stone", "19.5")
+  expect answer(tab) == "Cheapest blend that fits 26% 34% 40% 13.13"
+
+  tab.type("Share of Stone", "40")
+  tab.click("Limits")
+  enter(tab, "Least", "37.5 mm", "90")
   expect answer(tab) == "Cheapest blend that fits 26% 34% 40% 13.13"
 }
 

@@ -19,11 +19,22 @@ test "the curves and the band are drawn from the worksheet" {
   expect tab.count(css("polyline.pile-5.line-kept_out")) == 1
 }
 
+test "the axes are labeled where their figures are drawn" {
+  tab = open_tab("/")
+  expect tab.texts(css(".size")).join(" ")
+    == "37.5 25 19 12.5 9.5 4.75 2.36 1.18 0.6 0.3 0.15 0.075"
+  expect tab.attribute(css(".size", text: "0.075"), "x") == "50"
+  expect tab.attribute(css(".chart text", text: "80"), "y") == "89"
+}
+
 test "a sieve that the blend misses is marked" {
   tab = open_tab("/")
   expect tab.count(css("circle.missed")) == 0
   tab.click("Blend Pea gravel")
   expect tab.attribute(css("circle.missed"), "cx") == "50"
+
+  // The closest blend passes 8.827% there.
+  expect tab.count(css("circle.missed[cy^='298.5']")) == 1
 }
 
 test "pointing at a sieve gives each curve's figure there" {

@@ -10,6 +10,10 @@ test "the example's cheapest blend, and what an order of it takes" {
   expect tab.texts(css(".portion .title")) == ["Stone", "Pea gravel", "Rock dust"]
   expect tab.is_visible("Blends that fit: 329 of 5,151") and tab.is_visible("costs 3,217.50")
 
+  bar = tab.bounding_box(css(".share-bar")).width
+  widths = tab.bounding_boxes(css(".share-bar span")).map(it => (100.0 * it.width / bar).round())
+  expect widths == [26.0, 34.0, 40.0]
+
   fill(tab, "Order, in tonnes", "12.5")
   expect tab.texts(css(".portion .muted")) == ["3.25 t", "4.25 t", "5 t"]
   expect tab.is_visible("costs 160.88")
@@ -28,6 +32,8 @@ test "when nothing fits, the closest blend's failing sieves are named" {
   tab.click("Blend Pea gravel")
   expect answer(tab) == "Nothing fits. This comes closest 55% 45% 13.89"
   expect tab.texts(css(".misses li")) == ["0.075 mm: 0.83 over 8%"]
+  tab.click("Limits")
+  expect tab.texts(css("#limits .wrong")) == ["8.8", "0.83 over 8%"]
 }
 
 test "a spilled sample is kept out, though it's ticked and cheap, until it's weighed again" {
