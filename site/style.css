@@ -27,12 +27,27 @@ body { background: var(--ground); font-variant-numeric: tabular-nums }
   border-bottom: 1px solid var(--border);
 }
 
-.top-bar h1 { flex: none; display: flex; align-items: center; gap: 0.5rem; margin: 0; font-size: 1.05rem }
+.top-bar h1 {
+  flex: none;
+  display: flex;
+  align-items: center;
+  gap: 0.5rem;
+  margin: 0;
+  font-size: 1.05rem;
+}
+
 .top-bar h1 svg { flex: none; color: var(--primary-text) }
 .top-bar .job { flex: 0 1 18rem; min-width: 0; text-overflow: ellipsis }
 .top-bar .tools { flex: none; gap: 0 }
 .top-bar nav { display: flex }
-.top-bar nav a { padding: 0.35rem 0.6rem; border-radius: var(--radius); color: var(--muted-foreground); text-decoration: none }
+
+.top-bar nav a {
+  padding: 0.35rem 0.6rem;
+  border-radius: var(--radius);
+  color: var(--muted-foreground);
+  text-decoration: none;
+}
+
 .top-bar nav a:hover { background: var(--secondary); color: var(--foreground) }
 
 main {
@@ -55,7 +70,12 @@ main {
   --chart-width: max(28rem, (100dvh - 23.5rem) * 1.62);
 }
 
-.entries { grid-area: 1 / 1; display: grid; grid-template-columns: minmax(0, 1fr); gap: var(--gutter) }
+.entries {
+  grid-area: 1 / 1;
+  display: grid;
+  grid-template-columns: minmax(0, 1fr);
+  gap: var(--gutter);
+}
 
 .part {
   padding: 1rem 1.25rem;
@@ -64,14 +84,42 @@ main {
   border-radius: 12px;
 }
 
-.part > header { display: flex; flex-wrap: wrap; align-items: center; gap: 0.25rem 1rem; margin-bottom: 0.6rem }
+.part > header {
+  display: flex;
+  flex-wrap: wrap;
+  align-items: center;
+  gap: 0.25rem 1rem;
+  margin-bottom: 0.6rem;
+}
+
 .part h2 { margin: 0; font-size: 1.05rem }
-.tools { display: flex; flex-wrap: wrap; align-items: center; gap: 0.4rem; margin-inline-start: auto }
+
+.tools {
+  display: flex;
+  flex-wrap: wrap;
+  align-items: center;
+  gap: 0.4rem;
+  margin-inline-start: auto;
+}
+
 .hint { flex-basis: 100%; margin: 0; color: var(--muted-foreground); font-size: 0.82rem }
 
 /* A short number field, in a line with its label and its unit. */
-.inline-field { display: flex; align-items: center; gap: 0.4rem; font-weight: 400; white-space: nowrap }
-.inline-field input { width: 4.75rem; min-height: 0; height: 1.9rem; padding-inline: 0.5rem; text-align: end }
+.inline-field {
+  display: flex;
+  align-items: center;
+  gap: 0.4rem;
+  font-weight: 400;
+  white-space: nowrap;
+}
+
+.inline-field input {
+  width: 4.75rem;
+  min-height: 0;
+  height: 1.9rem;
+  padding-inline: 0.5rem;
+  text-align: end;
+}
 
 /* Each pile has its own color wherever it appears. Green and red are kept for verdicts. */
 
@@ -104,9 +152,19 @@ main {
   font-size: 0.875rem;
 }
 
-.figures :is(td, th) { height: 1.75rem; padding: 0 0.5rem; overflow: hidden; text-overflow: ellipsis }
+.figures :is(td, th) {
+  height: 1.75rem;
+  padding: 0 0.5rem;
+  overflow: hidden;
+  text-overflow: ellipsis;
+}
+
 .figures thead th { background: var(--card); color: var(--foreground); font-weight: 600 }
-.figures td[class*="pile-"] { background-image: linear-gradient(color-mix(in srgb, var(--pile) 7%, transparent) 0 0) }
+
+.figures td[class*="pile-"] {
+  background-image: linear-gradient(color-mix(in srgb, var(--pile) 7%, transparent) 0 0);
+}
+
 .figures tr:has(.sum) { --row-background: var(--muted) }
 .figures .blank { color: var(--muted-foreground) }
 .figures .kept-out { color: var(--muted-foreground); font-style: italic }
@@ -134,7 +192,14 @@ main {
 .number-editor[aria-invalid="true"] { outline-color: var(--destructive) }
 
 /* The line under a grid says why an entry was refused, so it has to stay in view. */
-.figures + :not(:empty) { position: sticky; bottom: 0; z-index: 5; padding-block: 0.3rem; background: var(--card) }
+.figures + :not(:empty) {
+  position: sticky;
+  bottom: 0;
+  z-index: 5;
+  padding-block: 0.3rem;
+  background: var(--card);
+}
+
 .figures:has([aria-invalid="true"]) + * { color: var(--destructive); font-weight: 600 }
 
 /* Smaller screens, and paper */

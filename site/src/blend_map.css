@@ -1,4 +1,12 @@
-svg { display: block; width: min(100%, 32rem); margin-inline: auto; cursor: crosshair; touch-action: none; user-select: none }
+svg {
+  display: block;
+  width: min(100%, 32rem);
+  margin-inline: auto;
+  cursor: crosshair;
+  touch-action: none;
+  user-select: none;
+}
+
 text { fill: var(--pile); font-size: 14px; font-weight: 600 }
 
 .fitting { --from: light-dark(#046a38, #7af0a8); --to: light-dark(#86d79b, #23864e) }
@@ -9,16 +17,44 @@ text { fill: var(--pile); font-size: 14px; font-weight: 600 }
 .shade-3 { --part: 75% }
 .shade-4 { --part: 100% }
 
-path { stroke: color-mix(in oklab, var(--from), var(--to) var(--part)); stroke-width: 2.8; stroke-linecap: round }
+path {
+  stroke: color-mix(in oklab, var(--from), var(--to) var(--part));
+  stroke-width: 2.8;
+  stroke-linecap: round;
+}
+
 path.fitting { stroke-width: 3.8 }
 .best { fill: var(--foreground); stroke: var(--card); stroke-width: 1.5 }
 .shown { fill: none; stroke: var(--foreground); stroke-width: 2 }
 
-.key { display: flex; flex-wrap: wrap; justify-content: center; gap: 0.2rem 1.5rem; margin: 0 0 0.8rem; padding: 0; list-style: none }
-.key li { margin: 0; color: var(--muted-foreground); font-size: 0.82rem }
-.key i { display: inline-block; width: 2.75rem; height: 0.6rem; border-radius: 1rem; background: linear-gradient(to right, var(--from), var(--to)) }
+.key {
+  display: flex;
+  flex-wrap: wrap;
+  justify-content: center;
+  gap: 0.2rem 1.5rem;
+  margin: 0 0 0.8rem;
+  padding: 0;
+  list-style: none;
+}
 
-.slider { display: grid; grid-template-columns: auto 6.5rem 1fr 2.75rem; align-items: center; gap: 0.5rem; min-height: 1.9rem }
+.key li { margin: 0; color: var(--muted-foreground); font-size: 0.82rem }
+
+.key i {
+  display: inline-block;
+  width: 2.75rem;
+  height: 0.6rem;
+  border-radius: 1rem;
+  background: linear-gradient(to right, var(--from), var(--to));
+}
+
+.slider {
+  display: grid;
+  grid-template-columns: auto 6.5rem 1fr 2.75rem;
+  align-items: center;
+  gap: 0.5rem;
+  min-height: 1.9rem;
+}
+
 .slider .title { overflow: hidden; text-overflow: ellipsis; white-space: nowrap }
 .slider input { width: 100%; --primary: var(--pile); --ring: var(--pile) }
 .slider b { text-align: end }

@@ -1,4 +1,10 @@
-figure { display: flex; flex-direction: column; margin: 0.8rem 0 0; padding-top: 0.8rem; border-top: 1px solid var(--border) }
+figure {
+  display: flex;
+  flex-direction: column;
+  margin: 0.8rem 0 0;
+  padding-top: 0.8rem;
+  border-top: 1px solid var(--border);
+}
 
 /* The width is limited by the window's height, so that the verdict and the chart show together. */
 svg { width: min(100%, var(--chart-width, 100%)); margin-inline: auto; overflow: visible }
@@ -16,10 +22,26 @@ polyline { fill: none; stroke: var(--pile); stroke-width: 1.75; stroke-linejoin:
 circle { fill: var(--card); stroke: var(--foreground); stroke-width: 2 }
 circle.missed { fill: var(--destructive); stroke: var(--card) }
 
-figcaption { display: flex; flex-wrap: wrap; justify-content: center; gap: 0 0.7rem; margin: 0.3rem 0 0; font-size: 0.78rem }
+figcaption {
+  display: flex;
+  flex-wrap: wrap;
+  justify-content: center;
+  gap: 0 0.7rem;
+  margin: 0.3rem 0 0;
+  font-size: 0.78rem;
+}
+
 .entry { position: relative; padding-bottom: 1.1rem }
 .entry b { position: absolute; inset: auto 0 0 auto; color: var(--foreground); white-space: nowrap }
-i { display: inline-block; width: 0.9rem; margin-inline-end: 0.3rem; border-top: 2px solid var(--pile); vertical-align: middle }
+
+i {
+  display: inline-block;
+  width: 0.9rem;
+  margin-inline-end: 0.3rem;
+  border-top: 2px solid var(--pile);
+  vertical-align: middle;
+}
+
 .band-key { height: 0.7rem; border: 1px solid var(--success-mark); background: var(--success-soft) }
 
 @media screen and (width < 34rem) {

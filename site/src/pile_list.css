@@ -10,8 +10,20 @@ li {
   border-top: 1px solid var(--border);
 }
 
-.name { height: 1.9rem; min-height: 0; padding-inline: 0.4rem; font-weight: 600; text-overflow: ellipsis }
-.name:not(:hover, :focus, :placeholder-shown) { border-color: transparent; background: none; box-shadow: none }
+.name {
+  height: 1.9rem;
+  min-height: 0;
+  padding-inline: 0.4rem;
+  font-weight: 600;
+  text-overflow: ellipsis;
+}
+
+.name:not(:hover, :focus, :placeholder-shown) {
+  border-color: transparent;
+  background: none;
+  box-shadow: none;
+}
+
 .status { font-size: 0.82rem; white-space: normal }
 .status.danger { color: var(--destructive) }
 

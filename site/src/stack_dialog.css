@@ -1,4 +1,11 @@
-ul { display: grid; grid-template-columns: repeat(auto-fill, minmax(7.25rem, 1fr)); gap: 0.4rem; margin: 0; padding: 0; outline: 0 }
+ul {
+  display: grid;
+  grid-template-columns: repeat(auto-fill, minmax(7.25rem, 1fr));
+  gap: 0.4rem;
+  margin: 0;
+  padding: 0;
+  outline: 0;
+}
 
 li {
   display: flex;

@@ -1,7 +1,14 @@
 .verdict { display: grid; grid-template-columns: minmax(0, 1fr); gap: 0.7rem }
 p { margin: 0 }
 
-header { display: flex; flex-wrap: wrap; align-items: center; gap: 0.3rem 0.75rem; --tone: var(--destructive) }
+header {
+  display: flex;
+  flex-wrap: wrap;
+  align-items: center;
+  gap: 0.3rem 0.75rem;
+  --tone: var(--destructive);
+}
+
 header.fits { --tone: var(--success) }
 hgroup { flex: 1 1 14rem; gap: 0; margin: 0 }
 hgroup h2 { font-size: 1.2rem }
@@ -35,11 +42,26 @@ hgroup p { color: var(--muted-foreground) }
 
 .amounts { display: flex; flex-wrap: wrap; align-items: end; gap: 0.5rem 1.5rem }
 .portion { min-width: 0 }
-.portion .title { display: flex; align-items: center; gap: 0.4rem; font-weight: 500; overflow-wrap: anywhere }
+
+.portion .title {
+  display: flex;
+  align-items: center;
+  gap: 0.4rem;
+  font-weight: 500;
+  overflow-wrap: anywhere;
+}
+
 .portion strong { font-size: 1.45rem }
 .order { margin-inline-start: auto; text-align: end }
 
 .misses { display: flex; flex-wrap: wrap; gap: 0.35rem; margin: 0; padding: 0; list-style: none }
 .misses li, .left-out { margin: 0; padding: 0.2rem 0.6rem; border-radius: 6px; font-size: 0.85rem }
 .misses li { background: var(--destructive-soft); color: var(--destructive) }
-.left-out { display: flex; align-items: center; gap: 0.4rem; background: var(--warning-soft); color: var(--warning) }
+
+.left-out {
+  display: flex;
+  align-items: center;
+  gap: 0.4rem;
+  background: var(--warning-soft);
+  color: var(--warning);
+}
