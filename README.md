@@ -56,6 +56,10 @@ and Undo. The search is also compared with a model that weighs out each batch an
   limit, since it means that a weight is wrong. Exactly the allowance passes.
 - A blank weight isn't a zero. A pile with a blank, or with no price, is kept out, and the page
   says why.
+- When a sieve is taken out, each weight on it is added to the one below, or to the pan. If any
+  would fall onto a blank, or make more than 1,000,000 g, the sieve stays, and the page says why.
+  A 0 or a blank just goes with its sieve, and leaves the one below as it was. If that blank did
+  hold something, it then counts as lost.
 - A figure that's exactly on a limit is within it. Only sieves that have limits are judged, so the
   shading between them on the chart is just a guide. There's no search while a least is above its
   most.

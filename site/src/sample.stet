@@ -11,17 +11,32 @@ pub data Weighed { start: Grams, caught: List<Grams>, pan: Grams }
 
 pub type Balance = sound | lost_too_much | gained_too_much
 
+// Why what a sieve caught can't be added to the weight below it.
+pub type Snag = blank_below | too_heavy
+
 pub fn Sample.blanks(self) -> Int {
   @caught.count(weight => weight is none) + [@start, @pan].count(weight => weight is none)
 }
 
+// A blank isn't a zero, so nothing can be added to one. A sieve that's blank or empty has nothing to
+// add.
+pub fn Sample.snag(self, row: Size) -> Snag? {
+  require row < @caught.size
+
+  fallen = try @caught[row]
+  if fallen == 0 { return none }
+  below = if row + 1 < @caught.size { @caught[row + 1] } else { @pan }
+  weight = below else return :blank_below
+  if Grams.of(weight + fallen) is none { :too_heavy } else { none }
+}
+
 // What a sieve caught would have fallen to the one below it, so its weight is moved there.
 pub fn Sample.remove_sieve(edit self, row: Size) {
-  require row < @caught.size
+  require row < @caught.size and @snag(row) is none
 
   fallen = @caught.remove(row) else return
   edit below = if row < @caught.size { @caught[row] } else { @pan }
-  if below is some(weight) { below = Grams.of(weight + fallen) }
+  if below is some(weight) { below = weight + fallen }
 }
 
 pub fn Sample.weighed(self) -> Weighed? {

@@ -4,7 +4,7 @@ import widgets/dialog
 import ./desk
 import ./units { Opening }
 import ./words
-import ./worksheet { max_sieves }
+import ./worksheet { Stuck, max_sieves }
 
 pub view StackButton() {
   var is_open = false
@@ -28,7 +28,24 @@ pub view StackButton() {
   }
 }
 
+fn explain(stuck: Stuck) -> Text {
+  (size, title) = (words.sieve_size(stuck.opening), desk.sheet.title_of(stuck.pile_id))
+  reason = match stuck.snag {
+    :blank_below => "would fall onto a blank. Type the weight below it first, or clear this one."
+    :too_heavy => "would make the one below more than 1,000,000 g."
+  }
+
+  "The {size} sieve wasn't taken out, since its weight for {title} {reason}"
+}
+
 view Sieves() {
+  var refusal: Stuck? = none
+
+  fn take_out(opening: Opening) {
+    @refusal = none
+    desk.change(sheet => sheet.remove_sieve(opening) catch stuck { @refusal = stuck })
+  }
+
   <ul class="sieves" tabindex="-1">
     for sieve in desk.sheet.sieves key sieve.opening.units {
       size = words.sieve_size(sieve.opening)
@@ -38,13 +55,14 @@ view Sieves() {
           class="ghost icon small"
           aria-label="Take out {size}"
           disabled={desk.sheet.sieves.size == 1}
-          on.click={desk.change(sheet => sheet.remove_sieve(sieve.opening))}
+          on.click={take_out(sieve.opening)}
         >
           <Icon name={icons.x}/>
         </button>
       </li>
     }
   </ul>
+  if @refusal is some(stuck) { <p class="wrong" role="alert">{explain(stuck)}</p> }
 }
 
 view NewSieve() {

@@ -12,6 +12,26 @@ test "what a sieve caught falls to the one below when it's taken out" {
   expect answer(tab) == "Cheapest blend that fits 26% 34% 40% 12.87"
 }
 
+test "a sieve stays, and the page says why, while its weight would fall onto a blank" {
+  tab = open_tab("/")
+  tab.click("Change sieves")
+  fill(tab, "New sieve, in mm", "20")
+  tab.click("Take out 25 mm")
+  expect tab.texts(css(".stack [role=alert]")) == [
+    "The 25 mm sieve wasn't taken out, since its weight for Stone would fall onto a blank. "
+      + "Type the weight below it first, or clear this one.",
+  ]
+  expect cell(tab, "Stone", "25 mm") == "1230.0" and cell(tab, "Stone", "20 mm") == "…"
+
+  for size in ["20 mm", "25 mm"] { tab.click("Take out {size}") }
+  expect tab.count(css(".stack [role=alert]")) == 0 and cell(tab, "Stone", "19 mm") == "3640.0"
+
+  // The refusal left no step to undo.
+  tab.click("Done")
+  for _ in 0..3 { tab.click("Undo") }
+  expect tab.is_disabled("Undo")
+}
+
 test "a new sieve goes in once, in its place, and waits for its weights" {
   tab = open_tab("/")
   tab.click("Change sieves")

@@ -3,7 +3,7 @@ import json { Json }
 import ./band { Sieve }
 import ./blend { Mixer }
 import ./pile { Ingredient, Pile, passed_its_test }
-import ./sample { Sample }
+import ./sample { Sample, Snag }
 import ./shares { most_piles }
 import ./units { Allowance, Grams, Opening, Percent, Price, Tonnes }
 
@@ -36,6 +36,9 @@ pub Worksheet is Json
 
 // Where in a sample a weight goes.
 pub type Place = start | sieve(Opening) | pan
+
+// A sieve has to stay in the stack, since what it caught of this pile has nowhere to go.
+pub data Stuck { opening: Opening, pile_id: Int, snag: Snag }
 
 pub fn Worksheet.new(opening: Opening) -> Worksheet {
   Worksheet { sieves: [Sieve { opening }], piles: [] }
@@ -150,6 +153,10 @@ pub fn Worksheet.add_sieve(edit self, opening: Opening) {
 pub fn Worksheet.remove_sieve(edit self, opening: Opening) {
   row = @row_of(opening) else return
   if @sieves.size == 1 { return }
+  for it in @piles {
+    if it.sample.snag(row) is some(snag) { fail Stuck { opening, pile_id: it.id, snag } }
+  }
+
   _ = @sieves.remove(row)
   for edit it in @piles { it.sample.remove_sieve(row) }
 }

@@ -47,6 +47,38 @@ test "removing a sieve changes nothing that passes the others" {
   }
 }
 
+// Takes a sieve out from over another sieve, or the pan, and gives the weight that's there.
+fn after_fall(fallen: Grams?, below: Grams?, place: Place) -> Grams? {
+  var sheet = Worksheet(20)
+  sheet.add_sieve(10)
+  if place is :sieve(opening) { sheet.add_sieve(opening) }
+  sheet.add_pile()
+  sheet.weigh(1, :sieve(10), fallen)
+  sheet.weigh(1, place, below)
+  sheet.remove_sieve(10)
+  weights = sheet.piles[0].sample
+  if place == :pan { weights.pan } else { weights.caught[1] }
+}
+
+test "a sieve's weight is added to the one below, or else the sieve stays" {
+  place = each(Place.sieve(5), Place.pan)
+  expect after_fall(7, 5, place) == 12
+  expect after_fall(none, 5, place) == 5
+  expect after_fall(none, none, place) is none
+  expect after_fall(0, none, place) is none
+  expect after_fall(0.1, none, place) fails Stuck { snag: :blank_below, .. }
+  expect after_fall(600_000, 400_000, place) == 1_000_000
+  expect after_fall(600_000, 400_000.1, place) fails Stuck { snag: :too_heavy, .. }
+}
+
+test "one pile keeps a sieve in for all of them, even if it isn't chosen" {
+  var sheet = example()
+  sheet.weigh(5, :sieve(19), none)
+  before = sheet
+  expect sheet.remove_sieve(25) fails Stuck { pile_id: 5, snag: :blank_below, .. }
+  expect sheet == before
+}
+
 test "a new pile takes the first color that's free" {
   var sheet = example()
   sheet.remove_pile(2)
