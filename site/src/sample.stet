@@ -18,10 +18,46 @@ pub fn Sample.blanks(self) -> Int {
   @caught.count(weight => weight is none) + [@start, @pan].count(weight => weight is none)
 }
 
-// A blank isn't a zero, so nothing can be added to one. A sieve that's blank or empty has nothing to
-// add.
+// The weight on a sieve. The row after the last sieve is the pan.
+spec fn Sample.at(self, row: Int) -> Grams? {
+  if 0 <= row < @caught.size { @caught[row] } else { @pan }
+}
+
+spec fn typed_units(weight: Grams?) -> Int { weight?.units else 0 }
+
+// All the weight that has been typed for the sieves and the pan, in tenths of a gram.
+pub spec fn Sample.typed_total(self) -> Int { @caught.sum(typed_units) + typed_units(@pan) }
+
+// Whether a sieve has no weight on it, or else there's a weight below that has room for it.
+pub spec fn Sample.can_fall(self, row: Int) -> Bool {
+  (fallen, below) = (typed_units(@at(row)), @at(row + 1))
+  fallen == 0 or (below is not none and fallen + typed_units(below) <= 10_000_000)
+}
+
+// Whether a sieve has gone, the row below has gained its weight, and nothing else has changed.
+pub spec fn has_fallen(before: Sample, after: Sample, row: Int) -> Bool {
+  after.start == before.start
+    and after.caught.size == before.caught.size - 1
+    and (every i in 0..row { after.at(i) == before.at(i) })
+    and typed_units(after.at(row)) == typed_units(before.at(row)) + typed_units(before.at(row + 1))
+    and (after.at(row) is none) == (before.at(row + 1) is none)
+    and (every i in row + 1..=after.caught.size { after.at(i) == before.at(i + 1) })
+}
+
+// Whether a blank has been put in at a row, and nothing else has changed.
+pub spec fn has_new_blank(before: Sample, after: Sample, row: Int) -> Bool {
+  0 <= row < after.caught.size
+    and after.caught[row] is none
+    and after.caught.without(row) == before.caught
+    and (after.start, after.pan) == (before.start, before.pan)
+}
+
+// A blank isn't a zero, so nothing can be added to one. A sieve that's blank or empty has nothing
+// to add.
 pub fn Sample.snag(self, row: Size) -> Snag? {
   require row < @caught.size
+  claim (result is none) == @can_fall(row)
+  claim if result is some(snag) { (snag == :blank_below) == (@at(row + 1) is none) }
 
   fallen = try @caught[row]
   if fallen == 0 { return none }
@@ -33,6 +69,8 @@ pub fn Sample.snag(self, row: Size) -> Snag? {
 // What a sieve caught would have fallen to the one below it, so its weight is moved there.
 pub fn Sample.remove_sieve(edit self, row: Size) {
   require row < @caught.size and @snag(row) is none
+  claim has_fallen(old self, self, row)
+  claim @typed_total() == old @typed_total()
 
   fallen = @caught.remove(row) else return
   edit below = if row < @caught.size { @caught[row] } else { @pan }

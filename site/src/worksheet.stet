@@ -3,7 +3,7 @@ import json { Json }
 import ./band { Sieve }
 import ./blend { Mixer }
 import ./pile { Ingredient, Pile, passed_its_test }
-import ./sample { Sample, Snag }
+import ./sample { Sample, Snag, has_fallen, has_new_blank }
 import ./shares { most_piles }
 import ./units { Allowance, Grams, Opening, Percent, Price, Tonnes }
 
@@ -144,6 +144,20 @@ pub fn Worksheet.clear_limits(edit self) {
 
 // Nothing has been weighed on a new sieve, so every sample gets a blank there.
 pub fn Worksheet.add_sieve(edit self, opening: Opening) {
+  // Every weight and limit stays with the sieve that it was typed for.
+  claim if old @sieves.size < max_sieves and old @row_of(opening) is none {
+    @piles.size == old @piles.size and any row, added in @sieves {
+      added == Sieve { opening }
+        and @sieves.without(row) == old @sieves
+        and every column, before in old @piles {
+          @piles[column] == Pile { ..before, sample: @piles[column].sample }
+            and has_new_blank(before.sample, @piles[column].sample, row)
+        }
+    }
+  } else {
+    self == old self
+  }
+
   if @sieves.size == max_sieves or @row_of(opening) is not none { return }
   row = @sieves.find_where(it => it.opening < opening) else @sieves.size
   @sieves.insert(row, Sieve { opening })
@@ -151,6 +165,24 @@ pub fn Worksheet.add_sieve(edit self, opening: Opening) {
 }
 
 pub fn Worksheet.remove_sieve(edit self, opening: Opening) {
+  // No weight that was typed is ever dropped, and none is made up.
+  claim @piles.size == old @piles.size and every column, before in old @piles {
+    @piles[column] == Pile { ..before, sample: @piles[column].sample }
+      and @piles[column].sample.typed_total() == before.sample.typed_total()
+  }
+
+  claim if fails { self == old self }
+  claim if old @row_of(opening) is some(row) and old @sieves.size > 1 {
+    succeeds == (every it in old @piles { it.sample.can_fall(row) })
+      and if succeeds {
+        @sieves == (old @sieves).without(row) and every column, before in old @piles {
+          has_fallen(before.sample, @piles[column].sample, row)
+        }
+      }
+  } else {
+    succeeds and self == old self
+  }
+
   row = @row_of(opening) else return
   if @sieves.size == 1 { return }
   for it in @piles {
