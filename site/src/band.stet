@@ -28,7 +28,56 @@ pub spec fn fits(curve: Grading, sieves: [Sieve]) -> Bool {
     and every i, sieve in sieves { meets(sieve, curve.passing[i], curve.whole) }
 }
 
+// How far `parts / whole` is below the least that may pass, or 0 if it isn't.
+spec fn shortfall(sieve: Sieve, parts: Int, whole: Int) -> Int {
+  if sieve.low is some(low) { max(0, low.units * whole - parts * 1000) } else { 0 }
+}
+
+// How far it's above the most that may pass, or 0 if it isn't.
+spec fn excess(sieve: Sieve, parts: Int, whole: Int) -> Int {
+  if sieve.high is some(high) { max(0, parts * 1000 - high.units * whole) } else { 0 }
+}
+
+// Whether a standing gives the side on which a fraction misses, and by how much. Only crossed
+// limits can be missed on both sides, and that counts as under.
+pub spec fn describes(standing: Standing, sieve: Sieve, parts: Int, whole: Int) -> Bool {
+  (under, over) = (shortfall(sieve, parts, whole), excess(sieve, parts, whole))
+  match standing {
+    :within => under == 0 and over == 0
+    :under(distance) => distance == under and under > 0
+    :over(distance) => distance == over and over > 0 and under == 0
+  }
+}
+
+spec fn outside(sieve: Sieve, parts: Int, whole: Int) -> Int {
+  under = shortfall(sieve, parts, whole)
+  if under > 0 { under } else { excess(sieve, parts, whole) }
+}
+
+// The distances outside the limits, added up over the sieves.
+pub spec fn total_outside(curve: Grading, sieves: [Sieve]) -> Int {
+  require curve.passing.size == sieves.size
+
+  range_list(0, sieves.size).sum(i => outside(sieves[i], curve.passing[i], curve.whole))
+}
+
+// Nothing is lost in the halving for a blend, whose `whole` is even.
+spec fn from_middle(sieve: Sieve, parts: Int, whole: Int) -> Int {
+  if sieve.low is none and sieve.high is none { return 0 }
+  both_limits = (sieve.low?.units else 0) + (sieve.high?.units else 1000)
+  twice = 2 * parts * 1000 - both_limits * whole
+  max(twice, -twice) / 2
+}
+
+// The distances from halfway between the limits, added up over the sieves that have any.
+pub spec fn total_from_middle(curve: Grading, sieves: [Sieve]) -> Int {
+  require curve.passing.size == sieves.size
+
+  range_list(0, sieves.size).sum(i => from_middle(sieves[i], curve.passing[i], curve.whole))
+}
+
 pub fn Sieve.judge(self, parts: i128, whole: i128) -> Standing {
+  claim describes(result, self, parts, whole)
   claim (result == :within) == meets(self, parts, whole)
   claim if result is :under(distance) { parts * 1000 + distance == @lowest().units * whole }
   claim if result is :over(distance) { parts * 1000 - distance == @highest().units * whole }
@@ -51,12 +100,15 @@ pub fn standings(curve: Grading, sieves: [Sieve]) -> List<Standing> {
     (result[i] == :within) == meets(sieve, curve.passing[i], curve.whole)
   }
 
+  claim every i, sieve in sieves { describes(result[i], sieve, curve.passing[i], curve.whole) }
+
   List.filled_by(sieves.size, i => sieves[i].judge(curve.passing[i], curve.whole))
 }
 
 // How far a curve is outside the band, added up over the sieves.
 pub fn miss(curve: Grading, sieves: [Sieve]) -> i128 {
   require curve.passing.size == sieves.size
+  claim result == total_outside(curve, sieves)
   claim result >= 0
   claim (result == 0) == fits(curve, sieves)
 
@@ -74,6 +126,7 @@ pub fn miss(curve: Grading, sieves: [Sieve]) -> i128 {
 // How far a curve is from the middle of the band, added up over the sieves that have limits.
 pub fn off_center(curve: Grading, sieves: [Sieve]) -> i128 {
   require curve.passing.size == sieves.size
+  claim result == total_from_middle(curve, sieves)
 
   var total: i128 = 0
   for i, sieve in sieves {
@@ -87,5 +140,9 @@ pub fn off_center(curve: Grading, sieves: [Sieve]) -> i128 {
 
 // A distance in percentage points, to the nearest hundredth, for showing.
 pub fn points(distance: i128, curve: Grading) -> Hundredths {
+  claim if distance >= 0 {
+    -curve.whole < 2 * (result.units * curve.whole - 10 * distance) <= curve.whole
+  }
+
   Hundredths.units(Int((distance * 20 + curve.whole) / (curve.whole * 2)))
 }

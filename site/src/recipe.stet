@@ -1,5 +1,5 @@
 // One blend as the page reports it: what goes in, what it costs and how it stands at each sieve.
-import ./band { Sieve, Standing, fits, meets }
+import ./band { Sieve, Standing, describes, fits, meets }
 import ./blend { Cost, Mixer }
 import ./grading { Grading }
 import ./shares { Share, Shares }
@@ -27,6 +27,11 @@ pub fn Recipe.new(mixer: Mixer, sieves: [Sieve], split: Shares) -> Recipe {
   claim result.is_fit() == fits(result.curve, sieves)
   claim result.standings.size == sieves.size and every i, sieve in sieves {
     (result.standings[i] == :within) == meets(sieve, result.curve.passing[i], result.curve.whole)
+  }
+
+  // Each miss that's reported is on the right side, and of the right size.
+  claim every i, sieve in sieves {
+    describes(result.standings[i], sieve, result.curve.passing[i], result.curve.whole)
   }
 
   var portions: List<Portion> = [Portion { pile_id: mixer.first.pile_id, share: split.first }]
