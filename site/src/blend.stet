@@ -15,6 +15,7 @@ pub type Mixer {
   pub readonly third: Ingredient,
 }
   claim 1 <= @count <= most_piles
+  claim (@count >= 2 or @second == @first) and (@count >= 3 or @third == @first)
   claim @second.grading.passing.size == @first.grading.passing.size
   claim @third.grading.passing.size == @first.grading.passing.size
 
@@ -35,7 +36,20 @@ pub fn Mixer.ingredients(self) -> List<Ingredient> { [@first, @second, @third][.
 
 pub fn Mixer.sieve_count(self) -> Size { @first.grading.passing.size }
 
+// What 100 tonnes of a blend cost, in hundredths, when each pile gives its share in tonnes.
+pub spec fn batch_price(mixer: Mixer, split: Shares) -> Int {
+  (piles, tonnes) = (mixer.ingredients(), [split.first, split.second, split.third])
+  range_list(0, mixer.count).sum(i => tonnes[i] * piles[i].price.units)
+}
+
 pub fn Mixer.cost(self, split: Shares) -> Cost {
+  // A tonne costs a hundredth of the batch, and a Cost has two more places than a price.
+  claim if split.suits(@count) { result.units == batch_price(self, split) }
+
+  // No blend is priced below its cheapest pile, or above its dearest.
+  claim any it in @ingredients() { 100 * it.price.units <= result.units }
+  claim any it in @ingredients() { 100 * it.price.units >= result.units }
+
   Cost.units(
     split.first * @first.price.units
       + split.second * @second.price.units

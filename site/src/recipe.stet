@@ -51,9 +51,23 @@ pub fn Recipe.is_fit(self) -> Bool { @standings.all(it => it == :within) }
 
 // The cost of an order, rounded once, at the end.
 pub fn cost_of(order: Tonnes, per_tonne: Cost) -> Hundredths {
+  // It's the nearest hundredth, and a half goes up.
+  claim if per_tonne >= 0 {
+    -500 < result.units * 1000 - per_tonne.units * order.units <= 500
+  }
+
   Hundredths.units((per_tonne.units * order.units + 500) / 1000)
 }
 
 pub fn Portion.tonnes(self, order: Tonnes) -> Thousandths {
+  // Thousandths of a tonne are hundredths of an order's tenths, so nothing is rounded.
+  claim result.units == order.units * @share
+
   Thousandths.units(order.units * @share)
+}
+
+pub proof fn portions_fill_the_order(blend: Recipe, order: Tonnes) {
+  claim blend.portions.sum(it => it.tonnes(order).units) == 100 * order.units
+
+  sum_scaled(blend.portions, order.units, it => Int(it.share), it => it.tonnes(order).units)
 }
