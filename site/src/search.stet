@@ -1,6 +1,6 @@
 // Tries every blend of the chosen piles, and picks the one to propose.
-import ./band { Sieve, fits }
-import ./blend { Cost, Mixer }
+import ./band { Sieve, fits, total_from_middle, total_outside }
+import ./blend { Cost, Mixer, batch_price }
 import ./shares { Shares, every_split }
 
 // How one blend did. `miss` and `off_center` are distances, as band.stet describes.
@@ -10,8 +10,30 @@ pub data Survey { trials: List<Trial>, best: Trial }
 
 pub fn Trial.is_fit(self) -> Bool { @miss == 0 }
 
+pub fn Survey.fitting(self) -> Size { @trials.count(it => it.is_fit()) }
+
+// Whether each figure in a trial is the right one for its blend.
+spec fn is_accurate(tried: Trial, mixer: Mixer, sieves: [Sieve]) -> Bool {
+  require mixer.sieve_count() == sieves.size
+
+  curve = mixer.grading(tried.split)
+  tried.cost.units == batch_price(mixer, tried.split)
+    and tried.miss == total_outside(curve, sieves)
+    and tried.off_center == total_from_middle(curve, sieves)
+    and tried.is_fit() == fits(curve, sieves)
+}
+
+// The smaller miss wins, then the lower cost, and then the blend nearer the middle of the band.
+spec fn beats(one: Trial, other: Trial) -> Bool {
+  if one.miss != other.miss { return one.miss < other.miss }
+  if one.cost != other.cost { return one.cost < other.cost }
+  one.off_center < other.off_center
+}
+
 pub fn trial(mixer: Mixer, sieves: [Sieve], split: Shares) -> Trial {
   require mixer.sieve_count() == sieves.size
+  claim result.split == split
+  claim if split.suits(mixer.count) { is_accurate(result, mixer, sieves) }
 
   curve = mixer.grading(split)
   Trial {
@@ -43,6 +65,25 @@ pub fn survey(mixer: Mixer, sieves: [Sieve]) -> Survey {
       band.miss(mixer.grading(result.best.split), sieves) <= band.miss(mixer.grading(other), sieves)
     }
   }
+
+  // The trials are all the blends of these piles, once each, with the right figures.
+  claim every it in result.trials {
+    it.split.suits(mixer.count) and is_accurate(it, mixer, sieves)
+  }
+
+  claim result.trials.all_distinct(it => it.split)
+  claim every split: Shares {
+    if split.suits(mixer.count) {
+      any it in result.trials { it.split == split }
+    }
+  }
+
+  claim result.fitting()
+    == every_split(mixer.count).count(split => fits(mixer.grading(split), sieves))
+
+  // So no blend beats the best, even in a tie between two that don't fit.
+  claim result.trials.has(result.best)
+  claim every it in result.trials { not beats(it, result.best) }
 
   trials = every_split(mixer.count).map(split => trial(mixer, sieves, split))
   best = trials.min_by(it => (it.miss, it.cost.units, it.off_center))

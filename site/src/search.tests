@@ -12,7 +12,7 @@ fn between(low: Percent, high: Percent) -> List<Sieve> { [Sieve { opening: 4.75,
 test "the cheapest blend has as much of the cheaper pile as the band allows" {
   found = survey(stone_and_sand(20, 10), between(30, 50))
   expect found.best.split == Shares(50, 0) and found.best.cost == 15
-  expect found.trials.count(it => it.is_fit()) == 26
+  expect found.fitting() == 26
   expect survey(stone_and_sand(10, 20), between(30, 50)).best.split == Shares(25, 0)
 }
 

@@ -54,15 +54,24 @@ pub fn every_split(count: Int) -> List<Shares> {
     if split.suits(count) { result.has(split) }
   }
 
+  claim result.all_distinct(split => split)
+
   var splits = List<Shares>()
   most_third = if count >= 3 { 100 } else { 0 }
   for third in 0..=most_third {
+    invariant splits.all_distinct(split => split)
+    invariant every split in splits { split.third < third }
     invariant every split: Shares {
       if split.suits(count) and split.third < third { splits.has(split) }
     }
 
     most_second = if count >= 2 { 100 - third } else { 0 }
     for second in 0..=most_second {
+      invariant splits.all_distinct(split => split)
+      invariant every split in splits {
+        split.third < third or (split.third == third and split.second < second)
+      }
+
       invariant every split: Shares {
         if split.third == third and split.second < second { splits.has(split) }
       }

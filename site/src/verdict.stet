@@ -42,7 +42,7 @@ pub view Verdict() {
 
 view Headline(blend: Recipe) {
   live tried = blending.survey?.trials.size else 0
-  live fitting = blending.survey?.trials.count(it => it.is_fit()) else 0
+  live fitting = blending.survey?.fitting() else 0
 
   <header role="status" class.fits={blend.is_fit()}>
     <span class="seal">
