@@ -63,12 +63,26 @@ pub fn Worksheet.ingredients(self) -> List<Ingredient> {
     if it.is_chosen and it.assess(@allowance) is :ready(used) { result.has(used) }
   }
 
-  @piles.filter(it => it.is_chosen).filter_map(it => it.ingredient(@allowance))
+  // No pile is blended with itself.
+  claim result.all_distinct(used => used.pile_id)
+
+  var ready = List<Ingredient>()
+  for column, it in @piles {
+    invariant ready.size <= @piles[..column].count(earlier => earlier.is_chosen)
+    invariant every used in ready {
+      every later in column..@piles.size { used.pile_id != @piles[later].id }
+    }
+
+    if it.is_chosen and it.ingredient(@allowance) is some(used) { ready.push(used) }
+  }
+
+  ready
 }
 
 pub fn Worksheet.mixer(self) -> Mixer? {
   claim (result is none) == @ingredients().is_empty()
   claim if result is some(mixer) { mixer.ingredients() == @ingredients() }
+  claim if result is some(mixer) { mixer.sieve_count() == @sieves.size }
 
   ingredients = @ingredients()
   if ingredients.is_empty() { none } else { Mixer(ingredients) }
