@@ -38,12 +38,29 @@ pub spec fn passed_its_test(pile: Pile, allowance: Allowance) -> Bool {
   pile.sample.weighed() is some(weights) and sample.adds_up(weights, allowance)
 }
 
+// Whether a reason for keeping a pile out is true of it, figures and all.
+spec fn has_fault(pile: Pile, fault: Fault, allowance: Allowance) -> Bool {
+  match (fault, pile.sample.weighed()) {
+    (:unfinished(blanks), none) => blanks == pile.sample.blanks() and blanks > 0
+    (:lost(weight, allowed), some(weights)) =>
+      weight == weights.lost() and allowed == weights.allowed(allowance) and weight > allowed
+    (:gained(weight, allowed), some(weights)) => weight.units == -weights.lost().units
+      and allowed == weights.allowed(allowance)
+      and weight > allowed
+    (:weightless, some(weights)) => weights.start == 0
+    (:unpriced, _) => pile.price is none
+    else => false
+  }
+}
+
 pub fn Pile.assess(self, allowance: Allowance) -> Assessment {
   claim (result is :ready(_))
     == (passed_its_test(self, allowance) and @grading() is not none and @price is not none)
   claim if result is :ready(it) {
     it.pile_id == @id and @grading() == it.grading and @price == it.price
   }
+
+  claim if result is :kept_out(fault) { has_fault(self, fault, allowance) }
 
   weights = @sample.weighed() else return :kept_out(:unfinished(@sample.blanks()))
   match weights.balance(allowance) {

@@ -97,18 +97,28 @@ fn Weighed.recovered_units(self) -> Int { @caught.sum(weight => weight.units) + 
 pub fn Weighed.recovered(self) -> Tenths { Tenths.units(@recovered_units()) }
 
 // This is negative if the weights add up to more than went in.
-pub fn Weighed.lost(self) -> Tenths { @start - @recovered() }
+pub fn Weighed.lost(self) -> Tenths {
+  claim result.units == loss(self)
+
+  @start - @recovered()
+}
 
 // The most that may be lost. Weights are whole tenths, so rounding this down changes no verdict.
 pub fn Weighed.allowed(self, allowance: Allowance) -> Tenths {
+  claim 0 <= @start.units * allowance.units - result.units * 10_000 < 10_000
+
   Tenths.units(@start.units * allowance.units / 10_000)
+}
+
+// What went in, less what came back out, in tenths of a gram.
+pub spec fn loss(sample: Weighed) -> Int {
+  sample.start.units - sample.caught.sum(weight => weight.units) - sample.pan.units
 }
 
 // Whether the weights add up to within `allowance` percent of what went in, with no rounding.
 pub spec fn adds_up(sample: Weighed, allowance: Allowance) -> Bool {
-  lost = sample.start.units - sample.caught.sum(weight => weight.units) - sample.pan.units
   limit = sample.start.units * allowance.units
-  -limit <= lost * 10_000 <= limit
+  -limit <= loss(sample) * 10_000 <= limit
 }
 
 // Sieving can't make gravel, so a gain means a wrong weight, and is held to the same allowance.
