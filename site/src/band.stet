@@ -2,8 +2,8 @@
 //
 // A distance from a limit is exact. It's counted in tenths of a percentage point, multiplied by the
 // curve's `whole`, so two distances can be compared only if their curves have the same `whole`.
-import ./grading { Grading }
-import ./units { Hundredths, Opening, Percent }
+import ./grading { Grading, max_whole }
+import ./units { Hundredths, Opening, Percent, max_sieves }
 
 // A sieve in the stack, with the least and the most that the customer allows to pass it.
 pub data Sieve { opening: Opening, low: Percent? = none, high: Percent? = none }
@@ -77,6 +77,8 @@ pub spec fn total_from_middle(curve: Grading, sieves: [Sieve]) -> Int {
 }
 
 pub fn Sieve.judge(self, parts: i128, whole: i128) -> Standing {
+  proved require 0 <= parts <= whole <= max_whole
+  claim never panics
   claim describes(result, self, parts, whole)
   claim (result == :within) == meets(self, parts, whole)
   claim if result is :under(distance) { parts * 1000 + distance == @lowest().units * whole }
@@ -108,12 +110,16 @@ pub fn standings(curve: Grading, sieves: [Sieve]) -> List<Standing> {
 // How far a curve is outside the band, added up over the sieves.
 pub fn miss(curve: Grading, sieves: [Sieve]) -> i128 {
   require curve.passing.size == sieves.size
+  proved require sieves.size <= max_sieves
+  claim never panics
   claim result == total_outside(curve, sieves)
   claim result >= 0
   claim (result == 0) == fits(curve, sieves)
 
   var total: i128 = 0
   for i, sieve in sieves {
+    invariant total <= i * 1000 * max_whole
+
     match sieve.judge(curve.passing[i], curve.whole) {
       :within => {}
       :under(distance) | :over(distance) => total += distance
@@ -126,10 +132,14 @@ pub fn miss(curve: Grading, sieves: [Sieve]) -> i128 {
 // How far a curve is from the middle of the band, added up over the sieves that have limits.
 pub fn off_center(curve: Grading, sieves: [Sieve]) -> i128 {
   require curve.passing.size == sieves.size
+  proved require sieves.size <= max_sieves
+  claim never panics
   claim result == total_from_middle(curve, sieves)
 
   var total: i128 = 0
   for i, sieve in sieves {
+    invariant 0 <= total <= i * 1000 * max_whole
+
     if not sieve.has_limits() { continue }
     both_limits = curve.whole * (sieve.lowest().units + sieve.highest().units)
     total += (curve.passing[i] * 2000 - both_limits).abs() / 2

@@ -21,7 +21,7 @@ pub type Mixer {
 
 pub fn Mixer.new(piles: [Ingredient]) -> Mixer {
   require 1 <= piles.size <= most_piles
-  require every it in piles { it.grading.passing.size == piles[0].grading.passing.size }
+  proved require every it in piles { it.grading.passing.size == piles[0].grading.passing.size }
   claim result.ingredients() == piles
 
   Mixer {
@@ -80,10 +80,17 @@ pub fn Mixer.grading(self, split: Shares) -> Grading {
   scale_a = b.whole * c.whole * split.first
   scale_b = a.whole * c.whole * split.second
   scale_c = a.whole * b.whole * split.third
+  spec largest_scale = 100 * 11_000_000 * 11_000_000
+  prove 0 <= scale_a <= largest_scale
+  prove 0 <= scale_b <= largest_scale
+  prove 0 <= scale_c <= largest_scale
+
   passing = List.filled_by(
     a.passing.size,
     i => scale_a * a.passing[i] + scale_b * b.passing[i] + scale_c * c.passing[i],
   )
 
-  Grading(passing, scale_a * a.whole + scale_b * b.whole + scale_c * c.whole)
+  whole = scale_a * a.whole + scale_b * b.whole + scale_c * c.whole
+  prove whole == 100 * a.whole * b.whole * c.whole
+  Grading(passing, whole)
 }

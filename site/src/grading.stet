@@ -1,15 +1,18 @@
 // A grading curve, kept as exact fractions.
 import ./units { Tenths }
 
+// A blend's `whole` is a hundred times the product of three samples' weights, which is under this.
+pub const max_whole: i128 = 1_000_000_000_000_000_000_000_000
+
 // Of `whole` parts of some material, `passing[i]` go through sieve i. The coarsest sieve is first.
 pub type Grading { pub readonly passing: List<i128>, pub readonly whole: i128 }
-  claim @whole > 0
+  claim 0 < @whole <= max_whole
   claim every parts in @passing { 0 <= parts <= @whole }
   // The percentage passing never rises as the sieves get finer.
   claim every i in 1..@passing.size { @passing[i] <= @passing[i - 1] }
 
 pub fn Grading.new(take passing: List<i128>, whole: i128) -> Grading {
-  proved require whole > 0
+  proved require 0 < whole <= max_whole
   proved require every parts in passing { 0 <= parts <= whole }
   proved require every i in 1..passing.size { passing[i] <= passing[i - 1] }
 
@@ -19,6 +22,7 @@ pub fn Grading.new(take passing: List<i128>, whole: i128) -> Grading {
 // The percentage passing a sieve, to the nearest tenth. This is for showing, and never for judging.
 pub fn Grading.rounded(self, sieve: Size) -> Tenths {
   require sieve < @passing.size
+  claim never panics
   claim 0 <= result <= 100
   claim -@whole < 2 * (result.units * @whole - 1000 * @passing[sieve]) <= @whole
 

@@ -4,9 +4,9 @@ import extra/data_table { Query }
 import ./desk
 import ./per_pile { PerPile }
 import ./section { Section }
-import ./units { Tenths }
+import ./units { Tenths, max_sieves }
 import ./words
-import ./worksheet { Worksheet, max_sieves }
+import ./worksheet { Worksheet }
 
 data Line { label: Text, piles: PerPile<Tenths> }
 Line is fields.Fields

@@ -1,7 +1,7 @@
 // A stockpile, and whether its test is good enough for it to go in a blend.
 import ./grading { Grading }
 import ./sample { Sample }
-import ./units { Allowance, Price, Tenths }
+import ./units { Allowance, Price, Tenths, max_sieves }
 
 pub data Pile {
   key id: Int,
@@ -17,6 +17,8 @@ pub type Ingredient {
   pub readonly grading: Grading,
   pub readonly price: Price,
 }
+  // The heaviest sample with the largest gain that's allowed, in tenths of a gram.
+  claim @grading.whole <= 11_000_000
 
 pub type Fault =
   | unfinished(blanks: Int)
@@ -54,6 +56,8 @@ spec fn has_fault(pile: Pile, fault: Fault, allowance: Allowance) -> Bool {
 }
 
 pub fn Pile.assess(self, allowance: Allowance) -> Assessment {
+  require @sample.caught.size <= max_sieves
+  claim never panics
   claim (result is :ready(_))
     == (passed_its_test(self, allowance) and @grading() is not none and @price is not none)
   claim if result is :ready(it) {
@@ -75,6 +79,8 @@ pub fn Pile.assess(self, allowance: Allowance) -> Assessment {
 }
 
 pub fn Pile.ingredient(self, allowance: Allowance) -> Ingredient? {
+  require @sample.caught.size <= max_sieves
+
   :ready(ingredient) = @assess(allowance) else return none
   ingredient
 }

@@ -17,6 +17,7 @@ pub type Recipe {
 
 pub fn Recipe.new(mixer: Mixer, sieves: [Sieve], split: Shares) -> Recipe {
   require split.suits(mixer.count) and mixer.sieve_count() == sieves.size
+  claim never panics
   claim result.curve == mixer.grading(split) and result.cost == mixer.cost(split)
   claim result.portions.size == mixer.count
   claim every i, portion in result.portions {

@@ -1,13 +1,13 @@
 // One sieve test: the weights that were typed, whether they add up, and the curve that they give.
 import ./grading { Grading }
-import ./units { Allowance, Grams, Tenths }
+import ./units { Allowance, Grams, Tenths, max_sieves }
 
 // The weights as far as they've been typed. A blank isn't a zero, since it may be a sieve that
 // hasn't been weighed yet.
 pub data Sample { start: Grams? = none, caught: List<Grams?>, pan: Grams? = none }
 
 // A sample that has all of its weights.
-pub data Weighed { start: Grams, caught: List<Grams>, pan: Grams }
+pub data Weighed { start: Grams, caught: List<Grams>, pan: Grams } where caught.size <= max_sieves
 
 pub type Balance = sound | lost_too_much | gained_too_much
 
@@ -78,6 +78,7 @@ pub fn Sample.remove_sieve(edit self, row: Size) {
 }
 
 pub fn Sample.weighed(self) -> Weighed? {
+  require @caught.size <= max_sieves
   claim (result is none) == (@start is none or @pan is none or @caught.any(it => it is none))
   claim if result is some(all) {
     @start == all.start

@@ -2,6 +2,7 @@
 import ./band { Sieve, fits, total_from_middle, total_outside }
 import ./blend { Cost, Mixer, batch_price }
 import ./shares { Shares, every_split }
+import ./units { max_sieves }
 
 // How one blend did. `miss` and `off_center` are distances, as band.stet describes.
 pub data Trial { split: Shares, cost: Cost, miss: i128, off_center: i128 }
@@ -32,6 +33,7 @@ spec fn beats(one: Trial, other: Trial) -> Bool {
 
 pub fn trial(mixer: Mixer, sieves: [Sieve], split: Shares) -> Trial {
   require mixer.sieve_count() == sieves.size
+  proved require sieves.size <= max_sieves
   claim result.split == split
   claim if split.suits(mixer.count) { is_accurate(result, mixer, sieves) }
 
@@ -48,6 +50,8 @@ pub fn trial(mixer: Mixer, sieves: [Sieve], split: Shares) -> Trial {
 // cheapest, and then to the one nearest the middle of the band.
 pub fn survey(mixer: Mixer, sieves: [Sieve]) -> Survey {
   require mixer.sieve_count() == sieves.size
+  require sieves.size <= max_sieves
+  claim never panics
   claim result.best.split.suits(mixer.count)
   claim result.best.cost == mixer.cost(result.best.split)
   claim result.best.is_fit() == fits(mixer.grading(result.best.split), sieves)

@@ -2,9 +2,9 @@
 import icons { Icon }
 import widgets/dialog
 import ./desk
-import ./units { Opening }
+import ./units { Opening, max_sieves }
 import ./words
-import ./worksheet { Stuck, max_sieves }
+import ./worksheet { Stuck }
 
 pub view StackButton() {
   var is_open = false

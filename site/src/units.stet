@@ -20,3 +20,6 @@ pub type Price = Hundredths where 0 <= it <= 10_000_000, "must be from 0 to 10,0
 pub type Opening = Thousandths where 0 < it <= 500, "must be from 0.001 to 500 mm"
 
 pub type Tonnes = Tenths where 0 < it <= 1_000_000, "must be from 0.1 to 1,000,000"
+
+// This keeps the exact fractions of a blend well inside an i128.
+pub const max_sieves = 30

@@ -5,13 +5,10 @@ import ./blend { Mixer }
 import ./pile { Ingredient, Pile, passed_its_test }
 import ./sample { Sample, Snag, has_fallen, has_new_blank }
 import ./shares { most_piles }
-import ./units { Allowance, Grams, Opening, Percent, Price, Tonnes }
+import ./units { Allowance, Grams, Opening, Percent, Price, Tonnes, max_sieves }
 
 // A pile's id picks its color, and there are eight that can be told apart.
 pub const max_piles = 8
-
-// This keeps the exact fractions of a blend well inside an i128.
-pub const max_sieves = 30
 
 pub type Worksheet {
   pub job: Text = "",
@@ -46,6 +43,7 @@ pub fn Worksheet.new(opening: Opening) -> Worksheet {
 
 // The piles that go into the search.
 pub fn Worksheet.ingredients(self) -> List<Ingredient> {
+  claim never panics
   claim result.size <= most_piles
 
   // A sample that lost more than the allowed weight is kept out, even if its pile is chosen.
@@ -62,6 +60,8 @@ pub fn Worksheet.ingredients(self) -> List<Ingredient> {
   claim every it in @piles {
     if it.is_chosen and it.assess(@allowance) is :ready(used) { result.has(used) }
   }
+
+  claim every used in result { used.grading.passing.size == @sieves.size }
 
   // No pile is blended with itself.
   claim result.all_distinct(used => used.pile_id)
@@ -80,6 +80,7 @@ pub fn Worksheet.ingredients(self) -> List<Ingredient> {
 }
 
 pub fn Worksheet.mixer(self) -> Mixer? {
+  claim never panics
   claim (result is none) == @ingredients().is_empty()
   claim if result is some(mixer) { mixer.ingredients() == @ingredients() }
   claim if result is some(mixer) { mixer.sieve_count() == @sieves.size }
