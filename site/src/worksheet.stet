@@ -101,6 +101,13 @@ pub fn Worksheet.row_of(self, opening: Opening) -> Size? {
 
 pub fn Worksheet.can_choose_more(self) -> Bool { @piles.count(it => it.is_chosen) < most_piles }
 
+// Whether the stack, its limits, the allowance and all the other piles are as they were.
+spec fn only_pile_differs(before: Worksheet, after: Worksheet, id: Int) -> Bool {
+  (after.sieves, after.allowance) == (before.sieves, before.allowance)
+    and after.piles.size == before.piles.size
+    and every column, it in before.piles { it.id == id or after.piles[column] == it }
+}
+
 // A change does nothing if there's no room for it, or if its pile or its sieve has gone, as it may
 // have in another tab.
 
@@ -125,17 +132,44 @@ pub fn Worksheet.rename(edit self, id: Int, name: Str) {
 }
 
 pub fn Worksheet.set_price(edit self, id: Int, price: Price?) {
+  claim only_pile_differs(old self, self, id)
+  claim every column, it in old @piles {
+    if it.id == id { @piles[column] == Pile { ..it, price } }
+  }
+
   column = @column_of(id) else return
   @piles[column].price = price
 }
 
 pub fn Worksheet.choose(edit self, id: Int, is_chosen: Bool) {
+  spec is_refused = is_chosen and (old @piles).count(it => it.is_chosen) == most_piles
+  claim only_pile_differs(old self, self, id)
+  claim every column, it in old @piles {
+    if it.id == id {
+      @piles[column] == if is_refused { it } else { Pile { ..it, is_chosen } }
+    }
+  }
+
   column = @column_of(id) else return
   if is_chosen and not @can_choose_more() { return }
   @piles[column].is_chosen = is_chosen
 }
 
 pub fn Worksheet.weigh(edit self, id: Int, place: Place, weight: Grams?) {
+  claim only_pile_differs(old self, self, id)
+  claim every column, it in old @piles {
+    (before, after) = (it.sample, @piles[column].sample)
+    if it.id == id {
+      @piles[column] == Pile { ..it, sample: after }
+        and after.start == (if place == :start { weight } else { before.start })
+        and after.pan == (if place == :pan { weight } else { before.pan })
+        and every row, sieve in @sieves {
+          after.caught[row]
+            == if place == :sieve(sieve.opening) { weight } else { before.caught[row] }
+        }
+    }
+  }
+
   column = @column_of(id) else return
   match place {
     :start => @piles[column].sample.start = weight
@@ -148,6 +182,13 @@ pub fn Worksheet.weigh(edit self, id: Int, place: Place, weight: Grams?) {
 }
 
 pub fn Worksheet.set_limits(edit self, opening: Opening, low: Percent?, high: Percent?) {
+  claim (@piles, @allowance) == (old @piles, old @allowance)
+  claim @sieves == (old @sieves).map(it => if it.opening == opening {
+    Sieve { opening, low, high }
+  } else {
+    it
+  })
+
   row = @row_of(opening) else return
   @sieves[row].low = low
   @sieves[row].high = high
