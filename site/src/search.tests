@@ -1,4 +1,5 @@
 import ./fixtures { ingredient }
+import ./model { Job }
 import ./pile { Ingredient }
 import ./units { Grams, Percent, Price }
 
@@ -24,6 +25,12 @@ test "a band that falls between two whole percentages isn't met" {
   // 25% of sand passes 30.0%, and 26% passes 30.8%.
   best = survey(stone_and_sand(20, 10), between(30.1, 30.5)).best
   expect not best.is_fit() and best.split == Shares(25, 0)
+}
+
+test "a tie between the closest blends goes to the cheaper" {
+  // 25% of sand is 0.3 under, and 26% is 0.3 over.
+  expect survey(stone_and_sand(20, 10), between(30.3, 30.5)).best.split == Shares(26, 0)
+  expect survey(stone_and_sand(10, 20), between(30.3, 30.5)).best.split == Shares(25, 0)
 }
 
 test "a pile that doesn't help gets no share" {
@@ -70,4 +77,34 @@ test "the search agrees with sieving every batch" (piles: [Drawn; 3], above: Sma
   expect found.trials.count(it => it.is_fit()) == costs.size
   expect found.best.is_fit() == not costs.is_empty()
   if costs.min() is some(least) { expect found.best.cost.units == least * 100 }
+}
+
+fn listed(split: Shares, count: Size) -> List<Int> {
+  [Int(split.first), split.second, split.third][..count]
+}
+
+test "each trial, and the choice among them, agree with the model" (job: Job) {
+  set_time_limit(120s)
+  sheet = job.worksheet()
+  mixer = sheet.mixer() else panic("a job has a sound pile")
+  expect mixer.count == job.heaps.size
+
+  (found, batches) = (survey(mixer, sheet.sieves), job.batches())
+  expect found.trials.size == batches.size
+  expect found.fitting() == batches.count(it => it.missed() == 0)
+
+  whole = mixer.grading(found.best.split).whole
+  for it in found.trials {
+    batch = job.batch(listed(it.split, job.heaps.size))
+    expect it.cost.units == batch.price
+    expect it.miss * job.batch_grams() == whole * batch.missed() * 1000
+  }
+
+  // With an expect for each case, `stet test` says so if the drawn jobs never reach one of them.
+  chosen = job.batch(listed(found.best.split, job.heaps.size))
+  if found.best.is_fit() {
+    expect chosen.rank() == batches.filter(it => it.missed() == 0).map(it => it.rank()).min()
+  } else {
+    expect chosen.rank() == batches.map(it => it.rank()).min()
+  }
 }
