@@ -33,6 +33,13 @@ pub fn split_at(x: F64, y: F64, count: Int) -> Shares {
 
 // The least and the most that a blend which fits can cost.
 pub fn cost_range(trials: [Trial]) -> (Cost, Cost)? {
+  claim (result is none) == not trials.any(it => it.is_fit())
+  claim if result is some((cheapest, dearest)) {
+    (every it in trials { not it.is_fit() or cheapest <= it.cost <= dearest })
+      and (any it in trials { it.is_fit() and it.cost == cheapest })
+      and (any it in trials { it.is_fit() and it.cost == dearest })
+  }
+
   costs = trials.filter(it => it.is_fit()).map(it => it.cost)
   (try costs.min(), try costs.max())
 }
@@ -76,4 +83,19 @@ test "every blend is found again at its own place" {
 test "any point gives a blend of the piles that there are" (x: i16, y: i16) {
   count = each(2, 3)
   expect split_at(F64(x), F64(y), count).suits(count)
+}
+
+test "a mark is at its blend's place, shaded by its cost if it fits, or else by its miss" {
+  trials = [
+    Trial { split: Shares(0, 0), cost: 10, miss: 0, off_center: 0 },
+    Trial { split: Shares(10, 0), cost: 15, miss: 0, off_center: 0 },
+    Trial { split: Shares(20, 0), cost: 20, miss: 0, off_center: 0 },
+    Trial { split: Shares(50, 0), cost: 5, miss: 1, off_center: 0 },
+    Trial { split: Shares(100, 0), cost: 25, miss: 250, off_center: 0 },
+    Trial { split: Shares(0, 100), cost: 15, miss: 1000, off_center: 0 },
+  ]
+
+  drawn = marks(trials, 3)
+  expect drawn.fitting == ["M30 378.4v0", "", "M70 378.4v0", "", "M110 378.4v0"]
+  expect drawn.missing == ["M230 378.4v0", "", "M430 378.4v0", "", "M230 32.0v0"]
 }

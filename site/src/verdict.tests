@@ -1,6 +1,8 @@
 // The expected blends were worked out apart from the page, in exact fractions.
+import json
 import test_tabs { css, open_tab }
 import ./driving { answer, cell, column, enter, fill }
+import ./model { Batch, Job }
 
 with test_tabs
 
@@ -72,4 +74,55 @@ test "the page says what stands in the way of a search" {
 
   for name in ["Stone", "Pea gravel", "Rock dust"] { tab.click("Remove {name}") }
   expect tab.has_text(css(".verdict"), "Tick at least one stockpile")
+}
+
+test "the largest order at the highest prices is exact in a browser" {
+  tab = open_tab("/")
+  for name in ["Stone", "Pea gravel", "Rock dust"] { fill(tab, "Price of {name}", "9999999.99") }
+  fill(tab, "Order, in tonnes", "999999.5")
+
+  // It's 9,999,994,990,000.005 before it's rounded.
+  expect tab.is_visible("costs 9,999,994,990,000.01")
+}
+
+fn two_places(hundredths: Int) -> Text { "{hundredths / 100}.{(hundredths % 100).zero_pad(2)}" }
+
+fn expected_misses(job: Job, batch: Batch) -> List<Text> {
+  var lines = List<Text>()
+  for row, grams in batch.surplus {
+    if grams == 0 { continue }
+    gap = (grams.abs() * 10_000 + job.batch_grams() / 2) / job.batch_grams()
+    by = if gap == 0 { "<0.01" } else { two_places(gap) }
+    side = if grams < 0 { "under" } else { "over" }
+    limit = if grams < 0 { job.band[row].low else 0 } else { job.band[row].high else 1000 }
+    percent = if limit % 10 == 0 { "{limit / 10}" } else { "{limit / 10}.{limit % 10}" }
+    lines.push("{["19", "9.5", "4.75", "0.6"][row]} mm: {by} {side} {percent}%")
+  }
+
+  lines
+}
+
+test "the page's verdict on a drawn job is the model's" (job: Job) {
+  set_time_limit(120s)
+  tab = open_tab("/")
+  tab.store(:local, "worksheet", json.encode(job.worksheet()))
+  if job.band.all(it => it.low is none and it.high is none) {
+    expect answer(tab) == "No blend yet"
+    return
+  }
+
+  expect tab.texts(css(".portion .title")) == List.filled_by(job.heaps.size, i => "Pile {i + 2}")
+  shares = tab.texts(css(".portion strong")).filter_map(it => it.replace("%", "").to_int())
+  (chosen, batches) = (job.batch(shares), job.batches())
+  expect shares.sum() == 100 and chosen.rank() == batches.map(it => it.rank()).min()
+  expect tab.texts(css(".cost strong")) == [two_places((chosen.price + 50) / 100)]
+  expect tab.texts(css(".misses li")) == expected_misses(job, chosen)
+
+  fitting = batches.count(it => it.missed() == 0)
+  expect tab.is_visible("Blends that fit: {fitting.with_commas()} of {batches.size.with_commas()}")
+  if fitting > 0 {
+    expect tab.texts(css(".verdict h2")) == ["Cheapest blend that fits"]
+  } else {
+    expect tab.texts(css(".verdict h2")) == ["Nothing fits. This comes closest"]
+  }
 }
