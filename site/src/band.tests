@@ -5,6 +5,11 @@ test "a limit itself is within the band" {
   expect sieve.judge(11, 20) == :within
 }
 
+test "limits that are equal aren't crossed" {
+  expect not Sieve { ..sieve, low: 55 }.is_crossed()
+  expect Sieve { ..sieve, low: 55.1 }.is_crossed()
+}
+
 test "a figure that only rounds to the limit is outside" {
   just_under = Grading([34_960], 100_000)
   expect just_under.rounded(0) == 35

@@ -53,6 +53,16 @@ test "a slider takes from the other piles in proportion, until the worksheet cha
   expect answer(tab) == "Cheapest blend that fits 26% 34% 40% 13.13"
 }
 
+test "a blend that's picked by hand comes back with its piles, but not after a reload" {
+  tab = open_tab("/")
+  tab.type("Share of Stone", "40")
+  fill(tab, "Price of Stone", "19.5")
+  tab.click("Undo")
+  expect answer(tab) == "Your own blend fits 40% 28% 32% 13.96"
+  tab.reload()
+  expect answer(tab) == "Cheapest blend that fits 26% 34% 40% 12.87"
+}
+
 test "two piles make a strip, and one makes no map" {
   tab = open_tab("/")
   tab.type("Share of Rock dust", "90")

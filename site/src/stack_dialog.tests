@@ -1,5 +1,5 @@
 import test_tabs { css, open_tab }
-import ./driving { answer, cell, fill }
+import ./driving { answer, cell, enter, fill }
 
 with test_tabs
 
@@ -30,6 +30,16 @@ test "a sieve stays, and the page says why, while its weight would fall onto a b
   tab.click("Done")
   for _ in 0..3 { tab.click("Undo") }
   expect tab.is_disabled("Undo")
+}
+
+test "a sieve stays if another tab has left no room for its weight" {
+  (first, second) = (open_tab("/"), open_tab("/"))
+  first.click("Change sieves")
+  enter(second, "Pit run", "Pan", "999900")
+  first.click("Take out 0.075 mm")
+  expect first.has_text(css(".stack"), "Pit run would make the one below more than 1,000,000 g.")
+  expect cell(second, "Pit run", "0.075 mm") == "110.0"
+  expect cell(second, "Pit run", "Pan") == "999900.0"
 }
 
 test "a new sieve goes in once, in its place, and waits for its weights" {

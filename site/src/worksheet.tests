@@ -79,6 +79,14 @@ test "one pile keeps a sieve in for all of them, even if it isn't chosen" {
   expect sheet == before
 }
 
+test "what was on a blank sieve counts as lost once that's taken out" {
+  var sheet = example()
+  sheet.weigh(1, :sieve(25), none)
+  sheet.remove_sieve(25)
+  expect sheet.piles[0].fault(sheet.allowance) == :lost(1242, 24)
+  expect sheet.blended_ids() == [2, 3]
+}
+
 test "a new pile takes the first color that's free" {
   var sheet = example()
   sheet.remove_pile(2)
