@@ -59,15 +59,12 @@ pub fn every_split(count: Int) -> List<Shares> {
   var splits = List<Shares>()
   most_third = if count >= 3 { 100 } else { 0 }
   for third in 0..=most_third {
-    invariant splits.all_distinct(split => split)
-    invariant every split in splits { split.third < third }
     invariant every split: Shares {
       if split.suits(count) and split.third < third { splits.has(split) }
     }
 
     most_second = if count >= 2 { 100 - third } else { 0 }
     for second in 0..=most_second {
-      invariant splits.all_distinct(split => split)
       invariant every split in splits {
         split.third < third or (split.third == third and split.second < second)
       }
