@@ -68,7 +68,9 @@ pub fn Sample.snag(self, row: Size) -> Snag? {
 
 // What a sieve caught would have fallen to the one below it, so its weight is moved there.
 pub fn Sample.remove_sieve(edit self, row: Size) {
-  require row < @caught.size and @snag(row) is none
+  require row < @caught.size
+  proved require @can_fall(row)
+  claim never panics
   claim has_fallen(old self, self, row)
   claim @typed_total() == old @typed_total()
 

@@ -227,6 +227,7 @@ pub fn Worksheet.remove_sieve(edit self, opening: Opening) {
       and @piles[column].sample.typed_total() == before.sample.typed_total()
   }
 
+  claim never panics
   claim if fails { self == old self }
   claim if old @row_of(opening) is some(row) and old @sieves.size > 1 {
     succeeds == (every it in old @piles { it.sample.can_fall(row) })
