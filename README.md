@@ -32,20 +32,42 @@ These are proved, in the files named, which are in site/src.
   a blend's is exactly its piles' curves averaged by their shares (blend.stet).
 - **A sample that lost more than the allowed weight is kept out of blends.** The piles that are
   blended are just those that are ticked, priced, fully weighed, not empty and within the
-  allowance, and there are never more than three (pile.stet, worksheet.stet).
-- **Shares are whole percentages that total exactly one hundred** (shares.stet, recipe.stet).
-- **Passing is judged before any rounding,** in exact fractions (band.stet, recipe.stet). So a blend
-  can show as 35.0 against a least of 35, and fail. The page then says by how much.
+  allowance. Each is used once, and there are never more than three (worksheet.stet). The reason
+  for keeping a pile out is true, and so are its loss and limit (pile.stet). Counting its blanks is
+  only tested.
+- **Shares are whole percentages that total exactly one hundred,** and the piles' tonnes total
+  exactly the order (shares.stet, recipe.stet).
+- **Passing is judged before any rounding,** in exact fractions. So a blend can show as 35.0 against
+  a least of 35, and fail. Each miss has the right side and size (band.stet, recipe.stet).
+- **A blend costs its piles' prices, weighted by their shares,** which is never below the cheapest
+  or above the dearest (blend.stet). An order's cost is to the nearest hundredth (recipe.stet).
 - **If any blend of those piles fits, the search gives one that fits, and none that fits is
-  cheaper.** If none fits, no blend comes closer than the one that it gives (search.stet). Working
-  out a blend's cost, and adding up its misses, are only tested.
+  cheaper.** If none fits, no blend has fewer points outside the limits, added up over the sieves.
+  Ties go as the next section says (search.stet).
+- **Every blend is tried once,** and gets the right cost and miss, and the count of those that fit
+  is exact (search.stet). So is their range of costs (triangle.stet). Drawing them on the map is
+  only tested.
+- **Changing the stack never drops a weight.** A sieve's weights are added to the row below, or else
+  the sieve stays and nothing changes. A new sieve is blank, and every other weight and limit stays
+  with its own sieve. Setting a weight, a price, a tick or a sieve's limits changes no other
+  (worksheet.stet).
+- **No worksheet makes these overflow or panic:** checking the samples, the search, judging a blend,
+  rounding a curve and taking out a sieve. Elsewhere, the proofs say nothing about a call that
+  panics.
 
-The proofs say nothing about a call that panics. That the largest worksheet doesn't overflow is
-only tested.
+The proofs stop where the page begins. These are checked as it runs:
 
-Everything else is only tested too: that the page hands the right worksheet to those rules, all
-that it writes and draws, the tie-breaks, an order's tonnes and cost, taking out a sieve, saving
-and Undo. The search is also compared with a model that weighs out each batch and sieves it.
+- A typed number is in its range, and a worksheet that's read from a file or the browser has its
+  sieves in order, a place for every weight, and at most three ticks. Otherwise it's refused.
+- The page gives the search curves that match the stack's size, and shares that suit the number of
+  piles.
+
+Everything else is only tested: that the page hands the right worksheet to those rules, all that it
+writes and draws, which pile it names when a sieve has to stay, the sliders' proportions, that the
+largest order doesn't overflow, adding, naming and removing piles, clearing the limits, saving, tabs
+and Undo. The search, and the verdict that the page shows, are also compared with a model that
+weighs out each batch and sieves it, on drawn jobs of one to three piles and one to four sieves
+(model.tests).
 
 ## What the brief left open
 
@@ -65,11 +87,12 @@ and Undo. The search is also compared with a model that weighs out each batch an
   most.
 - A ticked pile may get a share of 0.
 - The closest blend has the fewest percentage points outside the limits, added up over the sieves.
-  A tie goes to the cheaper blend, and then to the one nearer the middle of the band.
+  A tie goes to the cheaper blend, and then to the one nearer the middle of the band, added up over
+  the sieves that have a limit.
 - Weights are to 0.1 g and limits to 0.1%. Prices have no currency. A worksheet holds up to 8 piles
   and 30 sieves.
 - A blend that's picked by hand isn't saved, and gives way to the search's when the blended piles
-  or the limits change.
+  or the limits change. It returns if they're changed back.
 - Tabs share one worksheet. A reload, or a change in another tab, ends what can be undone.
 
 ## Stet's parts
