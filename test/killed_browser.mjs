@@ -1,0 +1,91 @@
+#!/usr/bin/env node
+// What was typed has to outlast a browser that's killed, as by a flat battery. A page test can't
+// kill its browser, so this starts Chromium itself, and drives it through its debugging pipe.
+import assert from "node:assert/strict";
+import { spawn } from "node:child_process";
+import { once } from "node:events";
+import { existsSync, mkdtempSync, readFileSync, rmSync } from "node:fs";
+import { createServer } from "node:http";
+import { tmpdir } from "node:os";
+import { extname, join } from "node:path";
+import { setTimeout as sleep } from "node:timers/promises";
+
+const { SITE, PORT, CHROME_PATH = "chromium" } = process.env;
+const types = { ".html": "text/html", ".js": "text/javascript", ".css": "text/css" };
+const price = `document.querySelector("[aria-label='Price of Stone']")`;
+
+function serve(request, response) {
+  const path = new URL(request.url, "http://site").pathname;
+  const file = join(SITE, path === "/" ? "index.html" : path);
+  if (!existsSync(file)) return response.writeHead(404).end();
+  response.writeHead(200, { "content-type": types[extname(file)] ?? "text/plain" });
+  response.end(readFileSync(file));
+}
+
+// Opens the page, takes the steps, and then kills all of the browser's processes.
+async function visit(profile, steps) {
+  const flags = ["--headless", "--no-sandbox", "--remote-debugging-pipe"];
+  const browser = spawn(CHROME_PATH, [...flags, `--user-data-dir=${profile}`], {
+    detached: true,
+    stdio: ["ignore", "ignore", "ignore", "pipe", "pipe"],
+  });
+  const ended = once(browser, "exit");
+
+  const waiting = [];
+  let unread = "";
+  browser.stdio[4].on("data", (bytes) => {
+    const messages = (unread + bytes).split("\0");
+    unread = messages.pop();
+    for (const { id, result } of messages.map((text) => JSON.parse(text))) waiting[id]?.(result);
+  });
+
+  const send = (method, params, sessionId) =>
+    new Promise((resolve) => {
+      const id = waiting.push(resolve) - 1;
+      browser.stdio[3].write(JSON.stringify({ id, method, params, sessionId }) + "\0");
+    });
+
+  try {
+    const { targetId } = await send("Target.createTarget", { url: `http://127.0.0.1:${PORT}/` });
+    const { sessionId } = await send("Target.attachToTarget", { targetId, flatten: true });
+    return await steps({
+      run: async (expression) =>
+        (await send("Runtime.evaluate", { expression }, sessionId))?.result.value,
+      type: (text) => send("Input.insertText", { text }, sessionId),
+    });
+  } finally {
+    process.kill(-browser.pid, "SIGKILL");
+    await ended;
+  }
+}
+
+// Gives what the expression comes to, once that's what was expected or the time is up.
+async function settle(page, expression, expected) {
+  const deadline = Date.now() + 20_000;
+  while ((await page.run(expression)) !== expected && Date.now() < deadline) await sleep(100);
+  return page.run(expression);
+}
+
+const server = createServer(serve).listen(PORT, "127.0.0.1");
+const profile = mkdtempSync(join(tmpdir(), "sieve-"));
+
+try {
+  await visit(profile, async (page) => {
+    assert.equal(await settle(page, `${price}?.value`, "18.50"), "18.50");
+    await sleep(1000);
+    await page.run(`${price}.focus(); ${price}.select()`);
+    await page.type("19.5");
+    await page.run(`${price}.blur()`);
+    const cost = `document.querySelector(".cost strong").textContent`;
+    assert.equal(await settle(page, cost, "13.13"), "13.13");
+
+    // Chromium waits at least five seconds before it writes localStorage to the disk.
+    await sleep(3000);
+  });
+
+  const kept = await visit(profile, (page) => settle(page, `${price}?.value`, "19.50"));
+  assert.equal(kept, "19.50", "the price that was typed before the kill was lost");
+} finally {
+  server.close();
+  rmSync(profile, { recursive: true, maxRetries: 5 });
+}
