@@ -1,5 +1,5 @@
 import json
-import test_tabs { css, open_tab, role }
+import test_tabs { css, open_blank_tab, open_tab, role }
 import ./starters
 import ./units { Thousandths }
 import ./driving { answer, cell, cell_target, key_in, enter, fill, select_cell }
@@ -63,9 +63,22 @@ test "Undo can't erase another tab's work" {
 
 test "a saved worksheet that's damaged is reported" {
   tab = open_tab("/")
-  tab.store(:local, "worksheet", `{"sieves":[],"piles":[]}`)
+  tab.store(each(:unsent, :local), "worksheet", `{"sieves":[],"piles":[]}`)
   tab.reload()
   expect tab.has_text(css(".alert"), "couldn't be read") and answer(tab) == example_answer
+  tab.click("Remove Pit run")
+  expect tab.count(css(".alert")) == 0
+}
+
+test "a worksheet that an earlier version saved is carried on with" {
+  var sheet = starters.example()
+  sheet.job = "Mill Lane"
+  tab = open_blank_tab()
+  tab.store(:local, "worksheet", json.encode(sheet))
+  tab.visit("/")
+  tab.click("Remove Pit run")
+  tab.reload()
+  expect tab.value("Job or customer") == "Mill Lane" and tab.count(css(".piles li")) == 4
 }
 
 test "work goes on when the browser can't save it" {
@@ -112,7 +125,7 @@ test "the tallest stack shows every sieve, and typing stays in view" {
   var sheet = starters.example()
   for size in 40..58 { sheet.add_sieve(Thousandths(size)) }
   tab = open_tab("/")
-  tab.store(:local, "worksheet", json.encode(sheet))
+  tab.store(:unsent, "worksheet", json.encode(sheet))
   expect tab.count(css("[data-cell^='Stone passing']")) == 30
 
   select_cell(tab, "Stone", "Whole sample")

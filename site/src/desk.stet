@@ -6,11 +6,16 @@ import ./worksheet { Worksheet }
 
 var history = undo.History<Worksheet>.new()
 
-// Once another tab has saved, an Undo here would erase its work.
-live store = storage.slot("worksheet", starters.example(), on.outside_change: @history.clear())
+// Earlier versions of the page saved in `:local`. Their worksheet is used until the first change.
+live former = storage.slot("worksheet", starters.example())
+
+// `:unsent` is the area that outlasts a killed browser. Once another tab has saved, an Undo here
+// would erase its work.
+live store =
+  storage.slot("worksheet", @former.value, area: :unsent, on.outside_change: @history.clear())
 
 pub live sheet = @store.value
-pub live is_unreadable = @store.is_unreadable
+pub live is_unreadable = @store.is_unreadable or (@store.found is none and @former.is_unreadable)
 pub live can_undo = @history.can_undo()
 pub live can_redo = @history.can_redo()
 

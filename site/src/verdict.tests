@@ -105,7 +105,7 @@ fn expected_misses(job: Job, batch: Batch) -> List<Text> {
 test "the page's verdict on a drawn job is the model's" (job: Job) {
   set_time_limit(120s)
   tab = open_tab("/")
-  tab.store(:local, "worksheet", json.encode(job.worksheet()))
+  tab.store(:unsent, "worksheet", json.encode(job.worksheet()))
   if job.band.all(it => it.low is none and it.high is none) {
     expect answer(tab) == "No blend yet"
     return
