@@ -26,3 +26,19 @@ test "any other file changes nothing" {
   choose_file(tab, `{"name":"something else"}`)
   expect tab.has_text(css(".toasts"), "isn't a worksheet") and tab.is_disabled("Undo")
 }
+
+test "a job isn't lost when a second tab is opened to start another" {
+  first = open_tab("/")
+  fill(first, "Job or customer", "Mill Lane")
+  fill(first, "Price of Stone", "19.5")
+
+  second = open_tab("/")
+  second.click("New")
+  second.click("Blank worksheet")
+  second.close()
+
+  expect first.value("Job or customer") == "" and first.is_disabled("Undo")
+  first.click("New")
+  first.click("Bring back Mill Lane")
+  expect answer(first) == "Cheapest blend that fits 26% 34% 40% 13.13"
+}
