@@ -1,11 +1,18 @@
+import json
 import test_tabs { BrowserTab, css, open_tab }
-import ./driving { answer, fill }
+import ./driving { answer, enter, fill }
+import ./starters
 
 with test_tabs
 
 fn choose_file(tab: BrowserTab, contents: [u8]) {
   tab.add_file("job.json", "application/json", contents)
   tab.type(css("input[type=file]"), "job.json")
+}
+
+fn start(tab: BrowserTab, item: Str) {
+  tab.click("New")
+  tab.click(item)
 }
 
 test "a saved file opens in another browser" {
@@ -33,12 +40,37 @@ test "a job isn't lost when a second tab is opened to start another" {
   fill(first, "Price of Stone", "19.5")
 
   second = open_tab("/")
-  second.click("New")
-  second.click("Blank worksheet")
+  start(second, "Blank worksheet")
   second.close()
 
   expect first.value("Job or customer") == "" and first.is_disabled("Undo")
-  first.click("New")
-  first.click("Bring back Mill Lane")
+  start(first, "Bring back Mill Lane")
   expect answer(first) == "Cheapest blend that fits 26% 34% 40% 13.13"
+}
+
+type Replacement = blank | example | file
+type Interruption = reload | other_tab
+
+test "however a worksheet is replaced, all of it can be had back once Undo has gone" {
+  tab = open_tab("/")
+  fill(tab, "Job or customer", "Mill Lane")
+  enter(tab, "Stone", "Pan", "23")
+  tab.click("Save")
+
+  match each(Replacement.blank, :example, :file) {
+    :blank => start(tab, "Blank worksheet")
+    :example => start(tab, "The example")
+    :file => choose_file(tab, json.encode(starters.blank()))
+  }
+
+  expect tab.value("Job or customer") != "Mill Lane"
+  match each(Interruption.reload, :other_tab) {
+    :reload => tab.reload()
+    :other_tab => open_tab("/").click("Add a pile")
+  }
+
+  expect tab.is_disabled("Undo")
+  start(tab, "Bring back Mill Lane")
+  tab.click("Save")
+  expect tab.downloads()[1].body == tab.downloads()[0].body
 }
