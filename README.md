@@ -10,7 +10,8 @@ written in Stet, whose pages are experimental, and has been tried only in Chromi
 
 ## Using it
 
-The page opens on an example. **New** starts a blank worksheet.
+The page opens on an example. **New** starts a blank worksheet, or brings back one of the last ten
+that another took the place of.
 
 1. Add the stockpiles, give each a price, and tick up to three.
 2. Type each sample's weight, and what each sieve caught. Enter goes down the stack, and you can

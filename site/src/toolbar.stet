@@ -11,7 +11,7 @@ import ./worksheet { Worksheet }
 
 fn open(next: Worksheet, news: Str) {
   if next == desk.sheet { return toasts.show("That worksheet is already open.") }
-  desk.change(sheet => sheet = next)
+  desk.open(next)
   toasts.show("{news} Undo brings back the one that you had.")
 }
 
@@ -26,8 +26,12 @@ action open_file(file: File) {
   }
 }
 
+fn job_name(sheet: Worksheet) -> Text? {
+  if sheet.job.is_blank() { none } else { sheet.job.trim() }
+}
+
 fn save_file() {
-  name = if desk.sheet.job.is_blank() { "Worksheet" } else { desk.sheet.job.trim() }
+  name = job_name(desk.sheet) else "Worksheet"
   Files.download(File([json.encode(desk.sheet)], "{name}.json"))
 }
 
@@ -57,6 +61,11 @@ pub view Toolbar() {
         "Blank worksheet"
       </MenuItem>
       <MenuItem on.click={open(starters.example(), "This is the example.")}>"The example"</MenuItem>
+      for age, earlier in desk.earlier_sheets key age {
+        <MenuItem on.click={open(earlier, "The worksheet was brought back.")}>
+          "Bring back {job_name(earlier) else "a worksheet with no name"}"
+        </MenuItem>
+      }
     </Menu>
     <uploads.FileButton
       class="ghost"

@@ -1,5 +1,5 @@
 import json
-import test_tabs { BrowserTab, css, open_tab }
+import test_tabs { BrowserTab, css, open_tab, role }
 import ./driving { answer, enter, fill }
 import ./starters
 
@@ -73,4 +73,18 @@ test "however a worksheet is replaced, all of it can be had back once Undo has g
   start(tab, "Bring back Mill Lane")
   tab.click("Save")
   expect tab.downloads()[1].body == tab.downloads()[0].body
+}
+
+test "New offers the latest first, but not the open worksheet or one that wasn't touched" {
+  tab = open_tab("/")
+  start(tab, "Blank worksheet")
+  tab.click("Add a pile")
+  start(tab, "Blank worksheet")
+  fill(tab, "Job or customer", "Mill Lane")
+  start(tab, "Blank worksheet")
+  fill(tab, "Job or customer", "Farm track")
+  start(tab, "Bring back Mill Lane")
+  tab.click("New")
+  expect tab.texts(role(:menuitem))[2..]
+    == ["Bring back Farm track", "Bring back a worksheet with no name"]
 }
