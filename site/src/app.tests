@@ -138,3 +138,18 @@ test "the tallest stack shows every sieve, and typing stays in view" {
   fill(tab, "New sieve, in mm", "63")
   expect tab.is_visible("The stack is full, at 30 sieves.")
 }
+
+test "a weight that's still being typed outlasts a reload" {
+  tab = open_tab("/")
+  select_cell(tab, "Stone", "Pan")
+  tab.press("7")
+  tab.reload()
+  expect cell(tab, "Stone", "Pan") == "7.0"
+}
+
+test "a printout's blend is for the price that's on it, even if that's still being typed" {
+  tab = open_tab("/")
+  tab.type("Price of Stone", "19.5")
+  tab.set_printing(true)
+  expect answer(tab) == "Cheapest blend that fits 26% 34% 40% 13.13"
+}
