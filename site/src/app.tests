@@ -153,3 +153,28 @@ test "a printout's blend is for the price that's on it, even if that's still bei
   tab.set_printing(true)
   expect answer(tab) == "Cheapest blend that fits 26% 34% 40% 13.13"
 }
+
+test "every kind of field keeps an entry that's under way when the page is left" {
+  set_time_limit(120s)
+  tab = open_tab("/")
+  names = [
+    "Job or customer",
+    "Order, in tonnes",
+    "Name of pile 5",
+    "Price of Stone",
+    "Allowed loss, in percent",
+  ]
+
+  for name in names {
+    tab.type(name, "7")
+    tab.reload()
+  }
+
+  expect names.map(name => tab.value(name)) == ["7", "7.0", "7", "7.00", "7.00"]
+  for (column, row) in [("Stone", "19 mm"), ("Least", "25 mm")] {
+    select_cell(tab, column, row)
+    tab.press("7")
+    tab.reload()
+    expect cell(tab, column, row) == "7.0"
+  }
+}
