@@ -1,3 +1,4 @@
+import browser
 import icons { Icon }
 import widgets/shortcuts { Command }
 import widgets/toasts
@@ -19,6 +20,19 @@ const commands: List<Command<Step>> = [
   Command { id: :forward, label: "Redo", keys: "mod+shift+z" },
 ]
 
+// A field hands over its entry when it loses the focus, which it keeps while the page is closed or
+// printed.
+fn finish_entry() {
+  field = document.active_element?.as<HTMLInputElement>() else return
+  field.blur()
+  field.focus()
+}
+
+fn finish_entries_in_time() {
+  window.on_beforeunload(_ => finish_entry())
+  window.on_beforeprint(_ => finish_entry())
+}
+
 view Page() {
   var listener = shortcuts.Listener()
 
@@ -30,7 +44,7 @@ view Page() {
     }
   }
 
-  <div on.keydown={press(event)}>
+  <div on.keydown={press(event)} on.mount={finish_entries_in_time()}>
     <TopBar/>
     if desk.is_unreadable {
       <p class="alert warning" role="alert">
