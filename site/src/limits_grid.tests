@@ -16,3 +16,11 @@ test "limits are typed and cleared one at a time, and marked if they cross" {
   enter(tab, "Most", "25 mm", "101")
   expect tab.has_text(css("#limits"), "from 0 to 100")
 }
+
+test "limits that are pasted with their sizes never land on other sieves" {
+  tab = open_tab("/")
+  tab.click(css("#limits td", text: "37.5 mm"))
+  tab.paste(css(":focus"), "37.5\t90\t100\n19\t60\t85\n9.5\t45\t65\n")
+  expect column(tab, "Least") == "95.0 … 70.0 … 50.0 35.0 … … 12.0 … … 0.0"
+  expect tab.has_text(css(".toasts"), "“19” would land on the row for 25 mm")
+}
