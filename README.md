@@ -83,6 +83,8 @@ weighs out each batch and sieves it, on drawn jobs of one to three piles and one
   would fall onto a blank, or make more than 1,000,000 g, the sieve stays, and the page says why.
   A 0 or a blank just goes with its sieve, and leaves the one below as it was. If that blank did
   hold something, it then counts as lost.
+- A table may be pasted with its sizes, starting in the Sieve column. Each has to be that of the
+  row where it lands, or nothing is pasted.
 - A figure that's exactly on a limit is within it. Only sieves that have limits are judged, so the
   shading between them on the chart is just a guide. There's no search while a least is above its
   most.

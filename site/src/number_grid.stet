@@ -3,6 +3,8 @@ import browser
 import fields
 import extra/data_table
 import extra/data_table/grid
+import widgets/toasts
+import ./pasting
 
 pub view NumberGrid<T: fields.Fields + Owned + Copy>(
   table: data_table.table<T>,
@@ -25,7 +27,25 @@ pub view NumberGrid<T: fields.Fields + Owned + Copy>(
     field.select()
   }
 
-  <div role="presentation" on.click={if event.touch or event.pen { edit_tapped_cell() }}>
+  // The grid skips whatever is pasted over the labels, so that's checked before the grid hears it.
+  fn check_paste(paste: ClipboardEvent) {
+    block = cursor.block else return
+    if block.left > 0 or cursor.editing is not none { return }
+    text = paste.clipboard_data?.get_data("text/plain") else return
+    stray = pasting.first_stray(text, table.page[block.top..].map(row => row.label)) else return
+    paste.stop_propagation()
+    toasts.show(
+      "Nothing was pasted, since “{stray.name}” would land on the row for {stray.lands_on}. "
+        + "Give each row the grid's name for it, or paste just the figures, in their own columns.",
+      kind: :error,
+    )
+  }
+
+  <div
+    role="presentation"
+    on.mount={element.on_paste(paste => check_paste(paste), capture: true)}
+    on.click={if event.touch or event.pen { edit_tapped_cell() }}
+  >
     <grid.Grid table={table} cursor={cursor} label={label} cell={cell} class="pin-first figures">
       view editor(editing) { <NumberEditor cursor={cursor} editing={editing}/> }
     </grid.Grid>
