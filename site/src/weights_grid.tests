@@ -82,3 +82,13 @@ test "one tap opens a cell, and keeps what was typed in the last" {
   expect cell(tab, "Stone", "25 mm") == "7.0"
   expect tab.value(css("td input")) == "2410.0" and tab.is_focused(css("td input"))
 }
+
+test "a weight can be typed on a number pad that has only a comma" {
+  tab = open_blank_tab()
+  tab.set_language("fr")
+  tab.visit("/")
+  fill(tab, "Price of Stone", "19,5")
+  expect tab.texts(css(".cost strong")) == ["13.13"]
+  enter(tab, "Stone", "Pan", "22,5")
+  expect cell(tab, "Stone", "Pan") == "22.5"
+}
