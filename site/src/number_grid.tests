@@ -1,5 +1,6 @@
 import random
 import test_tabs { BrowserTab, css, open_tab }
+import ./driving { cell, enter, select_cell }
 
 with test_tabs
 
@@ -34,4 +35,25 @@ test "a table that's pasted with its sizes goes on those sieves, or nowhere" {
   }
 
   expect 4 <= accepted <= 12
+}
+
+test "either decimal mark gives the same figure, and thousands are never taken for tenths" {
+  set_time_limit(120s)
+  (name, row) = each(("Stone", "Pan"), ("Least", "25 mm"))
+  tab = open_tab("/")
+  var rng = random.new(2)
+  for mark in [",", ".", ",", "."] {
+    (whole, tenth) = (rng.below(100), rng.below(10))
+    enter(tab, name, row, "{whole}{mark}{tenth}")
+    expect cell(tab, name, row) == "{whole}.{tenth}"
+
+    select_cell(tab, name, row)
+    tab.paste(css(":focus"), "{tenth}{mark}{whole % 10}")
+    expect cell(tab, name, row) == "{tenth}.{whole % 10}"
+
+    for refused in ["{whole}{mark}{tenth}00", "1{mark}000{mark}{tenth}", "{whole}{mark}25"] {
+      tab.paste(css(":focus"), refused)
+      expect cell(tab, name, row) == "{tenth}.{whole % 10}"
+    }
+  }
 }
