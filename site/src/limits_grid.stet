@@ -6,15 +6,20 @@ import extra/data_table/grid
 import ./band { Sieve }
 import ./blending
 import ./desk
+import ./figure { Figure }
 import ./number_grid { NumberGrid }
 import ./recipe { Recipe }
 import ./section { Section }
 import ./units { Percent, Tenths }
 import ./words
 
+type Bound = Figure where Percent.of(it.value) is not none, "must be from 0 to 100"
+
 data Line {
   label: Text,
   sieve: Sieve,
+  low: Bound?,
+  high: Bound?,
   blend: Tenths? = none,
   result: Text = "",
   is_missed: Bool = false,
@@ -27,10 +32,10 @@ live lines =
 
 fn line(sieve: Sieve, row: Size, shown: Recipe?) -> Line {
   label = words.sieve_size(sieve.opening)
-  blend = shown else return Line { label, sieve }
+  limits = Line { label, sieve, low: figure.of(sieve.low), high: figure.of(sieve.high) }
+  blend = shown else return limits
   Line {
-    label,
-    sieve,
+    ..limits,
     blend: blend.curve.rounded(row),
     result: words.standing(blend.standings[row], sieve, blend.curve),
     is_missed: blend.standings[row] != :within,
@@ -41,11 +46,11 @@ fn save(edits: [grid.Edit<Line>]) {
   desk.change(sheet => {
     for change in edits {
       // Another tab may have changed the limit that wasn't edited here.
-      typed = change.after.sieve
-      saved = sheet.sieves[sheet.row_of(typed.opening) else continue]
-      low = if change.fields.has("sieve.low") { typed.low } else { saved.low }
-      high = if change.fields.has("sieve.high") { typed.high } else { saved.high }
-      sheet.set_limits(typed.opening, low, high)
+      typed = change.after
+      saved = sheet.sieves[sheet.row_of(change.before.sieve.opening) else continue]
+      low: Percent? = if change.fields.has("low") { typed.low?.value } else { saved.low }
+      high: Percent? = if change.fields.has("high") { typed.high?.value } else { saved.high }
+      sheet.set_limits(saved.opening, low, high)
     }
   })
 }
@@ -72,23 +77,20 @@ pub view LimitsSection() {
 view LimitsGrid() {
   live columns = [
     data_table.column("label", "Sieve", sortable: false, width: 88),
-    data_table.column("sieve.low", "Least", sortable: false),
-    data_table.column("sieve.high", "Most", sortable: false),
+    data_table.column("low", "Least", sortable: false, numeric: true),
+    data_table.column("high", "Most", sortable: false, numeric: true),
     data_table.column("blend", "Blend", sortable: false),
     data_table.column("result", "Result", sortable: false, width: 150, numeric: true),
   ]
   live table = data_table.table(@lines, it => it.label, @columns, is_paged: false)
-  live cursor = grid.cursor(
-    @table,
-    can_edit: (_, field) => field is "sieve.low" | "sieve.high",
-    on.edit: save(value),
-  )
+  live cursor =
+    grid.cursor(@table, can_edit: (_, field) => field is "low" | "high", on.edit: save(value))
 
   <NumberGrid table={@table} cursor={@cursor} label="Limits in percent">
     view cell(row, field) {
       match field {
-        "sieve.low" => <Limit row={row} column="Least" limit={row.sieve.low}/>
-        "sieve.high" => <Limit row={row} column="Most" limit={row.sieve.high}/>
+        "low" => <Limit row={row} column="Least" limit={row.sieve.low}/>
+        "high" => <Limit row={row} column="Most" limit={row.sieve.high}/>
         "blend" => <b data-cell="Blend, {row.label}" class.wrong={row.is_missed}>
           if row.blend is some(percent) { "{percent}" } else { "–" }
         </b>

@@ -3,6 +3,7 @@ import fields
 import extra/data_table
 import extra/data_table/grid
 import ./desk
+import ./figure { Figure }
 import ./number_grid { NumberGrid }
 import ./per_pile { PerPile }
 import ./pile { Pile }
@@ -14,11 +15,13 @@ import ./worksheet { Place, Worksheet }
 
 type Kind = typed(Place) | recovered | lost | allowed
 
-data Line { label: Text, kind: Kind, piles: PerPile<Grams> }
+type Weight = Figure where Grams.of(it.value) is not none, "must be from 0 to 1,000,000 g"
+
+data Line { label: Text, kind: Kind, piles: PerPile<Weight> }
 Line is fields.Fields
 
 fn line(sheet: Worksheet, label: Str, kind: Kind, weight: fn(Pile) -> Grams?) -> Line {
-  Line { label, kind, piles: per_pile.cells(sheet.piles, weight) }
+  Line { label, kind, piles: per_pile.cells<Weight>(sheet.piles, it => figure.of(weight(it))) }
 }
 
 fn lines(sheet: Worksheet) -> List<Line> {
@@ -42,7 +45,7 @@ fn save(edits: [grid.Edit<Line>]) {
       :typed(place) = change.before.kind else continue
       for it in piles {
         if not change.fields.has(per_pile.field(it)) { continue }
-        sheet.weigh(it.id, place, change.after.piles.get(it.id))
+        sheet.weigh(it.id, place, change.after.piles.get(it.id)?.value)
       }
     }
   })
