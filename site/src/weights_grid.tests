@@ -92,3 +92,11 @@ test "a weight can be typed on a number pad that has only a comma" {
   enter(tab, "Stone", "Pan", "22,5")
   expect cell(tab, "Stone", "Pan") == "22.5"
 }
+
+test "the sums are copied along with the weights" {
+  tab = open_tab("/")
+  select_cell(tab, "Stone", "Pan")
+  for _ in 0..3 { tab.press("shift+down") }
+  tab.press("ctrl+c")
+  expect tab.copied() == "22.0\r\n7988.0\r\n12.0\r\n24.0\r\n"
+}
