@@ -57,3 +57,19 @@ test "either decimal mark gives the same figure, and thousands are never taken f
     }
   }
 }
+
+test "a grid copies just what it shows" {
+  tab = open_tab("/")
+
+  // One pile has a blank, and another has gained, with a sum that's more than any one weight may
+  // be.
+  enter(tab, "Sharp sand", "Pan", "")
+  enter(tab, "Pit run", "Pan", "1000000")
+
+  (grid, corner) = each(("#weights", "Whole sample"), ("#limits", "37.5 mm"))
+  tab.click(css("{grid} td", text: corner))
+  tab.press("ctrl+shift+end")
+  tab.press("ctrl+c")
+  shown = tab.texts(css("{grid} td")).join("|").replace("…", "").replace("–", "")
+  expect (tab.copied() else "").lines().join("|").replace("\t", "|") == shown
+}
