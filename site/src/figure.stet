@@ -2,7 +2,8 @@
 // many a phone hasn't got.
 import ./units { Tenths }
 
-pub data Figure { value: Tenths }
+// A sum is worked out by the page and never typed, so it needn't be in its column's range.
+pub data Figure { value: Tenths, is_sum: Bool = false }
 
 pub Figure is Shown {
   fn text(self) -> Text { "{@value}" }
@@ -20,7 +21,7 @@ pub Figure is FromText {
   }
 }
 
-pub fn of(number: Tenths?) -> Figure? { Figure { value: try number } }
+pub fn of(number: Tenths?, is_sum: Bool = false) -> Figure? { Figure { value: try number, is_sum } }
 
 test "a figure is read back as it's shown, with either mark" (value: Tenths) {
   shown = "{Figure { value }}"

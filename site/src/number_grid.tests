@@ -1,3 +1,4 @@
+import csv
 import random
 import test_tabs { BrowserTab, css, open_tab }
 import ./driving { cell, enter, select_cell }
@@ -70,6 +71,6 @@ test "a grid copies just what it shows" {
   tab.click(css("{grid} td", text: corner))
   tab.press("ctrl+shift+end")
   tab.press("ctrl+c")
-  shown = tab.texts(css("{grid} td")).join("|").replace("…", "").replace("–", "")
-  expect (tab.copied() else "").lines().join("|").replace("\t", "|") == shown
+  shown = tab.texts(css("{grid} td")).map(it => it.replace("…", "").replace("–", ""))
+  expect csv.rows(tab.copied() else "", '\t').flat_map(row => row) == shown
 }

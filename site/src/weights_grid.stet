@@ -9,19 +9,22 @@ import ./per_pile { PerPile }
 import ./pile { Pile }
 import ./section { Section }
 import ./stack_dialog { StackButton }
-import ./units { Grams }
+import ./units { Grams, Tenths }
 import ./words
 import ./worksheet { Place, Worksheet }
 
 type Kind = typed(Place) | recovered | lost | allowed
 
-type Weight = Figure where Grams.of(it.value) is not none, "must be from 0 to 1,000,000 g"
+type Weight = Figure
+  where it.is_sum or Grams.of(it.value) is not none, "must be from 0 to 1,000,000 g"
 
 data Line { label: Text, kind: Kind, piles: PerPile<Weight> }
 Line is fields.Fields
 
-fn line(sheet: Worksheet, label: Str, kind: Kind, weight: fn(Pile) -> Grams?) -> Line {
-  Line { label, kind, piles: per_pile.cells<Weight>(sheet.piles, it => figure.of(weight(it))) }
+fn line(sheet: Worksheet, label: Str, kind: Kind, weight: fn(Pile) -> Tenths?) -> Line {
+  is_sum = kind is not :typed(_)
+  piles = per_pile.cells<Weight>(sheet.piles, it => figure.of(weight(it), is_sum))
+  Line { label, kind, piles }
 }
 
 fn lines(sheet: Worksheet) -> List<Line> {
@@ -32,9 +35,9 @@ fn lines(sheet: Worksheet) -> List<Line> {
   }
 
   all.push(line(sheet, "Pan", :typed(:pan), it => it.sample.pan))
-  all.push(line(sheet, "Recovered", :recovered, _ => none))
-  all.push(line(sheet, "Lost", :lost, _ => none))
-  all.push(line(sheet, "May lose", :allowed, _ => none))
+  all.push(line(sheet, "Recovered", :recovered, it => it.sample.weighed()?.recovered()))
+  all.push(line(sheet, "Lost", :lost, it => it.sample.weighed()?.lost()))
+  all.push(line(sheet, "May lose", :allowed, it => it.sample.weighed()?.allowed(sheet.allowance)))
   all
 }
 
@@ -96,20 +99,13 @@ view WeightsGrid() {
 
 view WeightCell(row: Line, owner: Pile) {
   <span data-cell="{owner.title()}, {row.label}">
-    match (row.kind, owner.sample.weighed()) {
-      (:typed(_), _) => if row.piles.get(owner.id) is some(weight) {
-        "{weight}"
-      } else {
-        <span class="blank">"…"</span>
-      }
+    match (row.kind, row.piles.get(owner.id)) {
+      (:typed(_), none) => <span class="blank">"…"</span>
+      (:typed(_), some(weight)) => "{weight}"
       (_, none) => <span class="muted">"–"</span>
-      (:recovered, some(weights)) => <span class="sum">"{weights.recovered()}"</span>
-      (:allowed, some(weights)) => <span class="sum">
-        "{weights.allowed(desk.sheet.allowance)}"
-      </span>
-      (:lost, some(weights)) => {
-        is_sound = weights.balance(desk.sheet.allowance) == :sound
-        <span class="sum" class.wrong={not is_sound}>"{weights.lost()}"</span>
+      (kind, some(sum)) => {
+        is_sound = owner.sample.weighed()?.balance(desk.sheet.allowance) == :sound
+        <span class="sum" class.wrong={kind == :lost and not is_sound}>"{sum}"</span>
       }
     }
   </span>
