@@ -121,6 +121,21 @@ test "a printout has the job's name and no buttons" {
   expect tab.is_visible("Example: road base") and not tab.is_visible("Add a pile")
 }
 
+// What's left of A4's width by the usual margins, in pixels.
+const paper_width = 718
+
+test "a printout has every pile's column, and the whole of a price" {
+  var sheet = starters.example()
+  for id in 1..=5 { sheet.rename(id, "Crushed limestone, bench {id}") }
+  sheet.set_price(1, 125_000)
+  tab = open_tab("/")
+  tab.store(:unsent, "worksheet", json.encode(sheet))
+  tab.resize(paper_width, 1000)
+  tab.set_printing(true)
+  expect not tab.overflows_horizontally(css("html"))
+  expect not tab.overflows_horizontally("Price of Crushed limestone, bench 1")
+}
+
 test "the tallest stack shows every sieve, and typing stays in view" {
   var sheet = starters.example()
   for size in 40..58 { sheet.add_sieve(Thousandths(size)) }
