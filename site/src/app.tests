@@ -2,6 +2,7 @@ import json
 import test_tabs { css, open_blank_tab, open_tab, role }
 import ./starters
 import ./units { Thousandths }
+import ./worksheet { Worksheet }
 import ./driving { answer, cell, cell_target, key_in, enter, fill, select_cell }
 
 with test_tabs
@@ -134,6 +135,40 @@ test "a printout has every pile's column, and the whole of a price" {
   tab.set_printing(true)
   expect not tab.overflows_horizontally(css("html"))
   expect not tab.overflows_horizontally("Price of Crushed limestone, bench 1")
+}
+
+fn widest_worksheet() -> Worksheet {
+  var sheet = starters.example()
+  sheet.order = 1_000_000
+  sheet.allowance = 10
+  for _ in 0..3 { sheet.add_pile() }
+  for id in 1..=8 {
+    sheet.rename(id, "Crushed limestone from the north face, bench {id}")
+    sheet.set_price(id, 10_000_000)
+    if id <= 3 { continue }
+    sheet.weigh(id, :start, 1_000_000)
+    sheet.weigh(id, :pan, 1_000_000)
+    for it in copy sheet.sieves { sheet.weigh(id, :sieve(it.opening), 1_000_000) }
+  }
+
+  sheet
+}
+
+test "no figure or column's name is cut off, on any screen or on paper" {
+  set_time_limit(120s)
+  tab = open_tab("/")
+  tab.store(:unsent, "worksheet", json.encode(widest_worksheet()))
+  for (width, is_printing) in [(360, false), (1024, false), (1280, false), (paper_width, true)] {
+    tab.resize(width, 1000)
+    tab.set_printing(is_printing)
+    for part in ["html", ".answer", ".inline-field input", "td, td *", "th, th *"] {
+      expect (width, part, tab.overflows_horizontally(css(part))) == (width, part, false)
+    }
+  }
+
+  // Paper can't be scrolled, and nor can a field on it.
+  expect not tab.overflows_horizontally(css(".part, .figures, .piles li *"))
+  expect tab.has_text(css(".piles"), "Crushed limestone from the north face, bench 8")
 }
 
 test "the tallest stack shows every sieve, and typing stays in view" {
