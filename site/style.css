@@ -39,6 +39,7 @@ body { background: var(--ground); font-variant-numeric: tabular-nums }
 .top-bar h1 svg { flex: none; color: var(--primary-text) }
 .top-bar .job { flex: 0 1 18rem; min-width: 0; text-overflow: ellipsis }
 .top-bar .tools { flex: none; gap: 0 }
+.top-bar [role="menuitem"] { white-space: normal; overflow-wrap: anywhere }
 .top-bar nav { display: flex }
 
 .top-bar nav a {
@@ -121,6 +122,10 @@ main {
   text-align: end;
 }
 
+@supports (field-sizing: content) {
+  .inline-field input { flex: none; field-sizing: content; width: auto; min-width: 4.75rem }
+}
+
 /* Each pile has its own color wherever it appears. Green and red are kept for verdicts. */
 
 .pile-1 { --pile: light-dark(#2f6fb5, #6fa8e6) }
@@ -159,13 +164,22 @@ main {
   text-overflow: ellipsis;
 }
 
-.figures thead th { background: var(--card); color: var(--foreground); font-weight: 600 }
+/* Piles' names may differ only at the end, so they wrap. */
+.figures thead th {
+  background: var(--card);
+  color: var(--foreground);
+  font-weight: 600;
+  vertical-align: bottom;
+  white-space: normal;
+  overflow-wrap: anywhere;
+}
 
 .figures td[class*="pile-"] {
   background-image: linear-gradient(color-mix(in srgb, var(--pile) 7%, transparent) 0 0);
 }
 
 .figures tr:has(.sum) { --row-background: var(--muted) }
+.figures td:has(.sum) { white-space: normal; overflow-wrap: anywhere }
 .figures .blank { color: var(--muted-foreground) }
 .figures .kept-out { color: var(--muted-foreground); font-style: italic }
 .wrong { color: var(--destructive); font-weight: 600 }
@@ -204,7 +218,7 @@ main {
 
 /* Smaller screens, and paper */
 
-.printed-job { display: none }
+.printed-job, .printed-name { display: none }
 
 @media (width < 76rem) {
   .top-bar nav { display: none }
@@ -232,7 +246,8 @@ main {
 @media print {
   :root { --ground: white; print-color-adjust: exact }
   .printed-job { display: block; margin: 0 0 0 auto; font-weight: 600 }
-  .job, .top-bar .tools, .hint, #map, button { display: none }
+  .printed-name { display: block; font-weight: 600; overflow-wrap: anywhere }
+  .job, .piles .name, .top-bar .tools, .hint, #map, button { display: none }
   .part { break-inside: avoid }
   .part input:not([type="checkbox"]) { border-color: transparent; box-shadow: none }
   .figures table { min-width: 0; font-size: 0.75rem }

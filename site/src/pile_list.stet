@@ -53,6 +53,7 @@ view PileRow(shown: Pile) {
       value={shown.name}
       on.change={desk.change(sheet => sheet.rename(id, value))}
     />
+    <span class="printed-name">{title}</span>
     match shown.fault(desk.sheet.allowance) {
       none => <span class="status success">"Weights add up"</span>
       some(
