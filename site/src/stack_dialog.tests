@@ -1,4 +1,4 @@
-import test_tabs { css, open_tab }
+import test_tabs { css, open_tab, wait }
 import ./driving { answer, cell, enter, fill }
 
 with test_tabs
@@ -60,4 +60,15 @@ test "the last sieve can't be taken out" {
   expect tab.is_disabled("Take out 37.5 mm")
   tab.click("Done")
   expect answer(tab) == "Cheapest blend that fits 0% 0% 100% 8.25"
+}
+
+test "a second try at a sieve that has to stay doesn't take out another" {
+  tab = open_tab("/")
+  tab.click("Change sieves")
+  fill(tab, "New sieve, in mm", "20")
+  tab.click("Take out 25 mm")
+  wait(2s)
+  tab.pointer_down()
+  tab.pointer_up()
+  expect tab.count(css(".sieves li")) == 13
 }
