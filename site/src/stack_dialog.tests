@@ -72,3 +72,22 @@ test "a second try at a sieve that has to stay doesn't take out another" {
   tab.pointer_up()
   expect tab.count(css(".sieves li")) == 13
 }
+
+test "no sieve's button moves when the dialog's messages come and go" {
+  (width, height) = each((1280, 800), (360, 740))
+  tab = open_tab("/")
+  tab.resize(width, height)
+  tab.click("Change sieves")
+  fill(tab, "New sieve, in mm", "20")
+  places = tab.bounding_boxes(css(".sieves button"))
+
+  tab.click("Take out 25 mm")
+  expect tab.bounding_boxes(css(".sieves button")) == places
+  fill(tab, "New sieve, in mm", "20")
+  expect tab.count(css(".stack [role=alert]")) == 2
+  expect tab.bounding_boxes(css(".sieves button")) == places
+
+  // Taking out the last sieve leaves the list a row shorter.
+  tab.click("Take out 0.075 mm")
+  expect tab.bounding_boxes(css(".sieves button")) == places[..12]
+}
