@@ -126,6 +126,10 @@ main {
   .inline-field input { flex: none; field-sizing: content; width: auto; min-width: 4.75rem }
 }
 
+/* A dialog hangs from the top. If it were centered, a message would move its buttons from under the
+   pointer. */
+dialog { margin-top: min(12dvh, 6rem); max-height: calc(88dvh - 1rem) }
+
 /* Each pile has its own color wherever it appears. Green and red are kept for verdicts. */
 
 .pile-1 { --pile: light-dark(#2f6fb5, #6fa8e6) }
