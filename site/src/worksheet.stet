@@ -101,9 +101,15 @@ pub fn Worksheet.row_of(self, opening: Opening) -> Size? {
 
 pub fn Worksheet.can_choose_more(self) -> Bool { @piles.count(it => it.is_chosen) < most_piles }
 
-// Whether the stack, its limits, the allowance and all the other piles are as they were.
+// A change to the allowance could let a spilled sample into a blend.
+spec fn same_settings(before: Worksheet, after: Worksheet) -> Bool {
+  (after.job, after.allowance, after.order) == (before.job, before.allowance, before.order)
+}
+
+// Whether the settings, the stack, its limits and all the other piles are as they were.
 spec fn only_pile_differs(before: Worksheet, after: Worksheet, id: Int) -> Bool {
-  (after.sieves, after.allowance) == (before.sieves, before.allowance)
+  same_settings(before, after)
+    and after.sieves == before.sieves
     and after.piles.size == before.piles.size
     and every column, it in before.piles { it.id == id or after.piles[column] == it }
 }
@@ -112,6 +118,13 @@ spec fn only_pile_differs(before: Worksheet, after: Worksheet, id: Int) -> Bool 
 // have in another tab.
 
 pub fn Worksheet.add_pile(edit self) {
+  claim same_settings(old self, self) and @sieves == old @sieves
+  claim @piles == old @piles
+    or (@piles.last() is some(added)
+      and @piles == old @piles + [added]
+      and added.price is none
+      and added.sample == Sample { caught: List.filled(@sieves.size, none) })
+
   for id in 1..=max_piles {
     if @piles.any(it => it.id == id) { continue }
     blank = Sample { caught: List.filled(@sieves.size, none) }
@@ -122,11 +135,19 @@ pub fn Worksheet.add_pile(edit self) {
 }
 
 pub fn Worksheet.remove_pile(edit self, id: Int) {
+  claim same_settings(old self, self) and @sieves == old @sieves
+  claim @piles == (old @piles).filter(it => it.id != id)
+
   column = @column_of(id) else return
   _ = @piles.remove(column)
 }
 
 pub fn Worksheet.rename(edit self, id: Int, name: Str) {
+  claim only_pile_differs(old self, self, id)
+  claim every column, it in old @piles {
+    if it.id == id { @piles[column] == Pile { ..it, name } }
+  }
+
   column = @column_of(id) else return
   @piles[column].name = name
 }
@@ -182,7 +203,7 @@ pub fn Worksheet.weigh(edit self, id: Int, place: Place, weight: Grams?) {
 }
 
 pub fn Worksheet.set_limits(edit self, opening: Opening, low: Percent?, high: Percent?) {
-  claim (@piles, @allowance) == (old @piles, old @allowance)
+  claim same_settings(old self, self) and @piles == old @piles
   claim @sieves == (old @sieves).map(it => if it.opening == opening {
     Sieve { opening, low, high }
   } else {
@@ -195,11 +216,18 @@ pub fn Worksheet.set_limits(edit self, opening: Opening, low: Percent?, high: Pe
 }
 
 pub fn Worksheet.clear_limits(edit self) {
+  claim same_settings(old self, self) and @piles == old @piles
+  claim @sieves.size == old @sieves.size and every row, it in @sieves {
+    it.opening == (old @sieves)[row].opening and it.low is none and it.high is none
+  }
+
   @sieves = @sieves.map(it => Sieve { opening: it.opening })
 }
 
 // Nothing has been weighed on a new sieve, so every sample gets a blank there.
 pub fn Worksheet.add_sieve(edit self, opening: Opening) {
+  claim same_settings(old self, self)
+
   // Every weight and limit stays with the sieve that it was typed for.
   claim if old @sieves.size < max_sieves and old @row_of(opening) is none {
     @piles.size == old @piles.size and any row, added in @sieves {
@@ -221,6 +249,8 @@ pub fn Worksheet.add_sieve(edit self, opening: Opening) {
 }
 
 pub fn Worksheet.remove_sieve(edit self, opening: Opening) {
+  claim same_settings(old self, self)
+
   // No weight that was typed is ever dropped, and none is made up.
   claim @piles.size == old @piles.size and every column, before in old @piles {
     @piles[column] == Pile { ..before, sample: @piles[column].sample }
@@ -229,6 +259,11 @@ pub fn Worksheet.remove_sieve(edit self, opening: Opening) {
 
   claim never panics
   claim if fails { self == old self }
+  claim if fails stuck and @row_of(opening) is some(row) {
+    stuck.opening == opening
+      and any it in @piles { it.id == stuck.pile_id and it.sample.snag(row) == stuck.snag }
+  }
+
   claim if old @row_of(opening) is some(row) and old @sieves.size > 1 {
     succeeds == (every it in old @piles { it.sample.can_fall(row) })
       and if succeeds {
