@@ -62,6 +62,16 @@ test "Undo can't erase another tab's work" {
   expect first.is_disabled("Undo") and first.count(css(".piles li")) == 4
 }
 
+test "Undo can't erase work that this tab slept through" {
+  tab = open_tab("/")
+  tab.click("Blend Stone")
+  var sheet = starters.example()
+  sheet.job = "Mill Lane"
+  tab.store(:unsent, "worksheet", json.encode(sheet), is_heard: false)
+  tab.click("Undo")
+  expect tab.value("Job or customer") == "Mill Lane" and tab.is_disabled("Undo")
+}
+
 test "a saved worksheet that's damaged is reported" {
   tab = open_tab("/")
   tab.store(each(:unsent, :local), "worksheet", `{"sieves":[],"piles":[]}`)

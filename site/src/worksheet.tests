@@ -128,3 +128,31 @@ test "the largest worksheet doesn't overflow" {
   best = search.survey(mixer, sheet.sieves).best
   expect mixer.count == 3 and not best.is_fit() and best.cost == 10_000_000
 }
+
+const saved_file = """
+  \{"job":"Mill Lane","allowance":0.30,"order":12.5,"sieves":[
+  \{"opening":19.000,"low":70.0,"high":92.0},\{"opening":4.750,"low":null,"high":55.0}],"piles":[
+  \{"id":3,"name":"Stone","price":18.50,"is_chosen":true,
+  "sample":\{"start":1000.0,"caught":[400.0,590.0],"pan":8.5}},
+  \{"id":8,"name":"Sand","price":9.00,"is_chosen":true,
+  "sample":\{"start":500.0,"caught":[0.0,50.0],"pan":450.0}}]}
+  """
+
+fn best_shares(sheet: Worksheet) -> (Int, Int)? {
+  best = search.survey(try sheet.mixer(), sheet.sieves).best.split
+  (best.first, best.second)
+}
+
+// Of the stone, 0.851% passes 4.75 mm, and of the sand 90%. So 60% of sand passes 54.3%, and 61%
+// passes 55.2%.
+expect json.try_decode<Worksheet>(saved_file).map(best_shares) == some((40, 60))
+
+test "a damaged file is refused, or else can be worked on" (at: u16, byte: u8) {
+  var bytes = List<u8>()
+  bytes.extend(saved_file)
+  bytes[at % bytes.size] = "0123456789-.,e "[byte % 15]
+  var sheet = json.try_decode<Worksheet>(bytes.utf8_lossy()) else return
+  expect json.try_decode<Worksheet>(json.encode(sheet)) == sheet
+  sheet.add_pile()
+  expect (best_shares(sheet) is none) == sheet.blended_ids().is_empty()
+}
