@@ -4,9 +4,26 @@ A web page that turns sieve weights into grading curves, and finds the cheapest 
 that meets a customer's limits. It has no server, and keeps its worksheet in the browser. It's
 written in Stet, whose pages are experimental, and has been tried only in Chromium.
 
-    stet run --watch    # serves it on port 8080, and needs Node 22.15 or later
-    stet prove          # proves the claims
-    stet test           # runs the tests, which need Chromium
+    stet run --watch       # serves it on port 8080, and needs Node 22.15 or later
+    stet prove             # proves the claims
+    stet test --scripts    # runs the tests, which need Chromium
+
+## Questions for the owner
+
+1. **Should percentages be out of the starting weight?** They're out of the weight that was
+   recovered. Some standards divide by the starting weight, so that what was lost counts as passing.
+   The two differ by no more than the loss, but the cheapest blend sits close to a limit: the
+   example's passes 7.92% at 0.075 mm here, and 8.05% that way, against a most of 8.
+2. **Should a sieve that has limits be refused when it's taken out?** Its limits go with it, as the
+   dialog says, so a blend that failed only there is then said to fit.
+3. **Should each tab have its own job?** Tabs share one worksheet, so New in one changes them all.
+   A reload, or a change in another tab, ends what can be undone. After that, a whole worksheet can
+   be brought back from New, but a pile, a sieve or limits that were removed can't.
+4. **Should a blend that's picked by hand be saved, or forgotten for good?** It isn't saved, and
+   gives way to the search's when the blended piles or the limits change. It returns if they're
+   changed back, headed "Your own blend".
+5. **Should a saved worksheet that can't be read be offered as a file?** The page says so, and shows
+   the example. The text stays in the browser's storage, where only a programmer could get it.
 
 ## Using it
 
@@ -50,8 +67,14 @@ These are proved, in the files named, which are in site/src.
   only tested.
 - **Changing the stack never drops a weight.** A sieve's weights are added to the row below, or else
   the sieve stays and nothing changes. A new sieve is blank, and every other weight and limit stays
-  with its own sieve. Setting a weight, a price, a tick or a sieve's limits changes no other
+  with its own sieve. The pile that's blamed for a sieve's staying does have that snag
   (worksheet.stet).
+- **A change touches nothing else.** That goes for setting a weight, a price, a tick, a name or a
+  sieve's limits, clearing the limits, and adding or removing a pile or a sieve. None of them
+  changes the allowed loss, the job's name or the order. A new pile has no weights and no price
+  (worksheet.stet).
+- **Setting a worksheet aside keeps it, and the nine before it** (shelf.stet). That the page sets
+  one aside whenever it's replaced is only tested.
 - **No worksheet makes these overflow or panic:** checking the samples, the search, judging a blend,
   rounding a curve and taking out a sieve. Elsewhere, the proofs say nothing about a call that
   panics.
@@ -64,17 +87,16 @@ The proofs stop where the page begins. These are checked as it runs:
   piles.
 
 Everything else is only tested: that the page hands the right worksheet to those rules, all that it
-writes and draws, which pile it names when a sieve has to stay, the sliders' proportions, that the
-largest order doesn't overflow, adding, naming and removing piles, clearing the limits, saving, tabs
-and Undo. The search, and the verdict that the page shows, are also compared with a model that
-weighs out each batch and sieves it, on drawn jobs of one to three piles and one to four sieves
-(model.tests).
+writes and draws, reading what's typed or pasted, copying, printing, the sliders' proportions, that
+the largest order doesn't overflow, that a pile is added when there's room, saving, tabs and Undo. A
+script kills a real browser to see that the worksheet outlasts it (test/killed_browser.mjs). The
+search, and the verdict that the page shows, are also compared with a model that weighs out each
+batch and sieves it, on drawn jobs of one to three piles and one to four sieves (model.tests).
 
 ## What the brief left open
 
-- Percentages are out of the weight that was recovered, including the pan. Some standards divide by
-  the starting weight, which differs by no more than the sample's loss. There's no row for washing,
-  so add any washed-out fines to the pan.
+- The weight that was recovered includes the pan. There's no row for washing, so add any washed-out
+  fines to the pan.
 - The allowed loss is a percentage of each sample, which starts at 0.3. A gain is held to the same
   limit, since it means that a weight is wrong. Exactly the allowance passes.
 - A blank weight isn't a zero. A pile with a blank, or with no price, is kept out, and the page
@@ -92,11 +114,9 @@ weighs out each batch and sieves it, on drawn jobs of one to three piles and one
 - The closest blend has the fewest percentage points outside the limits, added up over the sieves.
   A tie goes to the cheaper blend, and then to the one nearer the middle of the band, added up over
   the sieves that have a limit.
-- Weights are to 0.1 g and limits to 0.1%. Prices have no currency. A worksheet holds up to 8 piles
-  and 30 sieves.
-- A blend that's picked by hand isn't saved, and gives way to the search's when the blended piles
-  or the limits change. It returns if they're changed back.
-- Tabs share one worksheet. A reload, or a change in another tab, ends what can be undone.
+- Weights are to 0.1 g and limits to 0.1%, after a point or a comma, with no mark for thousands.
+  Prices have no currency. A worksheet holds up to 8 piles and 30 sieves.
+- An entry counts once Enter is pressed, its field is left, or the page is closed or printed.
 
 ## Stet's parts
 

@@ -20,8 +20,8 @@ const commands: List<Command<Step>> = [
   Command { id: :forward, label: "Redo", keys: "mod+shift+z" },
 ]
 
-// A field hands over its entry when it loses the focus, which it keeps while the page is closed or
-// printed.
+// A field hands over its entry when it loses the focus, and closing or printing the page doesn't
+// take the focus away.
 fn finish_entry() {
   field = document.active_element?.as<HTMLInputElement>() else return
   field.blur()
