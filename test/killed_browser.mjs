@@ -10,7 +10,7 @@ import { tmpdir } from "node:os";
 import { extname, join } from "node:path";
 import { setTimeout as sleep } from "node:timers/promises";
 
-const { SITE, PORT, CHROME_PATH = "chromium" } = process.env;
+const { SITE, CHROME_PATH = "chromium" } = process.env;
 const types = { ".html": "text/html", ".js": "text/javascript", ".css": "text/css" };
 const price = `document.querySelector("[aria-label='Price of Stone']")`;
 
@@ -27,9 +27,14 @@ async function visit(profile, steps) {
   const flags = ["--headless", "--no-sandbox", "--remote-debugging-pipe"];
   const browser = spawn(CHROME_PATH, [...flags, `--user-data-dir=${profile}`], {
     detached: true,
-    stdio: ["ignore", "ignore", "ignore", "pipe", "pipe"],
+    stdio: ["ignore", "ignore", "pipe", "pipe", "pipe"],
+    timeout: 120_000,
   });
+
+  let log = "";
+  browser.stderr.on("data", (bytes) => (log += bytes));
   const ended = once(browser, "exit");
+  const ended_early = ended.then(() => assert.fail(`Chromium ended too soon:\n${log}`));
 
   const waiting = [];
   let unread = "";
@@ -39,14 +44,18 @@ async function visit(profile, steps) {
     for (const { id, result } of messages.map((text) => JSON.parse(text))) waiting[id]?.(result);
   });
 
-  const send = (method, params, sessionId) =>
-    new Promise((resolve) => {
+  function send(method, params, sessionId) {
+    const reply = new Promise((resolve) => {
       const id = waiting.push(resolve) - 1;
       browser.stdio[3].write(JSON.stringify({ id, method, params, sessionId }) + "\0");
     });
 
+    return Promise.race([reply, ended_early]);
+  }
+
   try {
-    const { targetId } = await send("Target.createTarget", { url: `http://127.0.0.1:${PORT}/` });
+    const url = `http://127.0.0.1:${server.address().port}/`;
+    const { targetId } = await send("Target.createTarget", { url });
     const { sessionId } = await send("Target.attachToTarget", { targetId, flatten: true });
     return await steps({
       run: async (expression) =>
@@ -54,7 +63,8 @@ async function visit(profile, steps) {
       type: (text) => send("Input.insertText", { text }, sessionId),
     });
   } finally {
-    process.kill(-browser.pid, "SIGKILL");
+    const is_running = browser.exitCode === null && browser.signalCode === null;
+    if (is_running) process.kill(-browser.pid, "SIGKILL");
     await ended;
   }
 }
@@ -66,7 +76,8 @@ async function settle(page, expression, expected) {
   return page.run(expression);
 }
 
-const server = createServer(serve).listen(PORT, "127.0.0.1");
+const server = createServer(serve).listen(0, "127.0.0.1");
+await once(server, "listening");
 const profile = mkdtempSync(join(tmpdir(), "sieve-"));
 
 try {
