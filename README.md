@@ -8,23 +8,6 @@ written in Stet, whose pages are experimental, and has been tried only in Chromi
     stet prove             # proves the claims
     stet test --scripts    # runs the tests, which need Chromium
 
-## Questions for the owner
-
-1. **Should percentages be out of the starting weight?** They're out of the weight that was
-   recovered. Some standards divide by the starting weight, so that what was lost counts as passing.
-   The two differ by no more than the loss, but the cheapest blend sits close to a limit: the
-   example's passes 7.92% at 0.075 mm here, and 8.05% that way, against a most of 8.
-2. **Should a sieve that has limits be refused when it's taken out?** Its limits go with it, as the
-   dialog says, so a blend that failed only there is then said to fit.
-3. **Should each tab have its own job?** Tabs share one worksheet, so New in one changes them all.
-   A reload, or a change in another tab, ends what can be undone. After that, a whole worksheet can
-   be brought back from New, but a pile, a sieve or limits that were removed can't.
-4. **Should a blend that's picked by hand be saved, or forgotten for good?** It isn't saved, and
-   gives way to the search's when the blended piles or the limits change. It returns if they're
-   changed back, headed "Your own blend".
-5. **Should a saved worksheet that can't be read be offered as a file?** The page says so, and shows
-   the example. The text stays in the browser's storage, where only a programmer could get it.
-
 ## Using it
 
 The page opens on an example. **New** starts a blank worksheet, or brings back one of the last ten
@@ -117,6 +100,11 @@ batch and sieves it, on drawn jobs of one to three piles and one to four sieves 
 - Weights are to 0.1 g and limits to 0.1%, after a point or a comma, with no mark for thousands.
   Prices have no currency. A worksheet holds up to 8 piles and 30 sieves.
 - An entry counts once Enter is pressed, its field is left, or the page is closed or printed.
+- Tabs share one job, so New in one changes them all. A reload, or a change in another tab, ends
+  what can be undone. After that, a whole worksheet can be brought back from New, but a pile, a
+  sieve or limits that were removed can't.
+- If the saved worksheet can't be read, the page says so, and shows the example. The text stays in
+  the browser's storage, and isn't offered as a file.
 
 ## Stet's parts
 
