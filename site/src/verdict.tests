@@ -65,6 +65,36 @@ test "a blend that shows as its limit fails if it's really past it" {
   expect cell(tab, "Result", "25 mm") == "Within"
 }
 
+test "a blend that fits only if its samples' losses are left out doesn't fit" {
+  tab = open_tab("/")
+  tab.type("Share of Rock dust", "40")
+  expect tab.texts(css(".portion strong")) == ["26%", "34%", "40%"]
+  expect tab.texts(css(".misses li")) == ["0.075 mm: 0.05 over 8%"]
+  expect answer(tab) == "Your own blend doesn't fit 26% 34% 40% 12.87"
+}
+
+const one_pile = """
+  \{"job":"","allowance":0.30,"order":null,"sieves":[
+  \{"opening":4.750,"low":null,"high":null},\{"opening":0.075,"low":null,"high":8.0}],"piles":[
+  \{"id":1,"name":"Grit","price":10.00,"is_chosen":true,
+  "sample":\{"start":1000.0,"caught":[400.0,520.0],"pan":77.0}}]}
+  """
+
+test "in a saved worksheet, a loss counts as passing, and a gain is out of what was recovered" {
+  tab = open_tab("/")
+  tab.store(:unsent, "worksheet", one_pile)
+  expect column(tab, "Grit passing") == "60.0 8.0"
+  expect answer(tab) == "Cheapest blend that fits 100% 10.00"
+
+  enter(tab, "Most", "0.075 mm", "7.9")
+  expect tab.texts(css(".misses li")) == ["0.075 mm: 0.10 over 7.9%"]
+
+  enter(tab, "Most", "0.075 mm", "8")
+  enter(tab, "Grit", "Pan", "83")
+  expect cell(tab, "Grit", "Lost") == "-3.0" and column(tab, "Grit passing") == "60.1 8.3"
+  expect tab.texts(css(".misses li")) == ["0.075 mm: 0.28 over 8%"]
+}
+
 test "the page says what stands in the way of a search" {
   tab = open_tab("/")
   tab.click("Limits")
