@@ -7,11 +7,14 @@ import ./worksheet { Worksheet }
 type Cents = Int where 1000 <= it <= 1003
 type Caught = Int where 0 <= it <= 40
 type Fines = Int where 1 <= it <= 40
+
+// What went missing, as a percentage of what came back. Both ends are within an allowance of 10%.
+type Spill = Int where -9 <= it <= 11
 type PerMille = Int where 0 <= it <= 1000
 
 const openings: List<Opening> = [19, 9.5, 4.75, 0.6]
 
-pub data Heap { price: Cents, caught: [Caught; 4], pan: Fines }
+pub data Heap { price: Cents, caught: [Caught; 4], pan: Fines, spill: Spill }
 
 pub data Limits { low: PerMille?, high: PerMille? } where (low else 0) <= (high else 1000)
 
@@ -29,15 +32,22 @@ pub fn Batch.missed(self) -> Int { @surplus.sum(grams => grams.abs()) }
 // The lowest is the best.
 pub fn Batch.rank(self) -> (Int, Int, Int) { (@missed(), @price, @from_middle) }
 
-// What a sample has on this row of the stack and below.
-fn Job.from_row(self, heap: Heap, row: Size) -> Int {
-  heap.caught[row..@band.size].sum(grams => Int(grams)) + heap.pan
+// What this many sieves caught, from the top of the stack.
+fn Heap.held(self, sieves: Size) -> Int { @caught[..sieves].sum(grams => Int(grams)) }
+
+fn Job.recovered(self, heap: Heap) -> Int { heap.held(@band.size) + heap.pan }
+
+fn Job.start(self, heap: Heap) -> Int { @recovered(heap) + @recovered(heap) * heap.spill / 100 }
+
+// The weight that a sample's percentages are out of.
+fn Job.whole(self, heap: Heap) -> Int {
+  if heap.spill < 0 { @recovered(heap) } else { @start(heap) }
 }
 
 // A batch is large enough for every amount in it to be whole.
 pub fn Job.batch_grams(self) -> Int {
   var grams = 2000
-  for heap in @heaps { grams *= @from_row(heap, 0) }
+  for heap in @heaps { grams *= @whole(heap) }
   grams
 }
 
@@ -48,8 +58,8 @@ pub fn Job.batch(self, shares: [Int]) -> Batch {
   for row, limits in @band {
     var passed = 0
     for i, heap in @heaps {
-      samples = grams / 100 * shares[i] / @from_row(heap, 0)
-      passed += samples * @from_row(heap, row + 1)
+      samples = grams / 100 * shares[i] / @whole(heap)
+      passed += samples * (@whole(heap) - heap.held(row + 1))
     }
 
     least = grams / 1000 * (limits.low else 0)
@@ -79,6 +89,7 @@ pub fn Job.batches(self) -> List<Batch> {
 // are, and otherwise it's ticked but spilled.
 pub fn Job.worksheet(self) -> Worksheet {
   var sheet = Worksheet(openings[0])
+  sheet.allowance = 10
   for row, limits in @band {
     sheet.add_sieve(openings[row])
     sheet.set_limits(openings[row], limits.low.map(percent), limits.high.map(percent))
@@ -97,7 +108,7 @@ fn Job.type_in(self, edit sheet: Worksheet, heap: Heap) {
   sheet.add_pile()
   id = sheet.piles.size
   sheet.set_price(id, Hundredths.units(heap.price))
-  sheet.weigh(id, :start, Grams(@from_row(heap, 0)))
+  sheet.weigh(id, :start, Grams(@start(heap)))
   for row in 0..@band.size {
     sheet.weigh(id, :sieve(openings[row]), Grams(heap.caught[row]))
   }

@@ -136,14 +136,23 @@ pub fn Weighed.balance(self, allowance: Allowance) -> Balance {
 // What passes a sieve is all that was recovered, less what it and the coarser ones caught. There's
 // no curve if nothing was recovered.
 pub fn Weighed.grading(self) -> Grading? {
-  spec total = @caught.sum(weight => weight.units) + @pan.units
-  claim (result is none) == (total == 0)
+  spec recovered = @caught.sum(weight => weight.units) + @pan.units
+  spec total = if loss(self) >= 0 { @start.units } else { recovered }
+  claim (result is none) == (recovered == 0)
   claim if result is some(curve) {
     curve.whole == total
       and curve.passing.size == @caught.size
       and every i, parts in curve.passing {
         parts == total - @caught[..i + 1].sum(weight => weight.units)
       }
+  }
+
+  // A laboratory that divides by the starting weight never finds more passing than the page did.
+  claim if result is some(curve) {
+    every i, parts in curve.passing {
+      left = @start.units - @caught[..i + 1].sum(weight => weight.units)
+      left * curve.whole <= parts * @start.units
+    }
   }
 
   whole = @recovered_units()
