@@ -30,7 +30,12 @@ These are proved, in the files named, which are in site/src.
 
 - **The percentage passing never rises as the sieves get finer,** for a pile or a blend, before or
   after rounding (grading.stet). A pile's curve is exactly what its weights give (sample.stet), and
-  a blend's is exactly its piles' curves averaged by their shares (blend.stet).
+  a blend's is exactly its piles' curves averaged by their shares (blend.stet). Each is from 0 to
+  100.
+- **What passes a sieve is the whole sample, less what that sieve and the coarser ones caught, out
+  of the whole sample.** So what was lost counts as passing. A sample that gained is out of its
+  recovered weight, and one with nothing recovered has no curve. No pile passes less than it would
+  by its starting weight (sample.stet).
 - **A sample that lost more than the allowed weight is kept out of blends.** The piles that are
   blended are just those that are ticked, priced, fully weighed, not empty and within the
   allowance. Each is used once, and there are never more than three (worksheet.stet). The reason
@@ -87,7 +92,7 @@ batch and sieves it, on drawn jobs of one to three piles and one to four sieves 
 - When a sieve is taken out, each weight on it is added to the one below, or to the pan. If any
   would fall onto a blank, or make more than 1,000,000 g, the sieve stays, and the page says why.
   A 0 or a blank just goes with its sieve, and leaves the one below as it was. If that blank did
-  hold something, it then counts as lost.
+  hold something, it then counts as lost, and so as passing.
 - A table may be pasted with its sizes, starting in the Sieve column. Each has to be that of the
   row where it lands, or nothing is pasted.
 - A figure that's exactly on a limit is within it. Only sieves that have limits are judged, so the

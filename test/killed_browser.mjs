@@ -88,7 +88,7 @@ try {
     await page.type("19.5");
     await page.run(`${price}.blur()`);
     const cost = `document.querySelector(".cost strong").textContent`;
-    assert.equal(await settle(page, cost, "13.13"), "13.13");
+    assert.equal(await settle(page, cost, "13.19"), "13.19");
 
     // Chromium waits at least five seconds before it writes localStorage to the disk.
     await sleep(3000);

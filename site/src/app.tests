@@ -7,7 +7,7 @@ import ./driving { answer, cell, cell_target, key_in, enter, fill, select_cell }
 
 with test_tabs
 
-const example_answer = "Cheapest blend that fits 26% 34% 40% 12.87"
+const example_answer = "Cheapest blend that fits 26% 35% 39% 12.93"
 
 test "a whole job, from a blank worksheet to a blend" {
   tab = open_tab("/")
@@ -211,7 +211,7 @@ test "a printout's blend is for the price that's on it, even if that's still bei
   tab = open_tab("/")
   tab.type("Price of Stone", "19.5")
   tab.set_printing(true)
-  expect answer(tab) == "Cheapest blend that fits 26% 34% 40% 13.13"
+  expect answer(tab) == "Cheapest blend that fits 26% 35% 39% 13.19"
 }
 
 test "every kind of field keeps an entry that's under way when the page is left" {

@@ -15,13 +15,13 @@ fn count_marks(tab: BrowserTab, kind: Str) -> Int {
 
 test "every blend has a mark, and the cheapest is ringed" {
   tab = open_tab("/")
-  expect count_marks(tab, "fitting") == 329 and count_marks(tab, "missing") == 5151 - 329
+  expect count_marks(tab, "fitting") == 310 and count_marks(tab, "missing") == 5151 - 310
   expect tab.texts(css("#map text")) == ["Stone", "Pea gravel", "Rock dust"]
-  expect tab.has_text(css(".key"), "from 12.87") and tab.has_text(css(".key"), "to 14.46")
+  expect tab.has_text(css(".key"), "from 12.93") and tab.has_text(css(".key"), "to 14.46")
 
-  // 34% of the second pile and 40% of the third are 216 along and 138.6 up.
-  expect marks(tab, "fitting", 0).contains("M246 239.8v")
-  expect tab.count(css("#map circle[cx='246'][cy='240']")) == 2
+  // 35% of the second pile and 39% of the third are 218 along and 135.1 up.
+  expect marks(tab, "fitting", 0).contains("M248 243.3v")
+  expect tab.count(css("#map circle[cx='248'][cy='243']")) == 2
 }
 
 test "a drag tries blends until it's let go, and the search's own can be had back" {
@@ -37,7 +37,7 @@ test "a drag tries blends until it's let go, and the search's own can be had bac
   expect answer(tab) == "Your own blend fits 40% 28% 32% 13.96"
   expect tab.texts(css("#map .badge")) == ["Fits, at 13.96 a tonne"]
   tab.click("Back to the best blend")
-  expect answer(tab) == "Cheapest blend that fits 26% 34% 40% 12.87"
+  expect answer(tab) == "Cheapest blend that fits 26% 35% 39% 12.93"
 }
 
 test "a slider takes from the other piles in proportion, until the worksheet changes" {
@@ -45,12 +45,12 @@ test "a slider takes from the other piles in proportion, until the worksheet cha
   for share in 27..=40 { tab.type("Share of Stone", "{share}") }
   expect answer(tab) == "Your own blend fits 40% 28% 32% 13.96"
   fill(tab, "Price of Stone", "19.5")
-  expect answer(tab) == "Cheapest blend that fits 26% 34% 40% 13.13"
+  expect answer(tab) == "Cheapest blend that fits 26% 35% 39% 13.19"
 
   tab.type("Share of Stone", "40")
   tab.click("Limits")
   enter(tab, "Least", "37.5 mm", "90")
-  expect answer(tab) == "Cheapest blend that fits 26% 34% 40% 13.13"
+  expect answer(tab) == "Cheapest blend that fits 26% 35% 39% 13.19"
 }
 
 test "a blend that's picked by hand comes back with its piles, but not after a reload" {
@@ -60,7 +60,7 @@ test "a blend that's picked by hand comes back with its piles, but not after a r
   tab.click("Undo")
   expect answer(tab) == "Your own blend fits 40% 28% 32% 13.96"
   tab.reload()
-  expect answer(tab) == "Cheapest blend that fits 26% 34% 40% 12.87"
+  expect answer(tab) == "Cheapest blend that fits 26% 35% 39% 12.93"
 }
 
 test "two piles make a strip, and one makes no map" {

@@ -11,8 +11,8 @@ fn points(tab: BrowserTab, selector: Str) -> List<Text> {
 
 test "the curves and the band are drawn from the worksheet" {
   tab = open_tab("/")
-  expect points(tab, "polyline.pile-1")[..3] == ["580.0,25.0", "545.4,71.2", "522.0,161.7"]
-  expect points(tab, "polyline.blend")[10..] == ["109.1,294.7", "50.0,301.2"]
+  expect points(tab, "polyline.pile-1")[..3] == ["580.0,25.0", "545.4,71.1", "522.0,161.5"]
+  expect points(tab, "polyline.blend")[10..] == ["109.1,295.1", "50.0,301.4"]
   expect points(tab, ".band")[4..8] == ["227.3,250.0", "50.0,301.0", "50.0,325.0", "227.3,289.0"]
   expect tab.count(css(".post[d='M222.3 250.0 h10 h-5 V289.0 h-5 h10']")) == 1
   expect tab.count(css("polyline.line-blended")) == 3
@@ -33,12 +33,12 @@ test "a sieve that the blend misses is marked" {
   tab.click("Blend Pea gravel")
   expect tab.attribute(css("circle.missed"), "cx") == "50"
 
-  // The closest blend passes 8.827% there.
-  expect tab.count(css("circle.missed[cy^='298.5']")) == 1
+  // The closest blend passes 8.964% there.
+  expect tab.count(css("circle.missed[cy^='298.1']")) == 1
 }
 
 test "pointing at a sieve gives each curve's figure there" {
   tab = open_tab("/")
   tab.point_at(css(".chart svg"), 50.0, 100.0)
-  expect tab.texts(css(".entry b")) == ["0.075 mm", "7.9%", "0.3%", "0.4%", "19.3%", "1.7%", "3.3%"]
+  expect tab.texts(css(".entry b")) == ["0.075 mm", "7.9%", "0.4%", "0.5%", "19.4%", "1.8%", "4.5%"]
 }

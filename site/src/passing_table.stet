@@ -29,7 +29,7 @@ pub view PassingSection() {
   <Section
     id="passing"
     title="Percent passing"
-    hint="These are out of the weight that was recovered. A pile that can't be blended is in gray italics."
+    hint="These are out of the whole sample, so what was lost counts as passing. A sample that gained is out of its recovered weight. A pile that can't be blended is in gray italics."
   >
     <data_table.Table
       table={@table}

@@ -6,9 +6,15 @@ with test_tabs
 test "the percentages follow the weights" {
   tab = open_tab("/")
 
-  // Of 998.5 g, 956.5 g pass 4.75 mm, and then 738.5, 548.5, 413.5, 315.5, 243.5 and 192.5 g.
+  // Of 1,000 g, 958 g pass 4.75 mm, and then 740, 550, 415, 317, 245 and 194 g.
   expect column(tab, "Rock dust passing")
-    == "100.0 100.0 100.0 100.0 100.0 95.8 74.0 54.9 41.4 31.6 24.4 19.3"
+    == "100.0 100.0 100.0 100.0 100.0 95.8 74.0 55.0 41.5 31.7 24.5 19.4"
+  expect tab.texts(css("#passing [data-cell$=', 0.075 mm']"))
+    == ["0.4", "0.5", "19.4", "1.8", "4.5"]
+  expect tab.has_text(
+    css("#passing"),
+    "out of the whole sample, so what was lost counts as passing",
+  )
 
   // That makes 10,000 g of stone.
   enter(tab, "Stone", "37.5 mm", "2012")

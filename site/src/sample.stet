@@ -133,8 +133,9 @@ pub fn Weighed.balance(self, allowance: Allowance) -> Balance {
   :sound
 }
 
-// What passes a sieve is all that was recovered, less what it and the coarser ones caught. There's
-// no curve if nothing was recovered.
+// What passes a sieve is the whole sample, less what it and the coarser ones caught, so what was
+// lost counts as passing. A sample that gained is out of its recovered weight, since its sieves may
+// hold more than went in. There's no curve if nothing was recovered.
 pub fn Weighed.grading(self) -> Grading? {
   spec recovered = @caught.sum(weight => weight.units) + @pan.units
   spec total = if loss(self) >= 0 { @start.units } else { recovered }
@@ -155,8 +156,8 @@ pub fn Weighed.grading(self) -> Grading? {
     }
   }
 
-  whole = @recovered_units()
-  if whole == 0 { return none }
+  if @recovered_units() == 0 { return none }
+  whole = max(@start.units, @recovered_units())
 
   var passing = List<i128>(), left = whole
   for weight in @caught {

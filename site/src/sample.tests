@@ -1,7 +1,16 @@
-test "passing is what the coarser sieves didn't catch, out of all that was recovered" {
+fn percentages(sample: Weighed) -> List<Text>? {
+  curve = try sample.grading()
+  List.filled_by(sample.caught.size, i => "{curve.rounded(i)}")
+}
+
+test "passing is what the coarser sieves didn't catch, out of the whole sample" {
   sample = Weighed { start: 802, caught: [0, 200, 0, 450], pan: 150 }
-  curve = sample.grading() else panic("800 g was recovered")
-  expect List.filled_by(4, i => "{curve.rounded(i)}") == ["100.0", "75.0", "75.0", "18.8"]
+  expect percentages(sample) == ["100.0", "75.1", "75.1", "19.0"]
+}
+
+test "a sample that gained is out of what was recovered, even if its sieves hold more than went in" {
+  sample = Weighed { start: each(Grams(798), 600, 0), caught: [0, 200, 0, 450], pan: 150 }
+  expect percentages(sample) == ["100.0", "75.0", "75.0", "18.8"]
 }
 
 test "a loss or a gain of exactly the allowance is sound, and a tenth of a gram more isn't" {
@@ -25,3 +34,4 @@ test "a blank isn't taken for a zero" {
 }
 
 expect Weighed { start: 0, caught: [0], pan: 0 }.grading() is none
+expect Weighed { start: 1000, caught: [0], pan: 0 }.grading() is none

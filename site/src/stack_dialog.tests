@@ -9,7 +9,7 @@ test "what a sieve caught falls to the one below when it's taken out" {
   tab.click("Take out 25 mm")
   tab.click("Done")
   expect cell(tab, "Stone", "19 mm") == "3640.0"
-  expect answer(tab) == "Cheapest blend that fits 26% 34% 40% 12.87"
+  expect answer(tab) == "Cheapest blend that fits 26% 35% 39% 12.93"
 }
 
 test "a sieve stays, and the page says why, while its weight would fall onto a blank" {

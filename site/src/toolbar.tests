@@ -25,7 +25,7 @@ test "a saved file opens in another browser" {
 
   other = open_tab("/", browser: "phone")
   choose_file(other, saved.body)
-  expect answer(other) == "Cheapest blend that fits 44% 39% 17% 13.23"
+  expect answer(other) == "Cheapest blend that fits 45% 38% 17% 13.33"
 }
 
 test "any other file changes nothing" {
@@ -45,7 +45,7 @@ test "a job isn't lost when a second tab is opened to start another" {
 
   expect first.value("Job or customer") == "" and first.is_disabled("Undo")
   start(first, "Bring back Mill Lane")
-  expect answer(first) == "Cheapest blend that fits 26% 34% 40% 13.13"
+  expect answer(first) == "Cheapest blend that fits 26% 35% 39% 13.19"
 }
 
 type Replacement = blank | example | file

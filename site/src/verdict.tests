@@ -8,34 +8,35 @@ with test_tabs
 
 test "the example's cheapest blend, and what an order of it takes" {
   tab = open_tab("/")
-  expect answer(tab) == "Cheapest blend that fits 26% 34% 40% 12.87"
+  expect answer(tab) == "Cheapest blend that fits 26% 35% 39% 12.93"
   expect tab.texts(css(".portion .title")) == ["Stone", "Pea gravel", "Rock dust"]
-  expect tab.is_visible("Blends that fit: 329 of 5,151") and tab.is_visible("costs 3,217.50")
+  expect tab.is_visible("Blends that fit: 310 of 5,151") and tab.is_visible("costs 3,231.88")
+  expect tab.texts(css(".portion .muted")) == ["65 t", "87.5 t", "97.5 t"]
 
   bar = tab.bounding_box(css(".share-bar")).width
   widths = tab.bounding_boxes(css(".share-bar span")).map(it => (100.0 * it.width / bar).round())
-  expect widths == [26.0, 34.0, 40.0]
+  expect widths == [26.0, 35.0, 39.0]
 
   fill(tab, "Order, in tonnes", "12.5")
-  expect tab.texts(css(".portion .muted")) == ["3.25 t", "4.25 t", "5 t"]
-  expect tab.is_visible("costs 160.88")
+  expect tab.texts(css(".portion .muted")) == ["3.25 t", "4.375 t", "4.875 t"]
+  expect tab.is_visible("costs 161.59")
 
   tab.click("Limits")
-  expect column(tab, "Blend") == "100.0 96.0 88.2 78.6 69.5 45.4 31.4 22.9 17.2 13.1 10.1 7.9"
+  expect column(tab, "Blend") == "100.0 96.0 88.2 78.6 69.4 44.7 30.8 22.5 16.9 12.9 10.0 7.9"
 }
 
 test "when nothing fits, the closest blend's failing sieves are named" {
   tab = open_tab("/")
   tab.click("Blend Rock dust")
   expect answer(tab) == "Nothing fits. This comes closest 18% 82% 14.81"
-  expect tab.texts(css(".misses li")) == ["4.75 mm: 18.96 under 35%", "0.6 mm: 10.80 under 12%"]
+  expect tab.texts(css(".misses li")) == ["4.75 mm: 18.84 under 35%", "0.6 mm: 10.67 under 12%"]
 
   tab.click("Blend Rock dust")
   tab.click("Blend Pea gravel")
   expect answer(tab) == "Nothing fits. This comes closest 55% 45% 13.89"
-  expect tab.texts(css(".misses li")) == ["0.075 mm: 0.83 over 8%"]
+  expect tab.texts(css(".misses li")) == ["0.075 mm: 0.96 over 8%"]
   tab.click("Limits")
-  expect tab.texts(css("#limits .wrong")) == ["8.8", "0.83 over 8%"]
+  expect tab.texts(css("#limits .wrong")) == ["9.0", "0.96 over 8%"]
 }
 
 test "a spilled sample is kept out, though it's ticked and cheap, until it's weighed again" {
@@ -55,9 +56,10 @@ test "a spilled sample is kept out, though it's ticked and cheap, until it's wei
 test "a blend that shows as its limit fails if it's really past it" {
   tab = open_tab("/")
   for name in ["Pea gravel", "Rock dust"] { tab.click("Blend {name}") }
-  tab.click("Limits")
 
-  // Of the stone, 84.602% passes 25 mm.
+  // That makes 84.6025% of the stone pass 25 mm.
+  enter(tab, "Stone", "25 mm", "1231.8")
+  tab.click("Limits")
   enter(tab, "Most", "25 mm", "84.6")
   expect cell(tab, "Blend", "25 mm") == "84.6"
   expect cell(tab, "Result", "25 mm") == "<0.01 over 84.6%"

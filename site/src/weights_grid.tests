@@ -88,7 +88,7 @@ test "a weight can be typed on a number pad that has only a comma" {
   tab.set_language("fr")
   tab.visit("/")
   fill(tab, "Price of Stone", "19,5")
-  expect tab.texts(css(".cost strong")) == ["13.13"]
+  expect tab.texts(css(".cost strong")) == ["13.19"]
   enter(tab, "Stone", "Pan", "22,5")
   expect cell(tab, "Stone", "Pan") == "22.5"
 }

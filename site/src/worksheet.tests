@@ -143,8 +143,8 @@ fn best_shares(sheet: Worksheet) -> (Int, Int)? {
   (best.first, best.second)
 }
 
-// Of the stone, 0.851% passes 4.75 mm, and of the sand 90%. So 60% of sand passes 54.3%, and 61%
-// passes 55.2%.
+// Of the stone, 1% passes 4.75 mm, and of the sand 90%. So 60% of sand passes 54.4%, and 61%
+// passes 55.3%.
 expect json.try_decode<Worksheet>(saved_file).map(best_shares) == some((40, 60))
 
 test "a damaged file is refused, or else can be worked on" (at: u16, byte: u8) {
