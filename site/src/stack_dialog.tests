@@ -32,6 +32,30 @@ test "a sieve stays, and the page says why, while its weight would fall onto a b
   expect tab.is_disabled("Undo")
 }
 
+test "a sieve stays, and the page says why, until both of its limits are cleared" {
+  tab = open_tab("/")
+  for limit in ["Most", "Least"] {
+    tab.click("Change sieves")
+    tab.click("Take out 0.075 mm")
+    expect tab.texts(css(".stack [role=alert]")) == [
+      "The 0.075 mm sieve wasn't taken out, since the customer has limits on it. "
+        + "Clear its limits first.",
+    ]
+
+    tab.click("Done")
+    expect cell(tab, "Stone", "0.075 mm") == "14.0" and cell(tab, "Least", "0.075 mm") == "0.0"
+    expect tab.is_disabled("Undo") == (limit == "Most")
+    enter(tab, limit, "0.075 mm", "")
+  }
+
+  tab.click("Change sieves")
+  tab.click("Take out 0.075 mm")
+  tab.click("Done")
+  expect cell(tab, "Stone", "Pan") == "36.0"
+  expect answer(tab) == "Cheapest blend that fits 30% 17% 53% 12.30"
+  expect tab.is_visible("Blends that fit: 688 of 5,151")
+}
+
 test "a sieve stays if another tab has left no room for its weight" {
   (first, second) = (open_tab("/"), open_tab("/"))
   first.click("Change sieves")
