@@ -257,6 +257,9 @@ pub fn Worksheet.remove_sieve(edit self, opening: Opening) {
       and @piles[column].sample.typed_total() == before.sample.typed_total()
   }
 
+  // Nor is any limit, which could turn a blend that fails into one that fits.
+  claim every it in old @sieves { (it.low is none and it.high is none) or @sieves.has(it) }
+
   claim never panics
   claim if fails { self == old self }
   claim if fails stuck and @row_of(opening) is some(row) {
