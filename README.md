@@ -53,10 +53,10 @@ These are proved, in the files named, which are in site/src.
 - **Every blend is tried once,** and gets the right cost and miss, and the count of those that fit
   is exact (search.stet). So is their range of costs (triangle.stet). Drawing them on the map is
   only tested.
-- **Changing the stack never drops a weight.** A sieve's weights are added to the row below, or else
-  the sieve stays and nothing changes. A new sieve is blank, and every other weight and limit stays
-  with its own sieve. The pile that's blamed for a sieve's staying does have that snag
-  (worksheet.stet).
+- **Changing the stack never drops a limit or a weight.** A sieve that has a least or a most stays,
+  and nothing changes. Any other's weights are added to the row below, or else it stays too. A new
+  sieve is blank, and every other weight and limit stays with its own sieve. The reason for a
+  sieve's staying is true, and its limits are given ahead of its weights (worksheet.stet).
 - **A change touches nothing else.** That goes for setting a weight, a price, a tick, a name or a
   sieve's limits, clearing the limits, and adding or removing a pile or a sieve. None of them
   changes the allowed loss, the job's name or the order. A new pile has no weights and no price
@@ -89,6 +89,7 @@ batch and sieves it, on drawn jobs of one to three piles and one to four sieves 
   limit, since it means that a weight is wrong. Exactly the allowance passes.
 - A blank weight isn't a zero. A pile with a blank, or with no price, is kept out, and the page
   says why.
+- A sieve can't be taken out until its least and its most are cleared, even a least of 0.
 - When a sieve is taken out, each weight on it is added to the one below, or to the pan. If any
   would fall onto a blank, or make more than 1,000,000 g, the sieve stays, and the page says why.
   A 0 or a blank just goes with its sieve, and leaves the one below as it was. If that blank did

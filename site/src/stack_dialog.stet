@@ -17,8 +17,8 @@ pub view StackButton() {
       <div class="stack">
         <h2>"The stack of sieves"</h2>
         <p class="hint">
-          "If you take a sieve out, its limits go too, and what it caught falls to the one below. "
-          "A new sieve needs a weight from every sample."
+          "If you take a sieve out, what it caught falls to the one below. One that has limits "
+          "stays until they're cleared. A new sieve needs a weight from every sample."
         </p>
         <Sieves/>
         <NewSieve/>
@@ -29,13 +29,15 @@ pub view StackButton() {
 }
 
 fn explain(stuck: Stuck) -> Text {
-  (size, title) = (words.sieve_size(stuck.opening), desk.sheet.title_of(stuck.pile_id))
-  reason = match stuck.snag {
-    :blank_below => "would fall onto a blank. Type the weight below it first, or clear this one."
-    :too_heavy => "would make the one below more than 1,000,000 g."
+  reason = match stuck.hold {
+    :limits => "the customer has limits on it. Clear its limits first."
+    :weight(pile_id, snag) => "its weight for {desk.sheet.title_of(pile_id)} " + match snag {
+      :blank_below => "would fall onto a blank. Type the weight below it first, or clear this one."
+      :too_heavy => "would make the one below more than 1,000,000 g."
+    }
   }
 
-  "The {size} sieve wasn't taken out, since its weight for {title} {reason}"
+  "The {words.sieve_size(stuck.opening)} sieve wasn't taken out, since {reason}"
 }
 
 view Sieves() {

@@ -60,6 +60,7 @@ test "a sieve stays if another tab has left no room for its weight" {
   (first, second) = (open_tab("/"), open_tab("/"))
   first.click("Change sieves")
   enter(second, "Pit run", "Pan", "999900")
+  second.click("Clear the limits")
   first.click("Take out 0.075 mm")
   expect first.has_text(css(".stack"), "Pit run would make the one below more than 1,000,000 g.")
   expect cell(second, "Pit run", "0.075 mm") == "110.0"
@@ -79,6 +80,8 @@ test "a new sieve goes in once, in its place, and waits for its weights" {
 
 test "the last sieve can't be taken out" {
   tab = open_tab("/")
+  tab.click("Clear the limits")
+  enter(tab, "Least", "37.5 mm", "95")
   tab.click("Change sieves")
   for size in tab.texts(css(".sieves li"))[1..] { tab.click("Take out {size}") }
   expect tab.is_disabled("Take out 37.5 mm")
@@ -111,7 +114,10 @@ test "no sieve's button moves when the dialog's messages come and go" {
   expect tab.count(css(".stack [role=alert]")) == 2
   expect tab.bounding_boxes(css(".sieves button")) == places
 
-  // Taking out the last sieve leaves the list a row shorter.
   tab.click("Take out 0.075 mm")
+  expect tab.bounding_boxes(css(".sieves button")) == places
+
+  // Taking out a sieve leaves the list a row shorter.
+  tab.click("Take out 0.15 mm")
   expect tab.bounding_boxes(css(".sieves button")) == places[..12]
 }

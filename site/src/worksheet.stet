@@ -34,8 +34,10 @@ pub Worksheet is Json
 // Where in a sample a weight goes.
 pub type Place = start | sieve(Opening) | pan
 
-// A sieve has to stay in the stack, since what it caught of this pile has nowhere to go.
-pub data Stuck { opening: Opening, pile_id: Int, snag: Snag }
+// What holds a sieve in the stack: the customer's limits, or a pile's weight with nowhere to go.
+pub type Hold = limits | weight(pile_id: Int, snag: Snag)
+
+pub data Stuck { opening: Opening, hold: Hold }
 
 pub fn Worksheet.new(opening: Opening) -> Worksheet {
   Worksheet { sieves: [Sieve { opening }], piles: [] }
@@ -262,13 +264,19 @@ pub fn Worksheet.remove_sieve(edit self, opening: Opening) {
 
   claim never panics
   claim if fails { self == old self }
+
+  // The reason is true, and limits are given ahead of weights.
   claim if fails stuck and @row_of(opening) is some(row) {
-    stuck.opening == opening
-      and any it in @piles { it.id == stuck.pile_id and it.sample.snag(row) == stuck.snag }
+    stuck.opening == opening and match stuck.hold {
+      :limits => @sieves[row] != Sieve { opening }
+      :weight(pile_id, snag) => @sieves[row] == Sieve { opening }
+        and any it in @piles { it.id == pile_id and it.sample.snag(row) == snag }
+    }
   }
 
   claim if old @row_of(opening) is some(row) and old @sieves.size > 1 {
-    succeeds == (every it in old @piles { it.sample.can_fall(row) })
+    is_bare = (old @sieves)[row] == Sieve { opening }
+    succeeds == (is_bare and every it in old @piles { it.sample.can_fall(row) })
       and if succeeds {
         @sieves == (old @sieves).without(row) and every column, before in old @piles {
           has_fallen(before.sample, @piles[column].sample, row)
@@ -280,8 +288,9 @@ pub fn Worksheet.remove_sieve(edit self, opening: Opening) {
 
   row = @row_of(opening) else return
   if @sieves.size == 1 { return }
+  if @sieves[row].has_limits() { fail Stuck { opening, hold: :limits } }
   for it in @piles {
-    if it.sample.snag(row) is some(snag) { fail Stuck { opening, pile_id: it.id, snag } }
+    if it.sample.snag(row) is some(snag) { fail Stuck { opening, hold: :weight(it.id, snag) } }
   }
 
   _ = @sieves.remove(row)

@@ -39,6 +39,7 @@ test "removing a sieve changes nothing that passes the others" {
   row = each(0..12)
   before = example()
   var after = example()
+  after.clear_limits()
   after.remove_sieve(before.sieves[row].opening)
   for column, it in before.piles {
     var expected = it.grading()?.passing else panic("the example is fully weighed")
@@ -66,16 +67,26 @@ test "a sieve's weight is added to the one below, or else the sieve stays" {
   expect after_fall(none, 5, place) == 5
   expect after_fall(none, none, place) is none
   expect after_fall(0, none, place) is none
-  expect after_fall(0.1, none, place) fails Stuck { snag: :blank_below, .. }
+  expect after_fall(0.1, none, place) fails Stuck { hold: :weight(1, :blank_below), .. }
   expect after_fall(600_000, 400_000, place) == 1_000_000
-  expect after_fall(600_000, 400_000.1, place) fails Stuck { snag: :too_heavy, .. }
+  expect after_fall(600_000, 400_000.1, place) fails Stuck { hold: :weight(1, :too_heavy), .. }
 }
 
 test "one pile keeps a sieve in for all of them, even if it isn't chosen" {
   var sheet = example()
   sheet.weigh(5, :sieve(19), none)
   before = sheet
-  expect sheet.remove_sieve(25) fails Stuck { pile_id: 5, snag: :blank_below, .. }
+  expect sheet.remove_sieve(25) fails Stuck { hold: :weight(5, :blank_below), .. }
+  expect sheet == before
+}
+
+test "either limit holds a sieve in, even one that anything meets, and is blamed before a weight" {
+  (low, high) = each<(Percent?, Percent?)>((0, none), (none, 100))
+  var sheet = example()
+  sheet.set_limits(25, low, high)
+  sheet.weigh(5, :sieve(19), none)
+  before = sheet
+  expect sheet.remove_sieve(25) fails Stuck { hold: :limits, .. }
   expect sheet == before
 }
 
