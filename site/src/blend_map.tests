@@ -53,11 +53,21 @@ test "a slider takes from the other piles in proportion, until the worksheet cha
   expect answer(tab) == "Cheapest blend that fits 26% 35% 39% 13.19"
 }
 
-test "a blend that's picked by hand comes back with its piles, but not after a reload" {
+test "a blend that's picked by hand doesn't come back with the old price" {
   tab = open_tab("/")
   tab.type("Share of Stone", "40")
-  fill(tab, "Price of Stone", "19.5")
-  tab.click("Undo")
+  expect answer(tab) == "Your own blend fits 40% 28% 32% 13.96"
+  fill(tab, "Price of Stone", "19.50")
+  expect answer(tab) == "Cheapest blend that fits 26% 35% 39% 13.19"
+  if each(true, false) { tab.click("Undo") } else { fill(tab, "Price of Stone", "18.50") }
+  expect answer(tab) == "Cheapest blend that fits 26% 35% 39% 12.93"
+}
+
+test "a blend that's picked by hand outlasts a new name or order, but not a reload" {
+  tab = open_tab("/")
+  tab.type("Share of Stone", "40")
+  fill(tab, "Name of pile 1", "Granite")
+  fill(tab, "Order, in tonnes", "10")
   expect answer(tab) == "Your own blend fits 40% 28% 32% 13.96"
   tab.reload()
   expect answer(tab) == "Cheapest blend that fits 26% 35% 39% 12.93"
