@@ -63,6 +63,49 @@ test "a blend that's picked by hand doesn't come back with the old price" {
   expect answer(tab) == "Cheapest blend that fits 26% 35% 39% 12.93"
 }
 
+type Change = price | weight | limit | tick | allowance | sieve | pile | worksheet
+
+fn make(tab: BrowserTab, change: Change) {
+  match change {
+    :price => fill(tab, "Price of Rock dust", "9")
+    :weight => enter(tab, "Stone", "25 mm", "1231")
+    :limit => enter(tab, "Least", "9.5 mm", "71")
+    :tick => tab.click("Blend Pea gravel")
+    :allowance => fill(tab, "Allowed loss, in percent", "0.14")
+    :sieve => {
+      for button in ["Change sieves", "Take out 25 mm", "Done"] { tab.click(button) }
+    }
+    :pile => tab.click("Remove Stone")
+    :worksheet => {
+      for button in ["New", "Blank worksheet"] { tab.click(button) }
+    }
+  }
+}
+
+test "whatever a pick gives way to, in this tab or another, undoing that doesn't bring it back" {
+  set_time_limit(120s)
+  tab = open_tab("/")
+  editor = if each(true, false) { tab } else { open_tab("/") }
+  for change in Change.all {
+    tab.type("Share of Stone", "40")
+    expect answer(tab).starts_with("Your own blend")
+    make(editor, change)
+    expect not answer(tab).starts_with("Your own blend")
+    editor.click("Undo")
+    expect (change, answer(tab)) == (change, "Cheapest blend that fits 26% 35% 39% 12.93")
+  }
+}
+
+test "a pick is kept when the press that makes it also finishes a price" {
+  tab = open_tab("/")
+  tab.type("Share of Stone", "40")
+  tab.type("Price of Rock dust", "9")
+  tab.point_at(map, 230.0, 5.0)
+  tab.pointer_down()
+  tab.pointer_up()
+  expect answer(tab) == "Your own blend doesn't fit 0% 0% 100% 9.00"
+}
+
 test "a blend that's picked by hand outlasts a new name or order, but not a reload" {
   tab = open_tab("/")
   tab.type("Share of Stone", "40")
