@@ -100,6 +100,9 @@ batch and sieves it, on drawn jobs of one to three piles and one to four sieves 
   shading between them on the chart is just a guide. There's no search while a least is above its
   most.
 - A ticked pile may get a share of 0.
+- A blend that's picked by hand isn't saved. It gives way to the search's when there's a change to
+  which piles are blended, their curves or prices, the stack or the limits. Then it's forgotten for
+  good, even after Undo.
 - The closest blend has the fewest percentage points outside the limits, added up over the sieves.
   A tie goes to the cheaper blend, and then to the one nearer the middle of the band, added up over
   the sieves that have a limit.

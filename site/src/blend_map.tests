@@ -89,9 +89,11 @@ test "whatever a pick gives way to, in this tab or another, undoing that doesn't
   for change in Change.all {
     tab.type("Share of Stone", "40")
     expect answer(tab).starts_with("Your own blend")
+    if editor != tab { tab.hide() }
     make(editor, change)
-    expect not answer(tab).starts_with("Your own blend")
+    expect not answer(editor).starts_with("Your own blend")
     editor.click("Undo")
+    tab.show()
     expect (change, answer(tab)) == (change, "Cheapest blend that fits 26% 35% 39% 12.93")
   }
 }

@@ -28,8 +28,17 @@ data Pick { mixer: Mixer?, sieves: List<Sieve>, split: Shares }
 
 var pick: Pick? = none
 
+live is_outdated = @pick is some(own) and (own.mixer != @mixer or own.sieves != @sieves)
+
+// A pick that has given way is gone for good, even if the worksheet is changed back.
+task forget_pick {
+  run while @is_outdated
+
+  show_best()
+}
+
 pub live split: Shares? = match @pick {
-  some(own) if own.mixer == @mixer and own.sieves == @sieves => own.split
+  some(own) if not @is_outdated => own.split
   else => @survey?.best.split
 }
 
