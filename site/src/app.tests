@@ -32,6 +32,27 @@ test "a whole job, from a blank worksheet to a blend" {
   expect tab.value("Job or customer") == "Farm track"
 }
 
+test "a price, the allowed loss, the order and a new sieve take a decimal comma" {
+  tab = open_tab("/")
+  for (name, typed, kept) in [
+    ("Price of Stone", "19,50", "19.50"),
+    ("Price of Stone", "1,850", "1850.00"),
+    ("Price of Stone", "18.505", "1850.00"),
+    ("Allowed loss, in percent", "0,5%", "0.50"),
+    ("Order, in tonnes", "12,5", "12.5"),
+    ("Order, in tonnes", "1,200", "1200.0"),
+  ] {
+    fill(tab, name, typed)
+    tab.reload()
+    expect tab.value(name) == kept
+  }
+
+  tab.click("Change sieves")
+  for typed in ["0,063", "1,700"] { fill(tab, "New sieve, in mm", typed) }
+  expect tab.texts(css(".sieves li"))[7..]
+    == ["1.7 mm", "1.18 mm", "0.6 mm", "0.3 mm", "0.15 mm", "0.075 mm", "0.063 mm"]
+}
+
 test "whatever was thrown away can be had back" {
   tab = open_tab("/")
   tab.click("Remove Stone")

@@ -1,5 +1,5 @@
 import test_tabs { css, open_tab }
-import ./driving { column, enter }
+import ./driving { cell, column, enter, select_cell }
 
 with test_tabs
 
@@ -23,4 +23,11 @@ test "limits that are pasted with their sizes never land on other sieves" {
   tab.paste(css(":focus"), "37.5\t90\t100\n19\t60\t85\n9.5\t45\t65\n")
   expect column(tab, "Least") == "95.0 … 70.0 … 50.0 35.0 … … 12.0 … … 0.0"
   expect tab.has_text(css(".toasts"), "“19” would land on the row for 25 mm")
+}
+
+test "limits are pasted as a spreadsheet gives percentages" {
+  tab = open_tab("/")
+  select_cell(tab, "Least", "19 mm")
+  tab.paste(css(":focus"), "71%\t91.50%\r\n")
+  expect cell(tab, "Least", "19 mm") == "71.0" and cell(tab, "Most", "19 mm") == "91.5"
 }

@@ -33,6 +33,19 @@ test "what isn't a weight is refused, and Escape brings back the old one" {
   }
 }
 
+test "a weight may end in a second decimal of 0, and a refusal says what a weight may be" {
+  tab = open_tab("/")
+  for typed in ["12.55", "1,230", "1.200", "12%"] {
+    enter(tab, "Stone", "25 mm", typed)
+    expect tab.has_text(css("#weights"), "from 0 to 1,000,000 g, with at most one decimal place")
+    tab.press("escape")
+    expect cell(tab, "Stone", "25 mm") == "1230.0" and tab.is_disabled("Undo")
+  }
+
+  enter(tab, "Stone", "25 mm", each("1229.50", "1229,50"))
+  expect cell(tab, "Stone", "25 mm") == "1229.5"
+}
+
 test "a column with a blank isn't added up" {
   tab = open_tab("/")
   select_cell(tab, "Stone", "Pan")
