@@ -1,7 +1,7 @@
 import json
-import test_tabs { css, open_blank_tab, open_tab, role }
+import test_tabs { BrowserTab, css, open_blank_tab, open_tab, role }
 import ./starters
-import ./units { Thousandths }
+import ./units { Hundredths, Tenths, Thousandths }
 import ./worksheet { Worksheet }
 import ./driving { answer, cell, cell_target, key_in, enter, fill, select_cell }
 
@@ -51,6 +51,73 @@ test "a price, the allowed loss, the order and a new sieve take a decimal comma"
   for typed in ["0,063", "1,700"] { fill(tab, "New sieve, in mm", typed) }
   expect tab.texts(css(".sieves li"))[7..]
     == ["1.7 mm", "1.18 mm", "0.6 mm", "0.3 mm", "0.15 mm", "0.075 mm", "0.063 mm"]
+}
+
+// Every place that takes a number, with the range and the decimal places that it wants.
+table Input | range: Str           | places: Str {
+  weight    | "0 to 1,000,000 g"   | "one decimal place"
+  limit     | "0 to 100%"          | "one decimal place"
+  price     | "0 to 10,000,000"    | "two decimal places"
+  allowance | "0 to 10%"           | "two decimal places"
+  order     | "0.1 to 1,000,000 t" | "one decimal place"
+  sieve     | "0.001 to 500 mm"    | "three decimal places"
+}
+
+fn give(tab: BrowserTab, input: Input, typed: Str) {
+  match input {
+    :weight => enter(tab, "Stone", "Pan", typed)
+    :limit => enter(tab, "Least", "25 mm", typed)
+    :price => fill(tab, "Price of Stone", typed)
+    :allowance => fill(tab, "Allowed loss, in percent", typed)
+    :order => fill(tab, "Order, in tonnes", typed)
+    :sieve => fill(tab, "New sieve, in mm", typed)
+  }
+}
+
+fn example_with(input: Input, number: Tenths) -> Worksheet {
+  var sheet = starters.example()
+  match input {
+    :weight => sheet.weigh(1, :pan, number)
+    :limit => sheet.set_limits(25, number, none)
+    :price => sheet.set_price(1, Hundredths.units(number.units * 10))
+    :allowance => sheet.allowance = Hundredths.units(number.units * 10)
+    :order => sheet.order = number
+    :sieve => sheet.add_sieve(Thousandths.units(number.units * 100))
+  }
+
+  sheet
+}
+
+fn saved(tab: BrowserTab) -> Worksheet? {
+  json.try_decode<Worksheet>(try tab.stored(:unsent, "worksheet"))
+}
+
+test "wherever a number goes, either mark gives the same worksheet, in any language" {
+  set_time_limit(120s)
+  tab = open_blank_tab()
+  tab.set_language(each("en", "de"))
+  tab.visit("/")
+  for input in Input.all {
+    if input == :sieve { tab.click("Change sieves") }
+    for (typed, number) in [("7.3", Tenths(7.3)), ("8,1", 8.1)] {
+      tab.store(:unsent, "worksheet", json.encode(starters.example()))
+      give(tab, input, typed)
+      expect (input, typed, saved(tab) == example_with(input, number)) == (input, typed, true)
+    }
+  }
+}
+
+test "wherever a number is refused, nothing changes, and the page says what's wanted" {
+  set_time_limit(120s)
+  input = each(Input.all)
+  tab = open_tab("/")
+  for typed in ["many", "20000000", "1.2345"] {
+    tab.reload()
+    if input == :sieve { tab.click("Change sieves") }
+    give(tab, input, typed)
+    expect tab.has_text(css("body"), "from {input.range}, with at most {input.places}")
+    expect tab.is_disabled("Undo") and saved(tab) is none
+  }
 }
 
 test "whatever was thrown away can be had back" {
