@@ -24,6 +24,26 @@ The cheapest blend usually sits close to a limit. The map shows all the others, 
 it to try one with more room. Any change to the worksheet can be undone, and it can be printed or
 saved as a file.
 
+## Numbers
+
+A number that's typed or pasted is taken exactly, and never rounded. Otherwise it's refused, nothing
+changes, and the page says what's wanted. Its decimal mark may be a point or a comma.
+
+| Number | Range | Decimal places | It may also have |
+|-|-|-|-|
+| A weight | 0 to 1,000,000 g | 1 | a second place that's 0 |
+| A limit | 0 to 100 | 1 | a second place that's 0, and a % |
+| The allowed loss | 0 to 10 | 2 | a % |
+| A price | 0 to 10,000,000 | 2 | commas for thousands |
+| The order | 0.1 to 1,000,000 t | 1 | commas for thousands |
+| A sieve's size | 0.001 to 500 mm | 3 | more zeros at the end |
+
+- A weight or a limit such as 1,230 or 1.200 is refused, since it could be thousands. One refused
+  cell refuses a whole paste.
+- A price or an order of 1,850 is 1850. But if the browser's language has a decimal comma, commas
+  for thousands are refused, since 18,500 may be eighteen and a half.
+- In a sieve's size, a comma is always the decimal mark, so 1,700 is 1.7 mm.
+
 ## The rules that it keeps
 
 These are proved, in the files named, which are in site/src.
@@ -106,8 +126,7 @@ batch and sieves it, on drawn jobs of one to three piles and one to four sieves 
 - The closest blend has the fewest percentage points outside the limits, added up over the sieves.
   A tie goes to the cheaper blend, and then to the one nearer the middle of the band, added up over
   the sieves that have a limit.
-- Weights are to 0.1 g and limits to 0.1%, after a point or a comma, with no mark for thousands.
-  Prices have no currency. A worksheet holds up to 8 piles and 30 sieves.
+- Prices have no currency. A worksheet holds up to 8 piles and 30 sieves.
 - An entry counts once Enter is pressed, its field is left, or the page is closed or printed.
 - Tabs share one job, so New in one changes them all. A reload, or a change in another tab, ends
   what can be undone. After that, a whole worksheet can be brought back from New, but a pile, a

@@ -1,30 +1,37 @@
-// A number in a grid's cell. The grid's own decimals take only a point, which the number pad of
-// many a phone hasn't got.
-import ./units { Tenths }
+// The numbers in the grids' cells. A grid reads what's typed or pasted by the type of its cell.
+import ./entry
+import ./units { Grams, Percent, Tenths }
 
-// A sum is worked out by the page and never typed, so it needn't be in its column's range.
-pub data Figure { value: Tenths, is_sum: Bool = false }
+// One that's read is in the range of Grams. A sum is never typed, and needn't be.
+pub data Weight { value: Tenths }
 
-pub Figure is Shown {
+pub Weight is Shown {
   fn text(self) -> Text { "{@value}" }
 }
 
-pub Figure is FromText {
-  misfit = "must be a number with at most one decimal place"
+pub Weight is FromText {
+  misfit = entry.weight_wanted
 
-  fn read(text: Str) -> Figure? {
-    spelled = text.trim().replace(",", ".")
-
-    // Zeros count too, since 1,200 or 1.200 may be twelve hundred.
-    if spelled.cut('.').1 is some(decimals) and decimals.size > 1 { return none }
-    Figure { value: try Tenths.read(spelled) }
-  }
+  fn read(text: Str) -> Weight? { Weight { value: try entry.weight(text) } }
 }
 
-pub fn of(number: Tenths?, is_sum: Bool = false) -> Figure? { Figure { value: try number, is_sum } }
+pub data Bound { value: Percent }
 
-test "a figure is read back as it's shown, with either mark" (value: Tenths) {
-  shown = "{Figure { value }}"
-  expect Figure.read(shown) == Figure { value }
-  expect Figure.read(shown.replace(".", ",")) == Figure { value }
+pub Bound is Shown {
+  fn text(self) -> Text { "{@value}" }
+}
+
+pub Bound is FromText {
+  misfit = entry.limit_wanted
+
+  fn read(text: Str) -> Bound? { Bound { value: try entry.limit(text) } }
+}
+
+pub fn weight(grams: Tenths?) -> Weight? { Weight { value: try grams } }
+pub fn bound(limit: Percent?) -> Bound? { Bound { value: try limit } }
+
+test "a figure is read back as it's shown, with either mark" (grams: Grams, percent: Percent) {
+  mark = each(".", ",")
+  expect Weight.read("{Weight { value: grams }}".replace(".", mark)) == weight(grams)
+  expect Bound.read("{Bound { value: percent }}".replace(".", mark)) == bound(percent)
 }

@@ -6,14 +6,12 @@ import extra/data_table/grid
 import ./band { Sieve }
 import ./blending
 import ./desk
-import ./figure { Figure }
+import ./figure { Bound }
 import ./number_grid { NumberGrid }
 import ./recipe { Recipe }
 import ./section { Section }
 import ./units { Percent, Tenths }
 import ./words
-
-type Bound = Figure where Percent.of(it.value) is not none, "must be from 0 to 100"
 
 data Line {
   label: Text,
@@ -32,7 +30,7 @@ live lines =
 
 fn line(sieve: Sieve, row: Size, shown: Recipe?) -> Line {
   label = words.sieve_size(sieve.opening)
-  limits = Line { label, sieve, low: figure.of(sieve.low), high: figure.of(sieve.high) }
+  limits = Line { label, sieve, low: figure.bound(sieve.low), high: figure.bound(sieve.high) }
   blend = shown else return limits
   Line {
     ..limits,

@@ -31,3 +31,11 @@ test "limits are pasted as a spreadsheet gives percentages" {
   tab.paste(css(":focus"), "71%\t91.50%\r\n")
   expect cell(tab, "Least", "19 mm") == "71.0" and cell(tab, "Most", "19 mm") == "91.5"
 }
+
+test "a paste that has a refused cell changes nothing, and says what a limit may be" {
+  tab = open_tab("/")
+  select_cell(tab, "Least", "19 mm")
+  tab.paste(css(":focus"), "71%\t{each("91.55%", "101%")}\r\n")
+  expect cell(tab, "Least", "19 mm") == "70.0" and tab.is_disabled("Undo")
+  expect tab.has_text(css("#limits"), "from 0 to 100%, with at most one decimal place")
+}

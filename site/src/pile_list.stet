@@ -1,6 +1,8 @@
 // The stockpiles, with their prices and how their tests stand.
 import icons { Icon }
 import ./desk
+import ./entry
+import ./number_field { NumberField }
 import ./pile { Pile }
 import ./section { Section }
 import ./words
@@ -63,12 +65,13 @@ view PileRow(shown: Pile) {
       </span>
     }
     <label class="inline-field">
-      <input
-        aria-label="Price of {title}"
-        inputmode="decimal"
+      <NumberField
+        label="Price of {title}"
         placeholder="Price"
-        value={shown.price}
-        on.change={desk.change(sheet => sheet.set_price(id, value))}
+        number={shown.price}
+        read={typed => entry.price(typed, number_field.local_mark)}
+        wanted={entry.price_wanted}
+        on.enter={desk.change(sheet => sheet.set_price(id, value))}
       />
       <span class="muted">"a tonne"</span>
     </label>

@@ -1,4 +1,4 @@
-import test_tabs { css, open_tab }
+import test_tabs { css, open_blank_tab, open_tab }
 import ./driving { cell, enter, fill }
 
 with test_tabs
@@ -42,6 +42,16 @@ test "a price that isn't one is never saved" {
   fill(tab, "Price of Pit run", "cheap")
   tab.reload()
   expect tab.value("Price of Stone") == "18.50" and tab.value("Price of Pit run") == "6.50"
+}
+
+test "a price shows as it was read, and 1,850 is refused where it may be under 2" {
+  (language, kept) = each(("en", "1850.00"), ("de", "18.50"))
+  tab = open_blank_tab()
+  tab.set_language(language)
+  tab.visit("/")
+  fill(tab, "Price of Stone", "1,850")
+  expect tab.value("Price of Stone") == kept
+  expect tab.has_text(css(".toasts"), "Price of Stone must be") == (language == "de")
 }
 
 test "with no piles, the page says what to do" {

@@ -2,6 +2,7 @@
 import icons { Icon }
 import widgets/dialog
 import ./desk
+import ./entry
 import ./units { Opening, max_sieves }
 import ./words
 import ./worksheet { Stuck }
@@ -68,18 +69,22 @@ view Sieves() {
 }
 
 view NewSieve() {
-  var typed: Opening? = none
+  var typed = ""
   var refusal = ""
 
   fn add() {
-    opening = @typed else return
+    opening = entry.opening(@typed) else {
+      @refusal = "A sieve's size {entry.opening_wanted}."
+      return
+    }
+
     if desk.sheet.row_of(opening) is not none {
       @refusal = "The stack already has a {words.sieve_size(opening)} sieve."
     } else if desk.sheet.sieves.size == max_sieves {
       @refusal = "The stack is full, at {max_sieves} sieves."
     } else {
       desk.change(sheet => sheet.add_sieve(opening))
-      @typed = none
+      @typed = ""
       @refusal = ""
     }
   }

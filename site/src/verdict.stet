@@ -2,6 +2,8 @@
 import icons { Icon }
 import ./blending { Obstacle }
 import ./desk
+import ./entry
+import ./number_field { NumberField }
 import ./recipe { Recipe, cost_of }
 import ./words
 
@@ -86,11 +88,12 @@ view Order(blend: Recipe) {
   <div class="order">
     <label class="inline-field">
       "Order"
-      <input
-        aria-label="Order, in tonnes"
-        inputmode="decimal"
-        value={desk.sheet.order}
-        on.change={desk.change(sheet => sheet.order = value)}
+      <NumberField
+        label="Order, in tonnes"
+        number={desk.sheet.order}
+        read={typed => entry.order(typed, number_field.local_mark)}
+        wanted={entry.order_wanted}
+        on.enter={desk.change(sheet => sheet.order = value)}
       />
       "t"
     </label>

@@ -21,6 +21,9 @@ test "the example's cheapest blend, and what an order of it takes" {
   expect tab.texts(css(".portion .muted")) == ["3.25 t", "4.375 t", "4.875 t"]
   expect tab.is_visible("costs 161.59")
 
+  fill(tab, "Order, in tonnes", "")
+  expect tab.count(css(".portion .muted, .order p")) == 0
+
   tab.click("Limits")
   expect column(tab, "Blend") == "100.0 96.0 88.2 78.6 69.4 44.7 30.8 22.5 16.9 12.9 10.0 7.9"
 }

@@ -3,28 +3,25 @@ import fields
 import extra/data_table
 import extra/data_table/grid
 import ./desk
-import ./figure { Figure }
+import ./entry
+import ./figure { Weight }
+import ./number_field { NumberField }
 import ./number_grid { NumberGrid }
 import ./per_pile { PerPile }
 import ./pile { Pile }
 import ./section { Section }
 import ./stack_dialog { StackButton }
-import ./units { Grams, Tenths }
+import ./units { Tenths }
 import ./words
 import ./worksheet { Place, Worksheet }
 
 type Kind = typed(Place) | recovered | lost | allowed
 
-type Weight = Figure
-  where it.is_sum or Grams.of(it.value) is not none, "must be from 0 to 1,000,000 g"
-
 data Line { label: Text, kind: Kind, piles: PerPile<Weight> }
 Line is fields.Fields
 
 fn line(sheet: Worksheet, label: Str, kind: Kind, weight: fn(Pile) -> Tenths?) -> Line {
-  is_sum = kind is not :typed(_)
-  piles = per_pile.cells<Weight>(sheet.piles, it => figure.of(weight(it), is_sum))
-  Line { label, kind, piles }
+  Line { label, kind, piles: per_pile.cells(sheet.piles, it => figure.weight(weight(it))) }
 }
 
 fn lines(sheet: Worksheet) -> List<Line> {
@@ -63,11 +60,13 @@ pub view WeightsSection() {
     view tools() {
       <label class="inline-field">
         "Allowed loss"
-        <input
-          aria-label="Allowed loss, in percent"
-          inputmode="decimal"
-          value={desk.sheet.allowance}
-          on.change={desk.change(sheet => sheet.allowance = value)}
+        <NumberField
+          label="Allowed loss, in percent"
+          number={desk.sheet.allowance}
+          read={entry.allowance}
+          wanted={entry.allowance_wanted}
+          is_needed
+          on.enter={if value is some(percent) { desk.change(sheet => sheet.allowance = percent) }}
         />
         "%"
       </label>

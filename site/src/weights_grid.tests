@@ -12,6 +12,13 @@ test "each column is added up, and a loss over the allowance is marked" {
   expect tab.texts(css("#weights .wrong")) == ["12.0", "1.5", "62.0"]
 }
 
+test "the allowed loss can't be left blank" {
+  tab = open_tab("/")
+  fill(tab, "Allowed loss, in percent", "")
+  expect tab.value("Allowed loss, in percent") == "0.30"
+    and tab.has_text(css(".toasts"), "0 to 10%")
+}
+
 test "Enter goes down the stack, and the weights outlast a reload" {
   tab = open_tab("/")
   enter(tab, "Pit run", "0.075 mm", "120.5")

@@ -1,0 +1,35 @@
+// A field for one number. It's given text, since a field that's tied to a number doesn't take both
+// decimal marks, and can't say what it wants.
+import browser
+import widgets/toasts
+
+// `locale.decimal_mark` would give the page's mark, and not that of the browser's language.
+pub var local_mark = if NumberFormat(navigator.language).format(0.5).has(',') { "," } else { "." }
+
+// A blank is entered as none, unless the number `is_needed`.
+pub view NumberField<T: Shown + Owned + Copy>(
+  label: Str,
+  number: T?,
+  read: fn(Str) -> T?,
+  wanted: Str,
+  is_needed: Bool = false,
+  on.enter: T?,
+  ...input,
+) {
+  fn finish(typed: Str) {
+    found = read(typed)
+    if found is none and (is_needed or not typed.is_blank()) {
+      return toasts.show("{label} {wanted}. It wasn't changed.", kind: :error, duration: 15s)
+    }
+
+    on.enter(found)
+  }
+
+  <input
+    aria-label={label}
+    inputmode="decimal"
+    value={if number is some(it) { "{it}" } else { "" }}
+    on.change={finish(value)}
+    ...
+  />
+}
