@@ -128,3 +128,24 @@ test "two piles make a strip, and one makes no map" {
   tab.type("Share of Sharp sand", "56")
   expect answer(tab) == "Your own blend doesn't fit 44% 56% 14.30"
 }
+
+const names = css("#map svg [class^='pile-']")
+
+fn expect_names_apart_and_on_the_map(tab: BrowserTab) {
+  for width in [1280, 360] {
+    tab.resize(width, 800)
+    (frame, boxes) = (tab.bounding_box(map), tab.bounding_boxes(names))
+    for i, box in boxes {
+      expect not boxes[..i].any(it => it.overlaps(box))
+      expect frame.x <= box.x and box.x + box.width <= frame.x + frame.width
+      expect frame.y <= box.y and box.y + box.height <= frame.y + frame.height
+    }
+  }
+}
+
+test "two long names don't touch each other, or leave the map" {
+  tab = open_tab("/")
+  fill(tab, "Name of pile 1", "Crushed limestone 20 mm, north face, January")
+  fill(tab, "Name of pile 2", "Washed pea gravel 10 mm from the river pit")
+  expect_names_apart_and_on_the_map(tab)
+}
