@@ -149,3 +149,13 @@ test "two long names don't touch each other, or leave the map" {
   fill(tab, "Name of pile 2", "Washed pea gravel 10 mm from the river pit")
   expect_names_apart_and_on_the_map(tab)
 }
+
+test "no names touch or leave the map, whatever their letters, with three piles or two" {
+  set_time_limit(120s)
+  tab = open_tab("/")
+  if each(true, false) { tab.click("Blend Rock dust") }
+  for name in ["W".repeat(16), "W".repeat(200), "Washed gravel ".repeat(20), "砕石".repeat(40)] {
+    for id in 1..=3 { fill(tab, "Name of pile {id}", name) }
+    expect_names_apart_and_on_the_map(tab)
+  }
+}
