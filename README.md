@@ -120,6 +120,7 @@ batch and sieves it, on drawn jobs of one to three piles and one to four sieves 
   shading between them on the chart is just a guide. There's no search while a least is above its
   most.
 - A ticked pile may get a share of 0.
+- On the map, a name has two lines at a lower corner, or one at the top, and then ends in "…".
 - A blend that's picked by hand isn't saved. It gives way to the search's when there's a change to
   which piles are blended, their curves or prices, the stack or the limits. Then it's forgotten for
   good, even after Undo.

@@ -7,7 +7,19 @@ svg {
   user-select: none;
 }
 
-text { fill: var(--pile); font-size: 14px; font-weight: 600 }
+.name {
+  display: -webkit-box;
+  -webkit-box-orient: vertical;
+  -webkit-line-clamp: var(--lines);
+  overflow: hidden;
+  overflow-wrap: anywhere;
+  color: var(--pile);
+  font-size: 14px;
+  font-weight: 600;
+}
+
+.name.right { text-align: right }
+.name.top { text-align: center }
 
 .fitting { --from: light-dark(#046a38, #7af0a8); --to: light-dark(#86d79b, #23864e) }
 .missing { --from: light-dark(#a3937f, #8a7d6d); --to: light-dark(#e9e3da, #302c27) }

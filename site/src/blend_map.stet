@@ -47,7 +47,7 @@ view BlendMap(mixer: Mixer, survey: Survey, split: Shares) {
   }
 
   <svg
-    viewBox="0 0 {triangle.width} {triangle.base(mixer.count) + 38.0}"
+    viewBox="0 0 {triangle.width} {names_top(mixer.count) + 2.0 * line_height + name_margin}"
     role="img"
     aria-label="A map of the blends that fit"
     on.pointerdown={
@@ -70,17 +70,36 @@ view BlendMap(mixer: Mixer, survey: Survey, split: Shares) {
   </svg>
 }
 
-view Corners(mixer: Mixer) {
-  below = triangle.base(mixer.count) + if mixer.count == 3 { 24.0 } else { 32.0 }
+// Each name has a box of its own, where the browser wraps it, and ends it with … if it has to.
+const line_height = 17.0
+const name_margin = 8.0
 
-  <Corner id={mixer.first.pile_id} x={triangle.left} y={below}/>
-  <Corner id={mixer.second.pile_id} x={triangle.left + triangle.side} y={below} text-anchor="end"/>
+fn names_top(count: Int) -> F64 {
+  triangle.base(count) + if count == 3 { 10.0 } else { 18.0 }
+}
+
+view Corners(mixer: Mixer) {
+  (below, half) = (names_top(mixer.count), triangle.width / 2.0)
+
+  <Corner id={mixer.first.pile_id} side="left" x={0.0} y={below} width={half} lines={2}/>
+  <Corner id={mixer.second.pile_id} side="right" x={half} y={below} width={half} lines={2}/>
   if mixer.count == 3 {
-    <Corner id={mixer.third.pile_id} x={triangle.width / 2.0} y="18" text-anchor="middle"/>
+    <Corner id={mixer.third.pile_id} side="top" x={0.0} y={4.0} width={triangle.width} lines={1}/>
   }
 }
 
-view Corner(id: Int, ...text) {<text class="pile-{id}" ...>{desk.sheet.title_of(id)}</text>}
+view Corner(id: Int, side: Literal, x: F64, y: F64, width: F64, lines: Int) {
+  <foreignObject
+    x={x + name_margin}
+    y={y}
+    width={width - 2.0 * name_margin}
+    height={F64(lines) * line_height}
+  >
+    <div class="pile-{id} name {side}" style.line-height="{line_height}px" style.--lines={lines}>
+      {desk.sheet.title_of(id)}
+    </div>
+  </foreignObject>
+}
 
 view Key(survey: Survey) {
   <ul class="key">

@@ -4,6 +4,7 @@ import ./driving { answer, enter, fill }
 with test_tabs
 
 const map = css("#map svg")
+const names = css("#map svg [class^='pile-']")
 
 fn marks(tab: BrowserTab, kind: Str, shade: Int) -> Text {
   tab.attribute(css("path.{kind}.shade-{shade}"), "d") else ""
@@ -16,7 +17,7 @@ fn count_marks(tab: BrowserTab, kind: Str) -> Int {
 test "every blend has a mark, and the cheapest is ringed" {
   tab = open_tab("/")
   expect count_marks(tab, "fitting") == 310 and count_marks(tab, "missing") == 5151 - 310
-  expect tab.texts(css("#map text")) == ["Stone", "Pea gravel", "Rock dust"]
+  expect tab.texts(names) == ["Stone", "Pea gravel", "Rock dust"]
   expect tab.has_text(css(".key"), "from 12.93") and tab.has_text(css(".key"), "to 14.46")
 
   // 35% of the second pile and 39% of the third are 218 along and 135.1 up.
@@ -128,8 +129,6 @@ test "two piles make a strip, and one makes no map" {
   tab.type("Share of Sharp sand", "56")
   expect answer(tab) == "Your own blend doesn't fit 44% 56% 14.30"
 }
-
-const names = css("#map svg [class^='pile-']")
 
 fn expect_names_apart_and_on_the_map(tab: BrowserTab) {
   for width in [1280, 360] {
