@@ -3,6 +3,9 @@ import ./driving { answer, cell, enter, fill }
 
 with test_tabs
 
+// A field that's drawn in red, or will be once it has been left.
+const marked = css("input:invalid, input[aria-invalid='true']")
+
 test "what a sieve caught falls to the one below when it's taken out" {
   tab = open_tab("/")
   tab.click("Change sieves")
@@ -76,6 +79,14 @@ test "a new sieve goes in once, in its place, and waits for its weights" {
   expect sizes.size == 13 and sizes[..3] == ["37.5 mm", "31.5 mm", "25 mm"]
   tab.press("escape")
   expect tab.is_visible("Stone isn't used. 1 weight still to type.")
+}
+
+test "the New sieve field isn't marked as wrong once its sieve has been added" {
+  tab = open_tab("/")
+  tab.click("Change sieves")
+  fill(tab, "New sieve, in mm", "20")
+  tab.click("Take out 25 mm")
+  expect tab.value("New sieve, in mm") == "" and tab.count(marked) == 0
 }
 
 test "the last sieve can't be taken out" {
