@@ -89,6 +89,19 @@ test "the New sieve field isn't marked as wrong once its sieve has been added" {
   expect tab.value("New sieve, in mm") == "" and tab.count(marked) == 0
 }
 
+test "a field is marked only while it holds something that was refused" {
+  tab = open_tab("/")
+  tab.click("Change sieves")
+  expect tab.count(marked) == 0
+  for (typed, is_refused) in [("wide", true), ("20", false), ("", false), ("20", true)] {
+    tab.type("New sieve, in mm", typed)
+    expect tab.count(marked) == 0
+    tab.click("Add")
+    tab.focus("Done")
+    expect (tab.count(marked) == 1) == is_refused
+  }
+}
+
 test "the last sieve can't be taken out" {
   tab = open_tab("/")
   tab.click("Clear the limits")
