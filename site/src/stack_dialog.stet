@@ -92,7 +92,13 @@ view NewSieve() {
   <form on.submit={add()}>
     <label class="inline-field">
       "New sieve, in mm"
-      <input inputmode="decimal" required autofocus value={edit @typed} on.input={@refusal = ""}/>
+      <input
+        inputmode="decimal"
+        autofocus
+        aria-invalid={not @refusal.is_empty() and not @typed.is_blank()}
+        value={edit @typed}
+        on.input={@refusal = ""}
+      />
     </label>
     <button class="small">"Add"</button>
   </form>
