@@ -57,6 +57,7 @@ async function visit(server, profile, steps) {
     return await steps({
       run: async (expression) =>
         (await send("Runtime.evaluate", { expression }, sessionId))?.result.value,
+      send: (method, params) => send(method, params, sessionId),
       type: (text) => send("Input.insertText", { text }, sessionId),
     });
   } finally {
