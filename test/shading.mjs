@@ -4,31 +4,52 @@
 import assert from "node:assert/strict";
 import { settle, with_site } from "./lib/chromium.mjs";
 
-const rows = `[...document.querySelectorAll("#weights tbody tr:has([data-cell])")]`;
+const sums = `[...document.querySelectorAll("tr:has(.sum)")]`;
 
-// Where each row's ends are, on the page.
-const places = `JSON.stringify(${rows}.map((row) => {
-  const { left, right, top, height } = row.getBoundingClientRect();
-  return { label: row.cells[0].textContent, left, right, y: scrollY + top + height / 2 };
+// Where each table's sides are, and its section's edge. One that's too wide for its section is
+// scrolled to its end, so that its columns pass behind the first.
+const sides = `JSON.stringify([...document.querySelectorAll(".figures")].map((scroller) => {
+  scroller.scrollLeft = scroller.scrollWidth;
+  const { left } = scroller.querySelector("th").getBoundingClientRect();
+  const { right, top, height } = scroller.querySelector("table").getBoundingClientRect();
+  const section = scroller.closest("section");
+  const card = section.getBoundingClientRect().left;
+  return { id: section.id, card, left, right, y: top, height: Math.round(height) };
 }))`;
 
-async function picture(page, x, y) {
-  const clip = { x: Math.round(x), y: Math.round(y), width: 4, height: 4, scale: 1 };
+const sum_places = `JSON.stringify(${sums}.map((row) => row.cells[0].getBoundingClientRect()))`;
+
+async function picture(page, x, y, height) {
+  const clip = { x: Math.round(x), y: Math.round(y), width: 2, height, scale: 1 };
   return (await page.send("Page.captureScreenshot", { clip })).data;
+}
+
+async function check(page, width, scheme) {
+  const screen = { width, height: 4000, deviceScaleFactor: 1, mobile: false };
+  await page.send("Emulation.setDeviceMetricsOverride", screen);
+  const features = [{ name: "prefers-color-scheme", value: scheme }];
+  await page.send("Emulation.setEmulatedMedia", { features });
+  assert.equal(await settle(page, `innerWidth == ${width} && ${sums}.length`, 3), 3);
+
+  const tables = JSON.parse(await page.run(sides));
+  assert.equal(tables.length, 3);
+  for (const { id, card, left, right, y, height } of tables) {
+    const plain = await picture(page, card + 1, y, height);
+    for (const x of [left - 4, right + 2]) {
+      const is_plain = (await picture(page, x, y, height)) === plain;
+      assert(is_plain, `something is painted beside #${id}, at ${width} pixels in ${scheme} mode`);
+    }
+  }
+
+  for (const { x, y } of JSON.parse(await page.run(sum_places))) {
+    const inside = await picture(page, x + 2, y + 8, 2);
+    assert(inside !== (await picture(page, x - 4, y + 8, 2)), "a sum's row isn't shaded");
+  }
 }
 
 await with_site((visit) =>
   visit(async (page) => {
-    const screen = { width: 1280, height: 1400, deviceScaleFactor: 1, mobile: false };
-    await page.send("Emulation.setDeviceMetricsOverride", screen);
-    assert.equal(await settle(page, `${rows}.length`, 17), 17);
-
-    const [plain, ...others] = JSON.parse(await page.run(places));
-    const card = await picture(page, plain.left - 6, plain.y);
-    for (const { label, left, right, y } of others.slice(-3)) {
-      assert((await picture(page, left + 2, y)) !== card, `${label} isn't shaded`);
-      assert((await picture(page, left - 6, y)) === card, `${label} sticks out on the left`);
-      assert((await picture(page, right + 2, y)) === card, `${label} sticks out on the right`);
-    }
+    await check(page, 1280, "light");
+    await check(page, 360, "dark");
   }),
 );
