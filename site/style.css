@@ -182,6 +182,11 @@ dialog { margin-top: min(12dvh, 6rem); max-height: calc(88dvh - 1rem) }
   background-image: linear-gradient(color-mix(in srgb, var(--pile) 7%, transparent) 0 0);
 }
 
+/* A data table carries a row's shade past its sides, as shadows in a margin that it makes for them.
+   With no margin they're cut off, except on the right of a narrow table. */
+.figures { margin-inline: 0; padding-inline: 0 }
+.figures td:last-child { box-shadow: none }
+
 .figures tr:has(.sum) { --row-background: var(--muted) }
 .figures td:has(.sum) { white-space: normal; overflow-wrap: anywhere }
 .figures .blank { color: var(--muted-foreground) }

@@ -51,5 +51,12 @@ await with_site((visit) =>
   visit(async (page) => {
     await check(page, 1280, "light");
     await check(page, 360, "dark");
+
+    // That leaves the tables narrower than their sections.
+    for (const name of ["Sharp sand", "Pit run"]) {
+      await page.run(`document.querySelector("[aria-label='Remove ${name}']").click()`);
+    }
+
+    await check(page, 980, "light");
   }),
 );
