@@ -95,16 +95,18 @@ The proofs stop where the page begins. These are checked as it runs:
   piles.
 
 Everything else is only tested: that the page hands the right worksheet to those rules, all that it
-writes and draws, reading what's typed or pasted, copying, printing, the sliders' proportions, that
-the largest order doesn't overflow, that a pile is added when there's room, saving, tabs and Undo. A
-script kills a real browser to see that the worksheet outlasts it (test/killed_browser.mjs). The
-search, and the verdict that the page shows, are also compared with a model that weighs out each
-batch and sieves it, on drawn jobs of one to three piles and one to four sieves (model.tests).
+writes and draws, reading what's typed or pasted, forgetting a pick, copying, printing, the sliders'
+proportions, that the largest order doesn't overflow, that a pile is added when there's room, saving,
+tabs and Undo. Each kind of number is compared with a value that's worked out from drawn digits
+(entry.tests). The search, and the verdict that the page shows, are also compared with a model that
+weighs out each batch and sieves it, on drawn jobs of one to three piles and one to four sieves,
+whose samples lose and gain weight (model.tests). One script kills a real browser to see that the
+worksheet outlasts it, and another looks at what's painted beside the tables (test/).
 
-## What the brief left open
+## Other rules
 
 - The weight that was recovered includes the pan. There's no row for washing, so add any washed-out
-  fines to the pan.
+  fines to the pan, or they'll count toward the allowed loss.
 - The allowed loss is a percentage of each sample, which starts at 0.3. A gain is held to the same
   limit, since it means that a weight is wrong. Exactly the allowance passes.
 - A blank weight isn't a zero. A pile with a blank, or with no price, is kept out, and the page
