@@ -18,20 +18,20 @@ pub fn limit(typed: Str) -> Percent? { Percent.of(try in_a_cell(without_percent(
 pub const allowance_wanted = "must be from 0 to 10%, with at most two decimal places"
 
 pub fn allowance(typed: Str) -> Allowance? {
-  Allowance.of(try in_a_field<Hundredths>(without_percent(typed)))
+  Allowance.of(try Hundredths.read(try up_to_places(2, without_percent(typed))))
 }
 
 pub const price_wanted = "must be from 0 to 10,000,000, with at most two decimal places"
 
 // `local_mark` is the decimal mark of the browser's language.
 pub fn price(typed: Str, local_mark: Str) -> Price? {
-  Price.of(try in_a_field<Hundredths>(without_thousands(typed, local_mark)))
+  Price.of(try Hundredths.read(try up_to_places(2, without_thousands(typed, local_mark))))
 }
 
 pub const order_wanted = "must be from 0.1 to 1,000,000 t, with at most one decimal place"
 
 pub fn order(typed: Str, local_mark: Str) -> Tonnes? {
-  Tonnes.of(try in_a_field<Tenths>(without_thousands(typed, local_mark)))
+  Tonnes.of(try Tenths.read(try up_to_places(1, without_thousands(typed, local_mark))))
 }
 
 pub const opening_wanted = "must be from 0.001 to 500 mm, with at most three decimal places"
@@ -47,10 +47,10 @@ fn in_a_cell(typed: Str) -> Tenths? {
 }
 
 // Zeros count as decimal places here too, so that 1.850 isn't taken for 1.85.
-fn in_a_field<D: Decimal>(typed: Str) -> D? {
+fn up_to_places(places: Int, typed: Str) -> Text? {
   spelled = with_point(typed)
-  if spelled.cut('.').1 is some(rest) and rest.bytes.skip(0, digits) > D.places { return none }
-  D.read(spelled)
+  if spelled.cut('.').1 is some(rest) and rest.bytes.skip(0, digits) > places { return none }
+  spelled
 }
 
 const digits = ascii_set("0123456789")
