@@ -13,7 +13,8 @@ written in Stet, whose pages are experimental, and has been tried only in Chromi
 The page opens on an example. **New** starts a blank worksheet, or brings back one of the last ten
 that another took the place of.
 
-1. Add the stockpiles, give each a price, and tick up to three.
+1. Add the stockpiles, give each a price, and tick up to three. If the plant is limited, give a
+   pile's stock or its least and most share, and how far the feeders drift.
 2. Type each sample's weight, and what each sieve caught. Enter goes down the stack, and you can
    paste from a spreadsheet. **Change sieves** edits the stack.
 3. Type the customer's limits.
@@ -35,14 +36,40 @@ changes, and the page says what's wanted. Its decimal mark may be a point or a c
 | A limit | 0 to 100 | 1 | a second place that's 0, and a % |
 | The allowed loss | 0 to 10 | 2 | a % |
 | A price | 0 to 10,000,000 | 2 | commas for thousands |
-| The order | 0.1 to 1,000,000 t | 1 | commas for thousands |
+| The order | 0.1 to 1,000,000 t | 1 | a second place that's 0, and commas for thousands |
+| A stock | 0 to 1,000,000 t | 1 | a second place that's 0, and commas for thousands |
+| A least or most share | 0 to 100 | 0 | one or two places that are 0, and a % |
+| The feed drift | 0 to 10 points | 0 | one or two places that are 0 |
 | A sieve's size | 0.001 to 500 mm | 3 | more zeros at the end |
 
 - A weight or a limit such as 1,230 or 1.200 is refused, since it could be thousands. One refused
   cell refuses a whole paste.
-- A price or an order of 1,850 is 1850. But if the browser's language has a decimal comma, commas
-  for thousands are refused, since 18,500 may be eighteen and a half.
+- A price, an order or a stock of 1,850 is 1850. But if the browser's language has a decimal comma,
+  commas for thousands are refused, since 18,500 may be eighteen and a half.
 - In a sieve's size, a comma is always the decimal mark, so 1,700 is 1.7 mm.
+
+## What the plant can make
+
+A blend **can be made** if each blended pile's share is within its least and most, and its exact
+tonnes of the order are no more than its stock. A blank restricts nothing, and nor does a stock when
+there's no order. Entries on a pile that isn't blended are ignored.
+
+The **leeway** of a blend that fits is the most whole points, up to 10, by which all its shares may
+be off at once, up or down, with every such blend still fitting. The moved shares are whole, never
+below 0, and total 100. A share of 0 isn't fed, so it stays 0. Stocks and least and most shares
+don't restrict the moves. A blend **stands the drift** if its leeway is at least the feed drift.
+
+The search takes the first of these among the blends that can be made:
+
+1. The cheapest that fits and stands the drift.
+2. Of those that fit, the one with the most leeway, and then the cheapest, with a warning.
+3. The closest, with its misses. If others fit, the page says that stock or shares rule them out.
+4. None, and why: a pile's least is above what its most or its stock allows, or else the leasts
+   total over 100, or else the piles supply under 100% in whole shares.
+
+The answer gives the leeway of any blend that fits. If a pile with a share above 0 has a stock, it
+gives the largest order that the stocks allow, rounded down to 0.1 t. When it differs from the count
+of blends that fit, a second count gives those that also can be made and stand the drift.
 
 ## The rules that it keeps
 
@@ -121,11 +148,17 @@ worksheet outlasts it, and another looks at what's painted beside the tables (te
 - A figure that's exactly on a limit is within it. Only sieves that have limits are judged, so the
   shading between them on the chart is just a guide. There's no search while a least is above its
   most.
-- A ticked pile may get a share of 0.
+- A ticked pile may get a share of 0, unless it has a least.
+- A least share may be typed above its most, and then no blend can be made. The feed drift starts at
+  0, and can't be blank.
 - On the map, a name has two lines at a lower corner, or one at the top, and then ends in "…".
-- A blend that's picked by hand isn't saved. It gives way to the search's when there's a change to
-  which piles are blended, their curves or prices, the stack or the limits. Then it's forgotten for
-  good, even after Undo.
+- Any blend may be picked by hand. The page warns if it's short of the drift, and if it can't be
+  made, gives each pile's reason and no green tick.
+- A pick isn't saved. It gives way to the search's when there's a change to which piles are blended,
+  their curves, prices, stocks or least and most shares, the stack, the limits or the drift. Then
+  it's forgotten for good, even after Undo. It outlasts a change of order, and is judged afresh.
+- A printout has the stocks, the shares and the drift, and says how the percentages passing are
+  counted.
 - The closest blend has the fewest percentage points outside the limits, added up over the sieves.
   A tie goes to the cheaper blend, and then to the one nearer the middle of the band, added up over
   the sieves that have a limit.
