@@ -1,8 +1,9 @@
 // How a number that's typed or pasted is read. It's taken exactly or not at all, and each `wanted`
 // goes after a field's name to say why.
 import unicode
+import ./shares { Share }
 import ./units {
-  Allowance, Grams, Hundredths, Opening, Percent, Price, Tenths, Thousandths, Tonnes,
+  Allowance, Grams, Hundredths, Opening, Percent, Points, Price, Stock, Tenths, Thousandths, Tonnes,
 }
 
 pub const weight_wanted = "must be from 0 to 1,000,000 g, with at most one decimal place "
@@ -28,11 +29,23 @@ pub fn price(typed: Str, local_mark: Str) -> Price? {
   Price.of(try Hundredths.read(try up_to_places(2, without_thousands(typed, local_mark))))
 }
 
-pub const order_wanted = "must be from 0.1 to 1,000,000 t, with at most one decimal place"
+pub const order_wanted =
+  "must be from 0.1 to 1,000,000 t, with at most one decimal place (or a second that's 0)"
 
-pub fn order(typed: Str, local_mark: Str) -> Tonnes? {
-  Tonnes.of(try Tenths.read(try up_to_places(1, without_thousands(typed, local_mark))))
-}
+pub fn order(typed: Str, local_mark: Str) -> Tonnes? { Tonnes.of(try in_tonnes(typed, local_mark)) }
+
+pub const stock_wanted =
+  "must be from 0 to 1,000,000 t, with at most one decimal place (or a second that's 0)"
+
+pub fn stock(typed: Str, local_mark: Str) -> Stock? { Stock.of(try in_tonnes(typed, local_mark)) }
+
+pub const share_wanted = "must be a whole number from 0 to 100%"
+
+pub fn share(typed: Str) -> Share? { Share.of(try whole_number(without_percent(typed))) }
+
+pub const drift_wanted = "must be a whole number from 0 to 10 points"
+
+pub fn drift(typed: Str) -> Points? { Points.of(try whole_number(typed)) }
 
 pub const opening_wanted = "must be from 0.001 to 500 mm, with at most three decimal places"
 
@@ -44,6 +57,15 @@ fn in_a_cell(typed: Str) -> Tenths? {
   spelled = with_point(typed)
   if spelled.cut('.').1 is some(decimals) and decimals.size > 2 { return none }
   Tenths.read(spelled)
+}
+
+fn in_tonnes(typed: Str, local_mark: Str) -> Tenths? {
+  Tenths.read(try up_to_places(2, without_thousands(typed, local_mark)))
+}
+
+fn whole_number(typed: Str) -> Int? {
+  number = try in_a_cell(typed)
+  if number.units % 10 == 0 { number.units / 10 } else { none }
 }
 
 // Zeros count as decimal places here too, so that 1.850 isn't taken for 1.85.

@@ -35,16 +35,21 @@ test "a number is taken at just its value, or else is refused" (drawn: Written) 
   expect limit(typed)?.units == only_if(places <= 2, number.units(1, 0, 1000))
   expect allowance(typed)?.units == only_if(places <= 2, number.units(2, 0, 1000))
   expect opening(typed)?.units == only_if(is_bare, number.units(3, 1, 500_000))
+  expect share(typed) == only_if(places <= 2, number.units(0, 0, 100))
+  expect drift(typed) == only_if(is_bare and places <= 2, number.units(0, 0, 10))
 
   mark = each(".", ",")
   if is_bare and mark == "." and number.has_comma and places == 3 and 1 <= number.whole <= 999 {
     expect price(typed, mark)?.units == number.units(3, 0, 999_999).map(it => it * 100)
     expect order(typed, mark)?.units == number.units(3, 0, 999_999).map(it => it * 10)
+    expect stock(typed, mark)?.units == number.units(3, 0, 999_999).map(it => it * 10)
   } else {
     expect price(typed, mark)?.units
       == only_if(is_bare and places <= 2, number.units(2, 0, 1_000_000_000))
     expect order(typed, mark)?.units
-      == only_if(is_bare and places <= 1, number.units(1, 1, 10_000_000))
+      == only_if(is_bare and places <= 2, number.units(1, 1, 10_000_000))
+    expect stock(typed, mark)?.units
+      == only_if(is_bare and places <= 2, number.units(1, 0, 10_000_000))
   }
 }
 
@@ -70,13 +75,14 @@ test "a comma that's neither a decimal mark nor for thousands is refused" {
     "1.000.000",
   )
 
-  expect price(typed, ".") is none and order(typed, ".") is none
+  expect price(typed, ".") is none and order(typed, ".") is none and stock(typed, ".") is none
 }
 
 test "what isn't one number is refused everywhere" {
   typed = each("", " ", "%", ",", "5%%", "%5", "-1", "1 5", "5 g", "1,2.3", "²", "9e999")
   expect weight(typed) is none and limit(typed) is none and allowance(typed) is none
   expect price(typed, ".") is none and order(typed, ".") is none and opening(typed) is none
+  expect stock(typed, ".") is none and share(typed) is none and drift(typed) is none
 }
 
 test "each range has its ends, and nothing past them" {
@@ -88,6 +94,16 @@ test "each range has its ends, and nothing past them" {
   expect order("1,000,000", ".") == 1_000_000 and order("1,000,000.1", ".") is none
   expect opening("0") is none and opening("0,001") == 0.001
   expect opening("500") == 500 and opening("500,001") is none
+  expect stock("0", ".") == 0 and stock("1,000,000.00", ".") == 1_000_000
+  expect stock("1,000,000.1", ".") is none
+  expect share("0") == 0 and share("100%") == 100 and share("101") is none
+  expect drift("0") == 0 and drift("10") == 10 and drift("11") is none
+}
+
+test "tonnes take a second place that's 0, and shares and the drift are whole" {
+  expect stock("12,5", ".") == 12.5 and stock("12.50", ".") == 12.5 and order("12.50", ".") == 12.5
+  expect stock("12.55", ".") is none and order("12.55", ".") is none
+  expect share("12.5") is none and drift("0.5") is none
 }
 
 test "other usual spellings" {

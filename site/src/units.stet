@@ -21,5 +21,12 @@ pub type Opening = Thousandths where 0 < it <= 500, "must be from 0.001 to 500 m
 
 pub type Tonnes = Tenths where 0 < it <= 1_000_000, "must be from 0.1 to 1,000,000"
 
+pub type Stock = Tenths where 0 <= it <= 1_000_000, "must be from 0 to 1,000,000"
+
+pub const max_points = 10
+
+// How far a share may be off, in whole percentage points. It's a feed drift, or a blend's leeway.
+pub type Points = Int where 0 <= it <= max_points, "must be from 0 to 10"
+
 // This keeps the exact fractions of a blend well inside an i128.
 pub const max_sieves = 30
