@@ -115,7 +115,7 @@ main {
 }
 
 .inline-field input {
-  width: 4.75rem;
+  width: var(--field-width, 4.75rem);
   min-height: 0;
   height: 1.9rem;
   padding-inline: 0.5rem;
@@ -123,8 +123,20 @@ main {
 }
 
 @supports (field-sizing: content) {
-  .inline-field input { flex: none; field-sizing: content; width: auto; min-width: 4.75rem }
+  .inline-field input {
+    flex: none;
+    field-sizing: content;
+    width: auto;
+    min-width: var(--field-width, 4.75rem);
+  }
 }
+
+.drift, .supply { --field-width: 2.4rem }
+.supply .stock { --field-width: 3.75rem }
+.supply input { padding-inline: 0.35rem }
+
+/* Most of these stay blank, so they're faint, and the names and prices stand out. */
+.supply .blank input:not(:hover, :focus) { border-color: var(--border); box-shadow: none }
 
 /* A dialog hangs from the top. If it were centered, a message would move its buttons from under the
    pointer. */

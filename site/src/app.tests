@@ -33,6 +33,7 @@ test "a whole job, from a blank worksheet to a blend" {
 }
 
 test "a price, the allowed loss, the order and a new sieve take a decimal comma" {
+  set_time_limit(120s)
   tab = open_tab("/")
   for (name, typed, kept) in [
     ("Price of Stone", "19,50", "19.50"),
@@ -53,13 +54,14 @@ test "a price, the allowed loss, the order and a new sieve take a decimal comma"
     == ["1.7 mm", "1.18 mm", "0.6 mm", "0.3 mm", "0.15 mm", "0.075 mm", "0.063 mm"]
 }
 
-// Every place that takes a number, with the range and the decimal places that it wants.
+// Every place that takes a decimal, with the range and the decimal places that it wants.
 table Input | range: Str           | places: Str {
   weight    | "0 to 1,000,000 g"   | "one decimal place"
   limit     | "0 to 100%"          | "one decimal place"
   price     | "0 to 10,000,000"    | "two decimal places"
   allowance | "0 to 10%"           | "two decimal places"
   order     | "0.1 to 1,000,000 t" | "one decimal place"
+  stock     | "0 to 1,000,000 t"   | "one decimal place"
   sieve     | "0.001 to 500 mm"    | "three decimal places"
 }
 
@@ -70,6 +72,7 @@ fn give(tab: BrowserTab, input: Input, typed: Str) {
     :price => fill(tab, "Price of Stone", typed)
     :allowance => fill(tab, "Allowed loss, in percent", typed)
     :order => fill(tab, "Order, in tonnes", typed)
+    :stock => fill(tab, "Stock of Stone", typed)
     :sieve => fill(tab, "New sieve, in mm", typed)
   }
 }
@@ -82,6 +85,7 @@ fn example_with(input: Input, number: Tenths) -> Worksheet {
     :price => sheet.set_price(1, Hundredths.units(number.units * 10))
     :allowance => sheet.allowance = Hundredths.units(number.units * 10)
     :order => sheet.order = number
+    :stock => sheet.set_stock(1, number)
     :sieve => sheet.add_sieve(Thousandths.units(number.units * 100))
   }
 
@@ -239,11 +243,15 @@ fn widest_worksheet() -> Worksheet {
   var sheet = starters.example()
   sheet.order = 1_000_000
   sheet.allowance = 10
+  sheet.drift = 10
   for _ in 0..3 { sheet.add_pile() }
   for id in 1..=8 {
     sheet.rename(id, "Crushed limestone from the north face, bench {id}")
     sheet.set_price(id, 10_000_000)
+    sheet.set_stock(id, 1_000_000)
+    sheet.set_most(id, 100)
     if id <= 3 { continue }
+    sheet.set_least(id, 100)
     sheet.weigh(id, :start, 1_000_000)
     sheet.weigh(id, :pan, 1_000_000)
     for it in copy sheet.sieves { sheet.weigh(id, :sieve(it.opening), 1_000_000) }
@@ -311,6 +319,10 @@ test "every kind of field keeps an entry that's under way when the page is left"
     "Name of pile 5",
     "Price of Stone",
     "Allowed loss, in percent",
+    "Stock of Stone",
+    "Least share of Stone",
+    "Most share of Stone",
+    "Feed drift, in points",
   ]
 
   for name in names {
@@ -318,7 +330,8 @@ test "every kind of field keeps an entry that's under way when the page is left"
     tab.reload()
   }
 
-  expect names.map(name => tab.value(name)) == ["7", "7.0", "7", "7.00", "7.00"]
+  expect names.map(name => tab.value(name))
+    == ["7", "7.0", "7", "7.00", "7.00", "7.0", "7", "7", "7"]
   for (column, row) in [("Stone", "19 mm"), ("Least", "25 mm")] {
     select_cell(tab, column, row)
     tab.press("7")

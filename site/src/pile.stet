@@ -1,6 +1,7 @@
 // A stockpile, and whether its test is good enough for it to go in a blend.
 import ./grading { Grading }
 import ./sample { Sample }
+import ./supply { Supply }
 import ./units { Allowance, Price, Tenths, max_sieves }
 
 pub data Pile {
@@ -9,6 +10,7 @@ pub data Pile {
   price: Price? = none,
   sample: Sample,
   is_chosen: Bool = false,
+  supply: Supply = Supply {},
 }
 
 // A pile that may be blended. Blends are made of nothing else, and only `Pile.assess` makes one.

@@ -6,7 +6,7 @@ li {
   align-items: center;
   gap: 0 0.5rem;
   margin: 0;
-  padding-block: 0.2rem;
+  padding-block: 0.4rem;
   border-top: 1px solid var(--border);
 }
 
@@ -27,8 +27,25 @@ li {
 .status { font-size: 0.82rem; white-space: normal }
 .status.danger { color: var(--destructive) }
 
+.supply {
+  grid-column: 3 / -1;
+  display: flex;
+  flex-wrap: wrap;
+  gap: 0.2rem 1.25rem;
+  padding: 0.2rem 0 0 0.45rem;
+}
+
+.supply .inline-field { gap: 0.25rem }
+
 @container (width < 30rem) {
   li { grid-template-columns: auto auto minmax(0, 1fr) auto auto }
   .inline-field span { font-size: 0.75rem }
   .status { grid-area: 2 / 3 / auto / -1; padding-inline-start: 0.45rem }
+  .supply { grid-column: 1 / -1; column-gap: 0.75rem; padding-inline: 0 }
+}
+
+@media print {
+  li { padding-block: 0.2rem }
+  .supply { padding: 0 }
+  .supply .blank { display: none }
 }

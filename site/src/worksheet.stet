@@ -4,8 +4,9 @@ import ./band { Sieve }
 import ./blend { Mixer }
 import ./pile { Ingredient, Pile, passed_its_test }
 import ./sample { Sample, Snag, has_fallen, has_new_blank }
-import ./shares { most_piles }
-import ./units { Allowance, Grams, Opening, Percent, Price, Tonnes, max_sieves }
+import ./shares { Share, most_piles }
+import ./supply { Supply }
+import ./units { Allowance, Grams, Opening, Percent, Points, Price, Stock, Tonnes, max_sieves }
 
 // A pile's id picks its color, and there are eight that can be told apart.
 pub const max_piles = 8
@@ -14,6 +15,7 @@ pub type Worksheet {
   pub job: Text = "",
   pub allowance: Allowance = 0.3,
   pub order: Tonnes? = none,
+  pub drift: Points = 0,
   pub readonly sieves: List<Sieve>,
   pub readonly piles: List<Pile>,
 }
@@ -106,6 +108,7 @@ pub fn Worksheet.can_choose_more(self) -> Bool { @piles.count(it => it.is_chosen
 // A change to the allowance could let a spilled sample into a blend.
 spec fn same_settings(before: Worksheet, after: Worksheet) -> Bool {
   (after.job, after.allowance, after.order) == (before.job, before.allowance, before.order)
+    and after.drift == before.drift
 }
 
 // Whether the settings, the stack, its limits and all the other piles are as they were.
@@ -125,6 +128,7 @@ pub fn Worksheet.add_pile(edit self) {
     or (@piles.last() is some(added)
       and @piles == old @piles + [added]
       and added.price is none
+      and added.supply == Supply {}
       and added.sample == Sample { caught: List.filled(@sieves.size, none) })
 
   for id in 1..=max_piles {
@@ -162,6 +166,42 @@ pub fn Worksheet.set_price(edit self, id: Int, price: Price?) {
 
   column = @column_of(id) else return
   @piles[column].price = price
+}
+
+pub fn Worksheet.set_stock(edit self, id: Int, stock: Stock?) {
+  claim only_pile_differs(old self, self, id)
+  claim every column, it in old @piles {
+    if it.id == id {
+      @piles[column] == Pile { ..it, supply: Supply { ..it.supply, stock } }
+    }
+  }
+
+  column = @column_of(id) else return
+  @piles[column].supply.stock = stock
+}
+
+pub fn Worksheet.set_least(edit self, id: Int, least: Share?) {
+  claim only_pile_differs(old self, self, id)
+  claim every column, it in old @piles {
+    if it.id == id {
+      @piles[column] == Pile { ..it, supply: Supply { ..it.supply, least } }
+    }
+  }
+
+  column = @column_of(id) else return
+  @piles[column].supply.least = least
+}
+
+pub fn Worksheet.set_most(edit self, id: Int, most: Share?) {
+  claim only_pile_differs(old self, self, id)
+  claim every column, it in old @piles {
+    if it.id == id {
+      @piles[column] == Pile { ..it, supply: Supply { ..it.supply, most } }
+    }
+  }
+
+  column = @column_of(id) else return
+  @piles[column].supply.most = most
 }
 
 pub fn Worksheet.choose(edit self, id: Int, is_chosen: Bool) {

@@ -115,6 +115,9 @@ test "a saved worksheet is read back, unless it breaks a rule" {
     (`1230.0,`, ""),
     (`1230.0`, `-1230.0`),
     (`"id":2`, `"id":1`),
+    (`"drift":0`, `"drift":11`),
+    (`"supply":{}`, `"supply":{"stock":-1.0}`),
+    (`"supply":{}`, `"supply":{"least":101}`),
   )
 
   expect json.try_decode<Worksheet>(saved.replace(good, bad)) is none
@@ -157,6 +160,11 @@ fn best_shares(sheet: Worksheet) -> (Int, Int)? {
 // Of the stone, 1% passes 4.75 mm, and of the sand 90%. So 60% of sand passes 54.4%, and 61%
 // passes 55.3%.
 expect json.try_decode<Worksheet>(saved_file).map(best_shares) == some((40, 60))
+
+test "a worksheet from before there were stocks is unrestricted" {
+  sheet = json.decode<Worksheet>(saved_file)
+  expect sheet.drift == 0 and sheet.piles.map(it => it.supply) == [Supply {}, Supply {}]
+}
 
 test "a damaged file is refused, or else can be worked on" (at: u16, byte: u8) {
   var bytes = List<u8>()
