@@ -5,7 +5,7 @@ import ./desk
 import ./recipe { Recipe }
 import ./search { Survey }
 import ./shares { Shares }
-import ./units { Opening }
+import ./units { Opening, Points }
 
 // Why there's nothing to search.
 pub type Obstacle = no_piles | no_limits | crossed(Opening)
@@ -49,6 +49,8 @@ pub live shown: Recipe? = if @mixer is some(mixer) and @split is some(split) {
 } else {
   none
 }
+
+pub live leeway: Points? = if @split is some(split) { @survey?.trial_of(split)?.leeway } else { none }
 
 pub fn try_out(picked: Shares) {
   @pick = Pick { mixer: @mixer, sieves: @sieves, split: picked }

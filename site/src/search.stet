@@ -1,17 +1,22 @@
 // Tries every blend of the chosen piles, and picks the one to propose.
 import ./band { Sieve, fits, total_from_middle, total_outside }
 import ./blend { Cost, Mixer, batch_price }
+import ./leeway { Region, is_leeway }
 import ./shares { Shares, every_split }
-import ./units { max_sieves }
+import ./units { Points, max_sieves }
 
 // How one blend did. `miss` and `off_center` are distances, as band.stet describes.
-pub data Trial { split: Shares, cost: Cost, miss: i128, off_center: i128 }
+pub data Trial { split: Shares, cost: Cost, miss: i128, off_center: i128, leeway: Points? = none }
 
 pub data Survey { trials: List<Trial>, best: Trial }
 
 pub fn Trial.is_fit(self) -> Bool { @miss == 0 }
 
 pub fn Survey.fitting(self) -> Size { @trials.count(it => it.is_fit()) }
+
+pub fn Survey.trial_of(self, split: Shares) -> Trial? {
+  @trials.first_where(it => it.split == split)
+}
 
 // Whether each figure in a trial is the right one for its blend.
 spec fn is_accurate(tried: Trial, mixer: Mixer, sieves: [Sieve]) -> Bool {
@@ -75,6 +80,8 @@ pub fn survey(mixer: Mixer, sieves: [Sieve]) -> Survey {
     it.split.suits(mixer.count) and is_accurate(it, mixer, sieves)
   }
 
+  claim every it in result.trials { is_leeway(it.leeway, mixer, sieves, it.split) }
+
   claim result.trials.all_distinct(it => it.split)
   claim every split: Shares {
     if split.suits(mixer.count) {
@@ -89,7 +96,9 @@ pub fn survey(mixer: Mixer, sieves: [Sieve]) -> Survey {
   claim result.trials.has(result.best)
   claim every it in result.trials { not beats(it, result.best) }
 
-  trials = every_split(mixer.count).map(split => trial(mixer, sieves, split))
+  sieved = every_split(mixer.count).map(split => trial(mixer, sieves, split))
+  region = Region(sieved.filter(it => it.is_fit()).map(it => it.split))
+  trials = sieved.map(it => Trial { ..it, leeway: region.leeway(it.split) })
   best = trials.min_by(it => (it.miss, it.cost.units, it.off_center))
     else panic("the first pile alone is always a blend")
   Survey { best, trials }

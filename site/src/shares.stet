@@ -20,6 +20,14 @@ pub fn Shares.suits(self, count: Int) -> Bool {
   1 <= count <= most_piles and (count >= 2 or @second == 0) and (count >= 3 or @third == 0)
 }
 
+// The most by which any pile's share differs.
+pub fn Shares.distance(self, other: Shares) -> Int {
+  max(
+    (@first - other.first).abs(),
+    max((@second - other.second).abs(), (@third - other.third).abs()),
+  )
+}
+
 // Gives one pile a new share. The others divide the rest in the proportion that they had.
 pub fn Shares.adjusted(self, position: Size, share: Share, count: Int) -> Shares {
   require 2 <= count <= most_piles and position < count

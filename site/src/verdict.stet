@@ -27,6 +27,9 @@ pub view Verdict() {
     if blending.shown is some(blend) {
       <Headline blend={blend}/>
       <Portions blend={blend}/>
+      if blending.leeway is some(leeway) {
+        <p class="leeway">"Leeway: " <b>{words.points(leeway)}</b></p>
+      }
       if not blend.is_fit() { <Misses blend={blend}/> }
     }
     if blending.obstacle is some(obstacle) {

@@ -28,6 +28,15 @@ test "the example's cheapest blend, and what an order of it takes" {
   expect column(tab, "Blend") == "100.0 96.0 88.2 78.6 69.4 44.7 30.8 22.5 16.9 12.9 10.0 7.9"
 }
 
+test "any blend that fits is given its leeway" {
+  tab = open_tab("/")
+  expect tab.texts(css(".leeway b")) == ["0 points"]
+  tab.type("Share of Stone", "40")
+  expect tab.texts(css(".leeway b")) == ["2 points"]
+  tab.type("Share of Stone", "90")
+  expect tab.count(css(".leeway")) == 0
+}
+
 test "when nothing fits, the closest blend's failing sieves are named" {
   tab = open_tab("/")
   tab.click("Blend Rock dust")

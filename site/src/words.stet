@@ -33,6 +33,8 @@ pub fn money(amount: Hundredths) -> Text {
 
 pub fn per_tonne(cost: Cost) -> Text { money(recipe.cost_of(1, cost)) }
 
+pub fn points(count: Int) -> Text { count.with_noun("point", "points") }
+
 pub fn standing(found: Standing, sieve: Sieve, curve: Grading) -> Text {
   match found {
     :within => if sieve.has_limits() { "Within" } else { "" }
@@ -43,8 +45,8 @@ pub fn standing(found: Standing, sieve: Sieve, curve: Grading) -> Text {
 
 // A miss is never shown as nothing, however small it is.
 fn gap(distance: i128, curve: Grading) -> Text {
-  points = band.points(distance, curve)
-  if points == 0 { "<0.01" } else { "{points}" }
+  rounded = band.points(distance, curve)
+  if rounded == 0 { "<0.01" } else { "{rounded}" }
 }
 
 expect gap(1, Grading([], 1000)) == "<0.01"
