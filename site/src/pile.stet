@@ -18,6 +18,7 @@ pub type Ingredient {
   pub readonly pile_id: Int,
   pub readonly grading: Grading,
   pub readonly price: Price,
+  pub readonly supply: Supply,
 }
   // The heaviest sample with the largest gain that's allowed, in tenths of a gram.
   claim @grading.whole <= 11_000_000
@@ -63,7 +64,7 @@ pub fn Pile.assess(self, allowance: Allowance) -> Assessment {
   claim (result is :ready(_))
     == (passed_its_test(self, allowance) and @grading() is not none and @price is not none)
   claim if result is :ready(it) {
-    it.pile_id == @id and @grading() == it.grading and @price == it.price
+    it.pile_id == @id and @grading() == it.grading and @price == it.price and @supply == it.supply
   }
 
   claim if result is :kept_out(fault) { has_fault(self, fault, allowance) }
@@ -77,7 +78,7 @@ pub fn Pile.assess(self, allowance: Allowance) -> Assessment {
 
   curve = weights.grading() else return :kept_out(:weightless)
   price = @price else return :kept_out(:unpriced)
-  :ready(Ingredient { pile_id: @id, grading: curve, price })
+  :ready(Ingredient { pile_id: @id, grading: curve, price, supply: @supply })
 }
 
 pub fn Pile.ingredient(self, allowance: Allowance) -> Ingredient? {

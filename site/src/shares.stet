@@ -15,6 +15,8 @@ pub fn Shares.new(second: Share, third: Share) -> Shares {
   Shares { first: 100 - second - third, second, third }
 }
 
+pub fn Shares.listed(self) -> [Share; 3] { [@first, @second, @third] }
+
 // Whether these shares can be used when there are only `count` piles.
 pub fn Shares.suits(self, count: Int) -> Bool {
   1 <= count <= most_piles and (count >= 2 or @second == 0) and (count >= 3 or @third == 0)

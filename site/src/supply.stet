@@ -1,6 +1,58 @@
 // How much of one pile the plant can put in a blend.
 import ./shares { Share }
-import ./units { Stock }
+import ./units { Stock, Thousandths, Tonnes }
 
 // A blank restricts nothing. The least may be above the most while they're being retyped.
 pub data Supply { stock: Stock? = none, least: Share? = none, most: Share? = none }
+
+// Why a pile can't give its share.
+pub type Objection =
+  | under_least(least: Share)
+  | over_most(most: Share)
+  | over_stock(needed: Thousandths, stock: Stock)
+
+// Whether a share is within the least and the most, and its exact tonnes are in stock.
+pub spec fn allows(supply: Supply, share: Int, order: Tonnes?) -> Bool {
+  (if supply.least is some(least) { share >= least })
+    and (if supply.most is some(most) { share <= most })
+    and (if supply.stock is some(stock) and order is some(tonnes) {
+      share * tonnes.units <= 100 * stock.units
+    })
+}
+
+// Whether an objection is true of a share, figures and all.
+pub spec fn is_fair(objection: Objection, supply: Supply, share: Int, order: Tonnes?) -> Bool {
+  match objection {
+    :under_least(least) => supply.least == least and share < least
+    :over_most(most) => supply.most == most and share > most
+    :over_stock(needed, stock) => order is some(tonnes)
+      and needed.units == share * tonnes.units
+      and supply.stock == stock
+      and needed.units > 100 * stock.units
+  }
+}
+
+pub fn Supply.objection(self, share: Share, order: Tonnes?) -> Objection? {
+  claim (result is none) == allows(self, share, order)
+  claim if result is some(objection) { is_fair(objection, self, share, order) }
+
+  if @least is some(least) and share < least { return :under_least(least) }
+  if @most is some(most) and share > most { return :over_most(most) }
+  (stock, tonnes) = (try @stock, try order)
+  needed = Thousandths.units(tonnes.units * share)
+  if needed.units > 100 * stock.units { :over_stock(needed, stock) } else { none }
+}
+
+pub fn Supply.lowest(self) -> Share { @least else 0 }
+
+// The largest whole share that the most and the stock allow.
+pub fn Supply.highest(self, order: Tonnes?) -> Share {
+  claim every share: Share {
+    (share <= result) == allows(Supply { ..self, least: none }, share, order)
+  }
+
+  most = @most else 100
+  stock = @stock else return most
+  tonnes = order else return most
+  min(most, 100 * stock.units / tonnes.units)
+}

@@ -58,6 +58,7 @@ pub fn Worksheet.ingredients(self) -> List<Ingredient> {
         and passed_its_test(it, @allowance)
         and it.grading() == used.grading
         and it.price == used.price
+        and it.supply == used.supply
     }
   }
 
