@@ -68,7 +68,7 @@ main {
   top: calc(var(--bar-height) + var(--gutter));
   max-height: calc(100dvh - var(--bar-height) - 2 * var(--gutter));
   overflow-y: auto;
-  --chart-width: max(28rem, (100dvh - 23.5rem) * 1.62);
+  --chart-width: max(28rem, (100dvh - 25.5rem) * 1.62);
 }
 
 .entries {

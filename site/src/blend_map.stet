@@ -63,8 +63,10 @@ view BlendMap(mixer: Mixer, survey: Survey, split: Shares) {
       <path class="fitting shade-{shade}" d={@marks.fitting[shade]}/>
     }
     <Corners mixer={mixer}/>
-    (best_x, best_y) = triangle.place(survey.best.split, mixer.count)
-    <circle class="best" cx={best_x.round()} cy={best_y.round()} r="3.5"/>
+    if blending.best is some(best) {
+      (x, y) = triangle.place(best, mixer.count)
+      <circle class="best" cx={x.round()} cy={y.round()} r="3.5"/>
+    }
     (x, y) = triangle.place(split, mixer.count)
     <circle class="shown" cx={x.round()} cy={y.round()} r="8"/>
   </svg>

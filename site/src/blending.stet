@@ -2,15 +2,16 @@
 import ./band { Sieve }
 import ./blend { Mixer }
 import ./desk
+import ./plant { Impasse }
 import ./recipe { Recipe }
-import ./search { Survey }
+import ./search { Survey, Terms }
 import ./shares { Shares }
-import ./units { Opening, Points }
+import ./units { Opening, Points, Tenths }
 
 // Why there's nothing to search.
 pub type Obstacle = no_piles | no_limits | crossed(Opening)
 
-// The search reads only these two, so it isn't run again for a change such as a pile's name.
+// The survey reads only these two, so it isn't run again for a change such as a pile's name.
 pub live mixer = desk.sheet.mixer()
 live sieves = desk.sheet.sieves
 
@@ -18,6 +19,17 @@ pub live obstacle = find_obstacle(@mixer, @sieves)
 
 pub live survey: Survey? = if @obstacle is none and @mixer is some(mixer) {
   search.survey(mixer, @sieves)
+} else {
+  none
+}
+
+pub live terms = Terms { order: desk.sheet.order, drift: desk.sheet.drift }
+pub live best: Shares? = @survey?.best(@terms)?.split
+pub live fitting = @survey?.fitting() else 0
+pub live suitable = @survey?.suitable(@terms) else 0
+
+pub live impasse: Impasse? = if @survey is some(survey) {
+  plant.impasse(survey.mixer, @terms.order)
 } else {
   none
 }
@@ -39,10 +51,10 @@ task forget_pick {
 
 pub live split: Shares? = match @pick {
   some(own) if not @is_outdated => own.split
-  else => @survey?.best.split
+  else => @best
 }
 
-pub live is_own = @split != @survey?.best.split
+pub live is_own = @split != @best
 
 pub live shown: Recipe? = if @mixer is some(mixer) and @split is some(split) {
   Recipe(mixer, @sieves, split)
@@ -50,7 +62,15 @@ pub live shown: Recipe? = if @mixer is some(mixer) and @split is some(split) {
   none
 }
 
-pub live leeway: Points? = if @split is some(split) { @survey?.trial_of(split)?.leeway } else { none }
+pub live leeway: Points? = if @split is some(split) { @survey?.leeway(split) } else { none }
+
+pub live is_short = @leeway is some(points) and points < @terms.drift
+
+pub live largest_order: Tenths? = if @mixer is some(mixer) and @split is some(split) {
+  plant.largest_order(mixer, split)
+} else {
+  none
+}
 
 pub fn try_out(picked: Shares) {
   @pick = Pick { mixer: @mixer, sieves: @sieves, split: picked }

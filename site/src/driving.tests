@@ -36,3 +36,23 @@ pub fn answer(tab: BrowserTab) -> Text {
     .flat_map(part => tab.texts(css(part)))
     .join(" ")
 }
+
+// The verdict's shares and cost, and whichever it gives of the leeway, the second count and the
+// largest order.
+pub fn figures(tab: BrowserTab) -> Text {
+  parts: List<(Text, Text)> = [
+    ("", ".portion strong"),
+    (" at ", ".cost strong"),
+    (", leeway ", ".leeway b"),
+    (", count ", ".suitable span"),
+    (", up to ", ".largest b"),
+  ]
+
+  var line = ""
+  for (label, part) in parts {
+    found = tab.texts(css(part))
+    if not found.is_empty() { line.add(label + found.join("/").replace("%", "")) }
+  }
+
+  line
+}

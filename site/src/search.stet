@@ -1,21 +1,35 @@
 // Tries every blend of the chosen piles, and picks the one to propose.
 import ./band { Sieve, fits, total_from_middle, total_outside }
 import ./blend { Cost, Mixer, batch_price }
-import ./leeway { Region, is_leeway }
+import ./leeway { Region, is_leeway, stands }
+import ./plant { can_be_made, can_make }
 import ./shares { Shares, every_split }
-import ./units { Points, max_sieves }
+import ./units { Points, Tonnes, max_sieves }
 
 // How one blend did. `miss` and `off_center` are distances, as band.stet describes.
 pub data Trial { split: Shares, cost: Cost, miss: i128, off_center: i128, leeway: Points? = none }
 
-pub data Survey { trials: List<Trial>, best: Trial }
+// Every blend of some piles, tried against a band. It doesn't depend on the order or the drift.
+pub type Survey {
+  pub readonly mixer: Mixer,
+  pub readonly sieves: List<Sieve>,
+  pub readonly trials: List<Trial>,
+}
+  claim @mixer.sieve_count() == @sieves.size and @sieves.size <= max_sieves
+  // The trials are all the blends of these piles, once each, with the right figures.
+  claim @trials.map(it => it.split) == every_split(@mixer.count)
+  claim every it in @trials {
+    it.split.suits(@mixer.count) and is_accurate(it, @mixer, @sieves)
+  }
+  claim every it in @trials { is_leeway(it.leeway, @mixer, @sieves, it.split) }
+
+// What a blend is wanted for.
+pub data Terms { order: Tonnes? = none, drift: Points = 0 }
 
 pub fn Trial.is_fit(self) -> Bool { @miss == 0 }
 
-pub fn Survey.fitting(self) -> Size { @trials.count(it => it.is_fit()) }
-
-pub fn Survey.trial_of(self, split: Shares) -> Trial? {
-  @trials.first_where(it => it.split == split)
+pub fn Trial.stands_drift(self, drift: Points) -> Bool {
+  @leeway is some(points) and points >= drift
 }
 
 // Whether each figure in a trial is the right one for its blend.
@@ -29,9 +43,17 @@ spec fn is_accurate(tried: Trial, mixer: Mixer, sieves: [Sieve]) -> Bool {
     and tried.is_fit() == fits(curve, sieves)
 }
 
-// The smaller miss wins, then the lower cost, and then the blend nearer the middle of the band.
-spec fn beats(one: Trial, other: Trial) -> Bool {
+// The smaller miss wins, then the greater leeway if either is short of the drift, then the lower
+// cost, and then the blend nearer the middle of the band.
+spec fn beats(one: Trial, other: Trial, drift: Points) -> Bool {
   if one.miss != other.miss { return one.miss < other.miss }
+  if one.leeway is some(own)
+      and other.leeway is some(rival)
+      and own != rival
+      and min(own, rival) < drift {
+    return own > rival
+  }
+
   if one.cost != other.cost { return one.cost < other.cost }
   one.off_center < other.off_center
 }
@@ -51,37 +73,11 @@ pub fn trial(mixer: Mixer, sieves: [Sieve], split: Shares) -> Trial {
   }
 }
 
-// The best blend misses the band by the least, which is nothing if it fits. A tie goes to the
-// cheapest, and then to the one nearest the middle of the band.
 pub fn survey(mixer: Mixer, sieves: [Sieve]) -> Survey {
   require mixer.sieve_count() == sieves.size
   require sieves.size <= max_sieves
   claim never panics
-  claim result.best.split.suits(mixer.count)
-  claim result.best.cost == mixer.cost(result.best.split)
-  claim result.best.is_fit() == fits(mixer.grading(result.best.split), sieves)
-
-  // Nobody is told that nothing fits when something does, or pays more than they have to.
-  claim every other: Shares {
-    if other.suits(mixer.count) and fits(mixer.grading(other), sieves) {
-      result.best.is_fit() and result.best.cost <= mixer.cost(other)
-    }
-  }
-
-  // No blend comes closer.
-  claim every other: Shares {
-    if other.suits(mixer.count) {
-      band.miss(mixer.grading(result.best.split), sieves) <= band.miss(mixer.grading(other), sieves)
-    }
-  }
-
-  // The trials are all the blends of these piles, once each, with the right figures.
-  claim every it in result.trials {
-    it.split.suits(mixer.count) and is_accurate(it, mixer, sieves)
-  }
-
-  claim every it in result.trials { is_leeway(it.leeway, mixer, sieves, it.split) }
-
+  claim result.mixer == mixer and result.sieves == sieves
   claim result.trials.all_distinct(it => it.split)
   claim every split: Shares {
     if split.suits(mixer.count) {
@@ -89,17 +85,86 @@ pub fn survey(mixer: Mixer, sieves: [Sieve]) -> Survey {
     }
   }
 
-  claim result.fitting()
-    == every_split(mixer.count).count(split => fits(mixer.grading(split), sieves))
-
-  // So no blend beats the best, even in a tie between two that don't fit.
-  claim result.trials.has(result.best)
-  claim every it in result.trials { not beats(it, result.best) }
-
   sieved = every_split(mixer.count).map(split => trial(mixer, sieves, split))
   region = Region(sieved.filter(it => it.is_fit()).map(it => it.split))
   trials = sieved.map(it => Trial { ..it, leeway: region.leeway(it.split) })
-  best = trials.min_by(it => (it.miss, it.cost.units, it.off_center))
-    else panic("the first pile alone is always a blend")
-  Survey { best, trials }
+  Survey { mixer, sieves, trials }
+}
+
+pub fn Survey.leeway(self, split: Shares) -> Points? {
+  require split.suits(@mixer.count)
+  claim is_leeway(result, @mixer, @sieves, split)
+
+  @trials.first_where(it => it.split == split)?.leeway
+}
+
+pub fn Survey.fitting(self) -> Size {
+  claim result == every_split(@mixer.count).count(split => fits(@mixer.grading(split), @sieves))
+
+  @trials.count(it => it.is_fit())
+}
+
+// How many blends fit, and also can be made and stand the drift.
+pub fn Survey.suitable(self, terms: Terms) -> Size {
+  claim result == every_split(@mixer.count).count(
+    split => can_be_made(@mixer, terms.order, split) and stands(terms.drift, @mixer, @sieves, split)
+  )
+
+  @trials.count(it => it.stands_drift(terms.drift) and can_make(@mixer, terms.order, it.split))
+}
+
+// Of the blends that can be made, the best misses the band by the least, which is nothing if it
+// fits. A tie goes to the one that's least short of the drift, then to the cheapest, and then to
+// the one nearest the middle of the band.
+pub fn Survey.best(self, terms: Terms) -> Trial? {
+  spec order = terms.order
+  claim never panics
+  claim (result is none) == not any split: Shares { can_be_made(@mixer, order, split) }
+
+  // The plant is never asked for more than a pile's stock, or a share outside its least and most.
+  claim if result is some(best) { can_be_made(@mixer, order, best.split) }
+
+  claim if result is some(best) {
+    @trials.has(best)
+      and best.cost == @mixer.cost(best.split)
+      and best.is_fit() == fits(@mixer.grading(best.split), @sieves)
+  }
+
+  // Nobody is given a blend that the drift can spoil when there's one that it can't, or pays more
+  // than they have to.
+  claim every other: Shares {
+    if can_be_made(@mixer, order, other) and stands(terms.drift, @mixer, @sieves, other) {
+      result is some(best)
+        and stands(terms.drift, @mixer, @sieves, best.split)
+        and best.cost <= @mixer.cost(other)
+    }
+  }
+
+  // Nobody is told that nothing fits when something that can be made does. With no drift, none of
+  // those is cheaper.
+  claim every other: Shares {
+    if can_be_made(@mixer, order, other) and fits(@mixer.grading(other), @sieves) {
+      result is some(best)
+        and best.is_fit()
+        and (terms.drift > 0 or best.cost <= @mixer.cost(other))
+    }
+  }
+
+  // No blend that can be made comes closer.
+  claim every other: Shares {
+    if result is some(best) and can_be_made(@mixer, order, other) {
+      band.miss(@mixer.grading(best.split), @sieves) <= band.miss(@mixer.grading(other), @sieves)
+    }
+  }
+
+  // So none beats the best, even among those that are short of the drift or don't fit.
+  claim every it in @trials {
+    if result is some(best) and can_be_made(@mixer, order, it.split) {
+      not beats(it, best, terms.drift)
+    }
+  }
+
+  @trials
+    .filter(it => can_make(@mixer, terms.order, it.split))
+    .min_by(it => (it.miss, max(0, terms.drift - (it.leeway else 0)), it.cost.units, it.off_center))
 }

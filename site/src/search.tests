@@ -8,34 +8,36 @@ fn stone_and_sand(stone_price: Price, sand_price: Price) -> Mixer {
   Mixer([ingredient(stone_price, [90], 10), ingredient(sand_price, [10], 90)])
 }
 
+fn proposed(found: Survey) -> Trial { found.best(Terms {}) else panic("nothing is restricted") }
+
 fn between(low: Percent, high: Percent) -> List<Sieve> { [Sieve { opening: 4.75, low, high }] }
 
 test "the cheapest blend has as much of the cheaper pile as the band allows" {
   found = survey(stone_and_sand(20, 10), between(30, 50))
-  expect found.best.split == Shares(50, 0) and found.best.cost == 15
+  expect proposed(found).split == Shares(50, 0) and proposed(found).cost == 15
   expect found.fitting() == 26
-  expect survey(stone_and_sand(10, 20), between(30, 50)).best.split == Shares(25, 0)
+  expect proposed(survey(stone_and_sand(10, 20), between(30, 50))).split == Shares(25, 0)
 }
 
 test "at equal prices, the blend is in the middle of the band" {
-  expect survey(stone_and_sand(10, 10), between(30, 54)).best.split == Shares(40, 0)
+  expect proposed(survey(stone_and_sand(10, 10), between(30, 54))).split == Shares(40, 0)
 }
 
 test "a band that falls between two whole percentages isn't met" {
   // 25% of sand passes 30.0%, and 26% passes 30.8%.
-  best = survey(stone_and_sand(20, 10), between(30.1, 30.5)).best
+  best = proposed(survey(stone_and_sand(20, 10), between(30.1, 30.5)))
   expect not best.is_fit() and best.split == Shares(25, 0)
 }
 
 test "a tie between the closest blends goes to the cheaper" {
   // 25% of sand is 0.3 under, and 26% is 0.3 over.
-  expect survey(stone_and_sand(20, 10), between(30.3, 30.5)).best.split == Shares(26, 0)
-  expect survey(stone_and_sand(10, 20), between(30.3, 30.5)).best.split == Shares(25, 0)
+  expect proposed(survey(stone_and_sand(20, 10), between(30.3, 30.5))).split == Shares(26, 0)
+  expect proposed(survey(stone_and_sand(10, 20), between(30.3, 30.5))).split == Shares(25, 0)
 }
 
 test "a pile that doesn't help gets no share" {
   mixer = Mixer([ingredient(99, [50], 50), ingredient(20, [90], 10), ingredient(10, [10], 90)])
-  expect survey(mixer, between(30, 50)).best.split == Shares(50, 50)
+  expect proposed(survey(mixer, between(30, 50))).split == Shares(50, 50)
 }
 
 type Small = Int where 1 <= it <= 40
@@ -75,8 +77,8 @@ test "the search agrees with sieving every batch" (piles: [Drawn; 3], above: Sma
   sieves = [Sieve { opening: 9.5, low: Percent(low) }, Sieve { opening: 1, high: Percent(high) }]
   found = survey(Mixer(piles.map(it => it.tested())), sieves)
   expect found.trials.count(it => it.is_fit()) == costs.size
-  expect found.best.is_fit() == not costs.is_empty()
-  if costs.min() is some(least) { expect found.best.cost.units == least * 100 }
+  expect proposed(found).is_fit() == not costs.is_empty()
+  if costs.min() is some(least) { expect proposed(found).cost.units == least * 100 }
 }
 
 fn listed(split: Shares, count: Size) -> List<Int> {
@@ -93,7 +95,7 @@ test "each trial, and the choice among them, agree with the model" (job: Job) {
   expect found.trials.size == batches.size
   expect found.fitting() == batches.count(it => it.missed() == 0)
 
-  whole = mixer.grading(found.best.split).whole
+  whole = mixer.grading(proposed(found).split).whole
   for it in found.trials {
     batch = job.batch(listed(it.split, job.heaps.size))
     expect it.cost.units == batch.price
@@ -101,8 +103,8 @@ test "each trial, and the choice among them, agree with the model" (job: Job) {
   }
 
   // With an expect for each case, `stet test` says so if the drawn jobs never reach one of them.
-  chosen = job.batch(listed(found.best.split, job.heaps.size))
-  if found.best.is_fit() {
+  chosen = job.batch(listed(proposed(found).split, job.heaps.size))
+  if proposed(found).is_fit() {
     expect chosen.rank() == batches.filter(it => it.missed() == 0).map(it => it.rank()).min()
   } else {
     expect chosen.rank() == batches.map(it => it.rank()).min()

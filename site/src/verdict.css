@@ -10,6 +10,7 @@ header {
 }
 
 header.fits { --tone: var(--success) }
+header.short { --tone: var(--warning) }
 hgroup { flex: 1 1 14rem; gap: 0; margin: 0 }
 hgroup h2 { font-size: 1.2rem }
 hgroup p { color: var(--muted-foreground) }
@@ -54,11 +55,16 @@ hgroup p { color: var(--muted-foreground) }
 .portion strong { font-size: 1.45rem }
 .order { margin-inline-start: auto; text-align: end }
 
+.impasse { flex: 1 1 14rem; align-self: center; overflow-wrap: anywhere }
+
+.room { display: flex; flex-wrap: wrap; gap: 0 1.5rem; color: var(--muted-foreground) }
+.room b { color: var(--foreground) }
+
 .misses { display: flex; flex-wrap: wrap; gap: 0.35rem; margin: 0; padding: 0; list-style: none }
-.misses li, .left-out { margin: 0; padding: 0.2rem 0.6rem; border-radius: 6px; font-size: 0.85rem }
+.misses li, .caution { margin: 0; padding: 0.2rem 0.6rem; border-radius: 6px; font-size: 0.85rem }
 .misses li { background: var(--destructive-soft); color: var(--destructive) }
 
-.left-out {
+.caution {
   display: flex;
   align-items: center;
   gap: 0.4rem;

@@ -5,6 +5,7 @@ import ./desk
 import ./entry
 import ./number_field { NumberField }
 import ./recipe { Recipe, cost_of }
+import ./units { Thousandths }
 import ./words
 
 fn advice(obstacle: Obstacle) -> Text {
@@ -15,79 +16,114 @@ fn advice(obstacle: Obstacle) -> Text {
   }
 }
 
-table heading(is_own: Bool, is_fit: Bool) -> Str {
-  false | true  => "Cheapest blend that fits"
-  false | false => "Nothing fits. This comes closest"
-  true  | true  => "Your own blend fits"
-  true  | false => "Your own blend doesn't fit"
+// `is_narrowed` is whether the plant rules out any of the blends that fit.
+table heading(is_own: Bool, is_fit: Bool, is_short: Bool, is_narrowed: Bool) -> Str {
+  false | true  | true  | _     => "Blend that fits with the most leeway"
+  false | true  | false | false => "Cheapest blend that fits"
+  false | true  | false | true  => "Cheapest blend that fits and suits the plant"
+  false | false | _     | false => "Nothing fits. This comes closest"
+  false | false | _     | true  => "Nothing that can be made fits. This comes closest"
+  true  | true  | _     | _     => "Your own blend fits"
+  true  | false | _     | _     => "Your own blend doesn't fit"
 }
 
 pub view Verdict() {
   <div class="verdict">
-    if blending.shown is some(blend) {
-      <Headline blend={blend}/>
-      <Portions blend={blend}/>
-      if blending.leeway is some(leeway) {
-        <p class="leeway">"Leeway: " <b>{words.points(leeway)}</b></p>
-      }
-      if not blend.is_fit() { <Misses blend={blend}/> }
+    if blending.survey is not none {
+      <Headline blend={blending.shown}/>
+      <Portions blend={blending.shown}/>
+      <Room/>
+      if blending.shown is some(blend) and not blend.is_fit() { <Misses blend={blend}/> }
+      <Cautions/>
     }
     if blending.obstacle is some(obstacle) {
       <hgroup role="status"><h2>"No blend yet"</h2><p>{advice(obstacle)}</p></hgroup>
     }
     for it in desk.sheet.piles {
       if it.is_chosen and it.fault(desk.sheet.allowance) is some(fault) {
-        <p class="left-out">
-          <Icon name={icons.triangle_alert}/>"{it.title()} isn't used. {words.fault(fault)}."
-        </p>
+        <Caution class="left-out">"{it.title()} isn't used. {words.fault(fault)}."</Caution>
       }
     }
   </div>
 }
 
-view Headline(blend: Recipe) {
+view Headline(blend: Recipe?) {
+  live is_fit = blend?.is_fit() else false
+  live is_narrowed = blending.suitable != blending.fitting
   live tried = blending.survey?.trials.size else 0
-  live fitting = blending.survey?.fitting() else 0
 
-  <header role="status" class.fits={blend.is_fit()}>
+  <header
+    role="status"
+    class.fits={@is_fit and not blending.is_short}
+    class.short={blending.is_short}
+  >
     <span class="seal">
-      if blend.is_fit() { <Icon name={icons.check}/> } else { <Icon name={icons.x}/> }
+      if blending.is_short {
+        <Icon name={icons.triangle_alert}/>
+      } else if @is_fit {
+        <Icon name={icons.check}/>
+      } else {
+        <Icon name={icons.x}/>
+      }
     </span>
     <hgroup>
-      <h2>{heading(blending.is_own, blend.is_fit())}</h2>
-      <p>
-        if blending.is_own {
-          <button class="link" on.click={blending.show_best()}>"Back to the best blend"</button>
+      <h2>
+        if blend is none {
+          "No blend can be made"
         } else {
-          "Blends that fit: {@fitting.with_commas()} of {@tried.with_commas()}"
+          {heading(blending.is_own, @is_fit, blending.is_short, @is_narrowed)}
         }
-      </p>
+      </h2>
+      if blending.is_own {
+        <p>
+          <button class="link" on.click={blending.show_best()}>"Back to the best blend"</button>
+        </p>
+      } else {
+        <p>"Blends that fit: {blending.fitting.with_commas()} of {@tried.with_commas()}"</p>
+        if @is_narrowed {
+          <p class="suitable">
+            "That also can be made and stand the drift: "
+            <span>{blending.suitable.with_commas()}</span>
+          </p>
+        }
+      }
     </hgroup>
-    <p class="cost"><strong>{words.per_tonne(blend.cost)}</strong>" a tonne"</p>
+    if blend is some(priced) {
+      <p class="cost"><strong>{words.per_tonne(priced.cost)}</strong>" a tonne"</p>
+    }
   </header>
 }
 
-view Portions(blend: Recipe) {
-  <div class="share-bar" aria-hidden="true">
-    for portion in blend.portions {
-      <span class="pile-{portion.pile_id}" style.width="{portion.share}%"></span>
-    }
-  </div>
+// The order's field stays when there's no blend, since a smaller order may bring one back.
+view Portions(blend: Recipe?) {
+  if blend is some(shown) {
+    <div class="share-bar" aria-hidden="true">
+      for portion in shown.portions {
+        <span class="pile-{portion.pile_id}" style.width="{portion.share}%"></span>
+      }
+    </div>
+  }
   <div class="amounts">
-    for portion in blend.portions {
-      <p class="portion pile-{portion.pile_id}">
-        <span class="title"><span class="heap"></span>{desk.sheet.title_of(portion.pile_id)}</span>
-        <strong>"{portion.share}%"</strong>
-        if desk.sheet.order is some(order) {
-          <span class="muted">" {words.short("{portion.tonnes(order)}")} t"</span>
-        }
-      </p>
+    if blend is some(shown) {
+      for portion in shown.portions {
+        <p class="portion pile-{portion.pile_id}">
+          <span class="title">
+            <span class="heap"></span>{desk.sheet.title_of(portion.pile_id)}
+          </span>
+          <strong>"{portion.share}%"</strong>
+          if desk.sheet.order is some(order) {
+            <span class="muted">" {words.short("{portion.tonnes(order)}")} t"</span>
+          }
+        </p>
+      }
+    } else if blending.impasse is some(impasse) {
+      <p class="impasse" role="status">{words.impasse(impasse, desk.sheet)}</p>
     }
     <Order blend={blend}/>
   </div>
 }
 
-view Order(blend: Recipe) {
+view Order(blend: Recipe?) {
   <div class="order">
     <label class="inline-field">
       "Order"
@@ -100,10 +136,47 @@ view Order(blend: Recipe) {
       />
       "t"
     </label>
-    if desk.sheet.order is some(order) {
-      <p class="muted">"costs {words.money(cost_of(order, blend.cost))}"</p>
+    if desk.sheet.order is some(order) and blend is some(priced) {
+      <p class="muted">"costs {words.money(cost_of(order, priced.cost))}"</p>
     }
   </div>
+}
+
+// How far the shares may drift, and how far the order may grow.
+view Room() {
+  if blending.leeway is none and blending.largest_order is none { return }
+
+  <div class="room">
+    if blending.leeway is some(leeway) {
+      <p class="leeway">"Leeway on each share: " <b>{words.points(leeway)}</b></p>
+    }
+    if blending.largest_order is some(largest) {
+      <p class="largest">
+        "Largest order from stock: " <b>{words.tonnes(Thousandths.units(100 * largest.units))}</b>
+      </p>
+    }
+  </div>
+}
+
+view Cautions() {
+  if blending.is_short and blending.leeway is some(leeway) {
+    <Caution class="short">
+      "It's short of the drift of {words.points(blending.terms.drift)}. Its leeway is only {leeway}."
+    </Caution>
+  }
+  if not blending.is_own and blending.shown?.is_fit() == false and blending.fitting > 0 {
+    <Caution class="ruled-out">
+      if blending.fitting == 1 {
+        "1 blend fits, but the stock or the shares rule it out."
+      } else {
+        "{blending.fitting.with_commas()} blends fit, but the stock or the shares rule them out."
+      }
+    </Caution>
+  }
+}
+
+view Caution(children: view(), ...p) {
+  <p class="caution" ...><Icon name={icons.triangle_alert}/>children()</p>
 }
 
 view Misses(blend: Recipe) {

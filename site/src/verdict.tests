@@ -1,7 +1,7 @@
 // The expected blends were worked out apart from the page, in exact fractions.
 import json
-import test_tabs { css, open_tab }
-import ./driving { answer, cell, column, enter, fill }
+import test_tabs { BrowserTab, css, open_tab }
+import ./driving { answer, cell, column, enter, figures, fill }
 import ./model { Batch, Job }
 
 with test_tabs
@@ -57,6 +57,10 @@ test "a spilled sample is kept out, though it's ticked and cheap, until it's wei
   tab.click("Blend Pit run")
   expect tab.texts(css(".portion .title")) == ["Stone", "Rock dust"]
 
+  fill(tab, "Least share of Pit run", "90")
+  expect answer(tab) == "Nothing fits. This comes closest 55% 45% 13.89"
+  fill(tab, "Least share of Pit run", "")
+
   enter(tab, "Pit run", "Pan", "209.9")
   expect tab.texts(css(".left-out")) == ["Pit run isn't used. Kept out: lost 15.1 g, limit 15.0 g."]
 
@@ -85,6 +89,132 @@ test "a blend that fits only if its samples' losses are left out doesn't fit" {
   expect tab.texts(css(".portion strong")) == ["26%", "34%", "40%"]
   expect tab.texts(css(".misses li")) == ["0.075 mm: 0.05 over 8%"]
   expect answer(tab) == "Your own blend doesn't fit 26% 34% 40% 12.87"
+}
+
+const drift = "Feed drift, in points"
+const order = "Order, in tonnes"
+
+fn title(tab: BrowserTab) -> Text { tab.texts(css(".verdict h2")).join("|") }
+fn cautions(tab: BrowserTab) -> List<Text> { tab.texts(css(".caution")) }
+fn has_tick(tab: BrowserTab) -> Bool { tab.count(css(".verdict header.fits")) > 0 }
+
+test "a drift asks for leeway, and past the most that there is, the page warns" {
+  set_time_limit(120s)
+  tab = open_tab("/")
+  expect figures(tab) == "26/35/39 at 12.93, leeway 0 points"
+  fill(tab, drift, "1")
+  expect figures(tab) == "27/35/38 at 13.03, leeway 1 point, count 224"
+  fill(tab, drift, "2")
+  expect figures(tab) == "28/35/37 at 13.13, leeway 2 points, count 149"
+  expect title(tab) == "Cheapest blend that fits and suits the plant"
+  expect has_tick(tab) and cautions(tab).is_empty()
+
+  fill(tab, drift, "6")
+  expect figures(tab) == "31/35/34 at 13.44, leeway 5 points, count 0"
+  expect title(tab) == "Blend that fits with the most leeway" and not has_tick(tab)
+  expect cautions(tab) == ["It's short of the drift of 6 points. Its leeway is only 5."]
+  expect tab.is_visible("Blends that fit: 310 of 5,151")
+}
+
+test "a stock holds its pile's share down, while there's an order" {
+  set_time_limit(120s)
+  tab = open_tab("/")
+  fill(tab, "Stock of Rock dust", "90")
+  expect figures(tab) == "25/39/36 at 13.06, leeway 0 points, count 224, up to 250 t"
+  expect tab.texts(css(".portion .muted"))[2] == "90 t"
+  fill(tab, "Stock of Rock dust", "89.9")
+  expect figures(tab) == "24/41/35 at 13.07, leeway 0 points, count 196, up to 256.8 t"
+  fill(tab, order, "")
+  expect figures(tab) == "26/35/39 at 12.93, leeway 0 points, up to 230.5 t"
+  fill(tab, order, "230.5")
+  expect figures(tab) == "26/35/39 at 12.93, leeway 0 points, up to 230.5 t"
+  fill(tab, order, "230.6")
+  expect figures(tab).starts_with("25/37/38 at 12.94")
+}
+
+test "a stock of 0 holds its pile to a share of 0, while there's an order" {
+  tab = open_tab("/")
+  fill(tab, "Stock of Rock dust", "0")
+  expect figures(tab) == "18/82/0 at 14.81, count 0"
+  fill(tab, order, "")
+  expect figures(tab) == "26/35/39 at 12.93, leeway 0 points, up to 0 t"
+}
+
+test "a blended pile's least and most are kept to, and another's are ignored" {
+  set_time_limit(120s)
+  tab = open_tab("/")
+  fill(tab, "Least share of Stone", "35%")
+  expect figures(tab) == "35/26/39 at 13.33, leeway 0 points, count 171"
+  fill(tab, "Least share of Stone", "")
+  fill(tab, "Most share of Pea gravel", "25")
+  fill(tab, drift, "2")
+  expect figures(tab) == "38/25/37 at 13.58, leeway 2 points, count 49"
+
+  fill(tab, "Least share of Sharp sand", "50")
+  tab.reload()
+  expect figures(tab) == "38/25/37 at 13.58, leeway 2 points, count 49"
+  expect tab.value("Least share of Sharp sand") == "50"
+}
+
+test "when the blends that fit can't be made, the closest that can is given" {
+  tab = open_tab("/")
+  fill(tab, "Stock of Rock dust", "50")
+  expect answer(tab) == "Nothing that can be made fits. This comes closest 20% 60% 20% 13.75"
+  expect tab.texts(css(".misses li")) == ["4.75 mm: 3.85 under 35%", "0.6 mm: 2.67 under 12%"]
+  expect cautions(tab) == ["310 blends fit, but the stock or the shares rule them out."]
+}
+
+test "when the stocks fall short, no blend is given, and the order can still be changed" {
+  set_time_limit(120s)
+  tab = open_tab("/")
+  for (name, stock) in [("Stone", "83.4"), ("Pea gravel", "83.3"), ("Rock dust", "83.3")] {
+    fill(tab, "Stock of {name}", stock)
+  }
+
+  expect answer(tab) == "No blend can be made" and cell(tab, "Blend", "9.5 mm") == "–"
+  expect tab.texts(css(".impasse"))
+    == ["In whole shares, the stocks and the most shares let the piles supply only 99%."]
+  fill(tab, order, "240")
+  expect figures(tab).starts_with("32/34/34 at 13.49, leeway 5 points")
+  expect tab.texts(css(".largest b")) == ["245 t"] and tab.is_focused(order)
+}
+
+test "when the leasts can't be met, the page says which, with the figures" {
+  set_time_limit(120s)
+  tab = open_tab("/")
+  fill(tab, "Least share of Stone", "60")
+  fill(tab, "Least share of Pea gravel", "41")
+  expect answer(tab) == "No blend can be made"
+  expect tab.is_visible("The least shares total 101%, which is over 100%.")
+  fill(tab, "Most share of Pea gravel", "40")
+  expect tab.is_visible("Pea gravel has a least share of 41%, but a most of only 40%.")
+
+  fill(tab, "Least share of Pea gravel", "")
+  fill(tab, "Least share of Stone", "30")
+  fill(tab, "Stock of Stone", "70")
+  expect answer(tab) == "No blend can be made"
+  expect tab.is_visible("Stone has a least share of 30%, but its stock allows only 28%.")
+}
+
+const coarse_and_fine = """
+  \{"job":"","allowance":0.30,"drift":3,"sieves":[\{"opening":4.750,"low":40.0,"high":60.0}],"piles":[
+  \{"id":1,"name":"Coarse","price":10.00,"is_chosen":true,
+  "sample":\{"start":100.0,"caught":[100.0],"pan":0.0}},
+  \{"id":2,"name":"Fine","price":20.00,"is_chosen":true,
+  "sample":\{"start":100.0,"caught":[0.0],"pan":100.0}},
+  \{"id":3,"name":"Mid","price":14.20,"is_chosen":false,
+  "sample":\{"start":100.0,"caught":[59.0],"pan":41.0}}]}
+  """
+
+test "a pile that isn't fed doesn't drift" {
+  tab = open_tab("/")
+  tab.store(:unsent, "worksheet", coarse_and_fine)
+  expect figures(tab) == "57/43 at 14.30, leeway 3 points, count 15"
+  expect tab.is_visible("Blends that fit: 21 of 101")
+  tab.click("Blend Mid")
+  expect figures(tab).starts_with("0/0/100 at 14.20, leeway 10 points")
+  fill(tab, drift, "0")
+  expect figures(tab) == "60/40/0 at 14.00, leeway 0 points"
 }
 
 const one_pile = """

@@ -4,7 +4,9 @@ import ./blend { Cost }
 import ./recipe
 import ./grading { Grading }
 import ./pile { Fault }
-import ./units { Hundredths, Opening }
+import ./plant { Impasse }
+import ./units { Hundredths, Opening, Thousandths }
+import ./worksheet { Worksheet }
 
 // Drops the zeros at the end of a decimal, as in 4.750 or 19.000.
 pub fn short(number: Str) -> Text {
@@ -32,6 +34,24 @@ pub fn money(amount: Hundredths) -> Text {
 }
 
 pub fn per_tonne(cost: Cost) -> Text { money(recipe.cost_of(1, cost)) }
+
+pub fn tonnes(amount: Thousandths) -> Text {
+  short("{(amount.units / 1000).with_commas()}.{(amount.units % 1000).zero_pad(3)}") + " t"
+}
+
+expect [Thousandths(0), 250, 1200.05].map(tonnes) == ["0 t", "250 t", "1,200.05 t"]
+
+pub fn impasse(found: Impasse, sheet: Worksheet) -> Text {
+  match found {
+    :least_over_most(id, least, most) =>
+      "{sheet.title_of(id)} has a least share of {least}%, but a most of only {most}%."
+    :least_over_stock(id, least, in_stock) =>
+      "{sheet.title_of(id)} has a least share of {least}%, but its stock allows only {in_stock}%."
+    :leasts_too_high(total) => "The least shares total {total}%, which is over 100%."
+    :supply_too_low(total) =>
+      "In whole shares, the stocks and the most shares let the piles supply only {total}%."
+  }
+}
 
 pub fn points(count: Int) -> Text { count.with_noun("point", "points") }
 

@@ -1,4 +1,4 @@
-import ./search
+import ./search { Terms }
 import ./starters { example }
 import ./units { Thousandths }
 
@@ -139,7 +139,7 @@ test "the largest worksheet doesn't overflow" {
 
   sheet.allowance = 10
   mixer = sheet.mixer() else panic("each gained just under 10%")
-  best = search.survey(mixer, sheet.sieves).best
+  best = search.survey(mixer, sheet.sieves).best(Terms {}) else panic("nothing is restricted")
   expect mixer.count == 3 and not best.is_fit() and best.cost == 10_000_000
 }
 
@@ -153,7 +153,7 @@ const saved_file = """
   """
 
 fn best_shares(sheet: Worksheet) -> (Int, Int)? {
-  best = search.survey(try sheet.mixer(), sheet.sieves).best.split
+  best = try search.survey(try sheet.mixer(), sheet.sieves).best(Terms {})?.split
   (best.first, best.second)
 }
 
