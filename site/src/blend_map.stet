@@ -17,27 +17,33 @@ pub view MapSection() {
     // On a small screen, the verdict is too far away to be seen from here.
     view tools() {
       if blending.shown is some(blend) {
-        if blend.is_fit() {
-          <span class="badge success">"Fits, at {words.per_tonne(blend.cost)} a tonne"</span>
-        } else {
-          <span class="badge danger">"Doesn't fit"</span>
+        match blending.outcome {
+          :suitable => <span class="badge success">
+            "Fits, at {words.per_tonne(blend.cost)} a tonne"
+          </span>
+          :short => <span class="badge warning">
+            "Short of the drift, at {words.per_tonne(blend.cost)}"
+          </span>
+          :unmakeable => <span class="badge danger">
+            if blend.is_fit() { "Fits, but can't be made" } else { "Misses, and can't be made" }
+          </span>
+          :missing => <span class="badge danger">"Doesn't fit"</span>
         }
+      } else if blending.impasse is not none {
+        <span class="badge danger">"No blend can be made"</span>
       }
     }
-    if blending.mixer is some(mixer)
-        and mixer.count > 1
-        and blending.survey is some(survey)
-        and blending.split is some(split) {
-      <BlendMap mixer={mixer} survey={survey} split={split}/>
+    if blending.mixer is some(mixer) and mixer.count > 1 and blending.survey is some(survey) {
+      <BlendMap mixer={mixer} survey={survey}/>
       <Key survey={survey}/>
-      <Sliders count={mixer.count} split={split}/>
+      <Sliders mixer={mixer}/>
     } else {
       <p class="empty">"The map appears when two or three piles are being blended."</p>
     }
   </Section>
 }
 
-view BlendMap(mixer: Mixer, survey: Survey, split: Shares) {
+view BlendMap(mixer: Mixer, survey: Survey) {
   var is_dragging = false
   live marks = triangle.marks(survey.trials, mixer.count)
 
@@ -67,8 +73,10 @@ view BlendMap(mixer: Mixer, survey: Survey, split: Shares) {
       (x, y) = triangle.place(best, mixer.count)
       <circle class="best" cx={x.round()} cy={y.round()} r="3.5"/>
     }
-    (x, y) = triangle.place(split, mixer.count)
-    <circle class="shown" cx={x.round()} cy={y.round()} r="8"/>
+    if blending.split is some(split) {
+      (x, y) = triangle.place(split, mixer.count)
+      <circle class="shown" cx={x.round()} cy={y.round()} r="8"/>
+    }
   </svg>
 }
 
@@ -118,27 +126,28 @@ view Key(survey: Survey) {
 
 data Slide { position: Size, from: Shares, reached: Shares }
 
-view Sliders(count: Int, split: Shares) {
+view Sliders(mixer: Mixer) {
   var slide: Slide? = none
+
+  // When no blend can be made, they start from even shares.
+  live split = blending.split else if mixer.count == 3 { Shares(33, 33) } else { Shares(50, 0) }
 
   // A slider moves a point at a time. Rounding each step from the last would take every point from
   // the same pile, so the proportions come from where the slide began.
   fn move(position: Size, share: Share) {
     from = match @slide {
-      some(last) if last.position == position and last.reached == split => last.from
-      else => split
+      some(last) if last.position == position and last.reached == @split => last.from
+      else => @split
     }
 
-    reached = from.adjusted(position, share, count)
+    reached = from.adjusted(position, share, mixer.count)
     @slide = Slide { position, from, reached }
     blending.try_out(reached)
   }
 
-  portions = blending.shown?.portions else return
-
-  for position, portion in portions {
-    title = desk.sheet.title_of(portion.pile_id)
-    <div class="slider pile-{portion.pile_id}">
+  for position, it in mixer.ingredients() key it.pile_id {
+    (title, share) = (desk.sheet.title_of(it.pile_id), @split.listed()[position])
+    <div class="slider pile-{it.pile_id}">
       <span class="heap"></span>
       <span class="title">{title}</span>
       <input
@@ -146,10 +155,12 @@ view Sliders(count: Int, split: Shares) {
         min="0"
         max="100"
         aria-label="Share of {title}"
-        value={portion.share}
+        value={share}
         on.input={move(position, value)}
       />
-      <b>"{portion.share}%"</b>
+      <b>
+        if blending.split is none { "–" } else { "{share}%" }
+      </b>
     </div>
   }
 }

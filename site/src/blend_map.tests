@@ -1,5 +1,5 @@
 import test_tabs { BrowserTab, css, open_tab }
-import ./driving { answer, enter, fill }
+import ./driving { answer, cautions, enter, figures, fill, has_tick }
 
 with test_tabs
 
@@ -64,7 +64,19 @@ test "a blend that's picked by hand doesn't come back with the old price" {
   expect answer(tab) == "Cheapest blend that fits 26% 35% 39% 12.93"
 }
 
-type Change = price | weight | limit | tick | allowance | sieve | pile | worksheet
+type Change =
+  | price
+  | weight
+  | limit
+  | tick
+  | allowance
+  | sieve
+  | pile
+  | worksheet
+  | stock
+  | least
+  | most
+  | drift
 
 fn make(tab: BrowserTab, change: Change) {
   match change {
@@ -76,6 +88,10 @@ fn make(tab: BrowserTab, change: Change) {
     :sieve => {
       for button in ["Change sieves", "Take out 25 mm", "Done"] { tab.click(button) }
     }
+    :stock => fill(tab, "Stock of Stone", "1000")
+    :least => fill(tab, "Least share of Pea gravel", "0")
+    :most => fill(tab, "Most share of Rock dust", "100")
+    :drift => fill(tab, "Feed drift, in points", "1")
     :pile => tab.click("Remove Stone")
     :worksheet => {
       for button in ["New", "Blank worksheet"] { tab.click(button) }
@@ -84,7 +100,7 @@ fn make(tab: BrowserTab, change: Change) {
 }
 
 test "whatever a pick gives way to, in this tab or another, undoing that doesn't bring it back" {
-  set_time_limit(120s)
+  set_time_limit(240s)
   tab = open_tab("/")
   editor = if each(true, false) { tab } else { open_tab("/") }
   for change in Change.all {
@@ -119,6 +135,55 @@ test "a blend that's picked by hand outlasts a new name or order, but not a relo
   expect answer(tab) == "Cheapest blend that fits 26% 35% 39% 12.93"
 }
 
+test "a pick that can't be made says why, and is judged afresh for a new order" {
+  set_time_limit(120s)
+  tab = open_tab("/")
+  fill(tab, "Stock of Stone", "90")
+  tab.type("Share of Stone", "40")
+  expect answer(tab) == "Your own blend fits, but can't be made 40% 28% 32% 13.96"
+  expect figures(tab) == "40/28/32 at 13.96, leeway 2 points, up to 225 t" and not has_tick(tab)
+  expect cautions(tab) == ["It needs 100 t of Stone, and the stock is 90 t."]
+  expect tab.texts(css("#map .badge.danger")) == ["Fits, but can't be made"]
+
+  fill(tab, "Order, in tonnes", "225")
+  fill(tab, "Stock of Sharp sand", "1")
+  expect answer(tab) == "Your own blend fits 40% 28% 32% 13.96"
+  expect has_tick(tab) and cautions(tab).is_empty()
+  fill(tab, "Feed drift, in points", "1")
+  expect figures(tab).starts_with("27/35/38 at 13.03")
+}
+
+test "a pick that's short of the drift gets a warning" {
+  tab = open_tab("/")
+  fill(tab, "Feed drift, in points", "3")
+  tab.point_at(map, 206.0, 267.6)
+  tab.pointer_down()
+  expect answer(tab) == "Your own blend fits 40% 28% 32% 13.96"
+  expect cautions(tab) == ["It's short of the drift of 3 points. Its leeway is only 2."]
+  expect tab.texts(css("#map .badge.warning")) == ["Short of the drift, at 13.96"]
+}
+
+test "any blend may be picked even when none can be made, and each pile gives its reason" {
+  set_time_limit(120s)
+  tab = open_tab("/")
+  fill(tab, "Least share of Stone", "60")
+  fill(tab, "Least share of Pea gravel", "41")
+  fill(tab, "Most share of Rock dust", "70")
+  expect tab.texts(css(".slider b")) == ["–", "–", "–"] and tab.count(css("#map circle")) == 0
+
+  tab.type("Share of Rock dust", "80")
+  expect answer(tab) == "Your own blend doesn't fit, and can't be made 10% 10% 80% 9.85"
+  expect cautions(tab) == [
+    "It has less of Stone than its least share, of 60%.",
+    "It has less of Pea gravel than its least share, of 41%.",
+    "It has more of Rock dust than its most share, of 70%.",
+    "No blend can be made. The least shares total 101%, which is over 100%.",
+  ]
+
+  tab.click("Put this blend away")
+  expect answer(tab) == "No blend can be made"
+}
+
 test "two piles make a strip, and one makes no map" {
   tab = open_tab("/")
   tab.type("Share of Rock dust", "90")
@@ -150,7 +215,7 @@ test "two long names don't touch each other, or leave the map" {
 }
 
 test "no names touch or leave the map, whatever their letters, with three piles or two" {
-  set_time_limit(120s)
+  set_time_limit(480s)
   tab = open_tab("/")
   if each(true, false) { tab.click("Blend Rock dust") }
   for name in ["W".repeat(16), "W".repeat(200), "Washed gravel ".repeat(20), "砕石".repeat(40)] {

@@ -2,7 +2,7 @@
 import ./band { Sieve }
 import ./blend { Mixer }
 import ./desk
-import ./plant { Impasse }
+import ./plant { Impasse, Refusal }
 import ./recipe { Recipe }
 import ./search { Survey, Terms }
 import ./shares { Shares }
@@ -34,13 +34,14 @@ pub live impasse: Impasse? = if @survey is some(survey) {
   none
 }
 
-// A blend that was picked by hand. It's shown only for the piles and the band that it was picked
-// for.
-data Pick { mixer: Mixer?, sieves: List<Sieve>, split: Shares }
+// A blend that was picked by hand. It's shown only for the piles, the band and the drift that it
+// was picked for. A pile's stock and shares are in the mixer.
+data Pick { mixer: Mixer?, sieves: List<Sieve>, drift: Points, split: Shares }
 
 var pick: Pick? = none
 
-live is_outdated = @pick is some(own) and (own.mixer != @mixer or own.sieves != @sieves)
+live is_outdated =
+  @pick is some(own) and (own.mixer != @mixer or own.sieves != @sieves or own.drift != @terms.drift)
 
 // A pick that has given way is gone for good, even if the worksheet is changed back.
 task forget_pick {
@@ -66,6 +67,25 @@ pub live leeway: Points? = if @split is some(split) { @survey?.leeway(split) } e
 
 pub live is_short = @leeway is some(points) and points < @terms.drift
 
+pub live refusals: List<Refusal> = if @mixer is some(mixer) and @split is some(split) {
+  plant.refusals(mixer, @terms.order, split)
+} else {
+  []
+}
+
+// The worst that can be said of the blend that's shown, or of there being none.
+pub type Outcome = suitable | short | unmakeable | missing
+
+pub live outcome: Outcome = if @shown is none or not @refusals.is_empty() {
+  :unmakeable
+} else if @shown?.is_fit() == false {
+  :missing
+} else if @is_short {
+  :short
+} else {
+  :suitable
+}
+
 pub live largest_order: Tenths? = if @mixer is some(mixer) and @split is some(split) {
   plant.largest_order(mixer, split)
 } else {
@@ -73,7 +93,7 @@ pub live largest_order: Tenths? = if @mixer is some(mixer) and @split is some(sp
 }
 
 pub fn try_out(picked: Shares) {
-  @pick = Pick { mixer: @mixer, sieves: @sieves, split: picked }
+  @pick = Pick { mixer: @mixer, sieves: @sieves, drift: @terms.drift, split: picked }
 }
 
 pub fn show_best() { @pick = none }

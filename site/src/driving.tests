@@ -44,7 +44,7 @@ pub fn figures(tab: BrowserTab) -> Text {
     ("", ".portion strong"),
     (" at ", ".cost strong"),
     (", leeway ", ".leeway b"),
-    (", count ", ".suitable span"),
+    (", count ", ".second-count span"),
     (", up to ", ".largest b"),
   ]
 
@@ -56,3 +56,6 @@ pub fn figures(tab: BrowserTab) -> Text {
 
   line
 }
+
+pub fn cautions(tab: BrowserTab) -> List<Text> { tab.texts(css(".caution")) }
+pub fn has_tick(tab: BrowserTab) -> Bool { tab.count(css(".verdict header.suitable")) > 0 }

@@ -9,7 +9,7 @@ header {
   --tone: var(--destructive);
 }
 
-header.fits { --tone: var(--success) }
+header.suitable { --tone: var(--success) }
 header.short { --tone: var(--warning) }
 hgroup { flex: 1 1 14rem; gap: 0; margin: 0 }
 hgroup h2 { font-size: 1.2rem }
@@ -70,4 +70,8 @@ hgroup p { color: var(--muted-foreground) }
   gap: 0.4rem;
   background: var(--warning-soft);
   color: var(--warning);
+  overflow-wrap: anywhere;
 }
+
+.caution svg { flex: none }
+.caution.refusal { background: var(--destructive-soft); color: var(--destructive) }

@@ -1,11 +1,10 @@
 // The answer: the blend to make, or what stands in its way.
 import icons { Icon }
-import ./blending { Obstacle }
+import ./blending { Obstacle, Outcome }
 import ./desk
 import ./entry
 import ./number_field { NumberField }
 import ./recipe { Recipe, cost_of }
-import ./units { Thousandths }
 import ./words
 
 fn advice(obstacle: Obstacle) -> Text {
@@ -17,14 +16,20 @@ fn advice(obstacle: Obstacle) -> Text {
 }
 
 // `is_narrowed` is whether the plant rules out any of the blends that fit.
-table heading(is_own: Bool, is_fit: Bool, is_short: Bool, is_narrowed: Bool) -> Str {
-  false | true  | true  | _     => "Blend that fits with the most leeway"
-  false | true  | false | false => "Cheapest blend that fits"
-  false | true  | false | true  => "Cheapest blend that fits and suits the plant"
-  false | false | _     | false => "Nothing fits. This comes closest"
-  false | false | _     | true  => "Nothing that can be made fits. This comes closest"
-  true  | true  | _     | _     => "Your own blend fits"
-  true  | false | _     | _     => "Your own blend doesn't fit"
+table proposal_heading(outcome: Outcome, is_narrowed: Bool) -> Str {
+  :suitable   | false => "Cheapest blend that fits"
+  :suitable   | true  => "Cheapest blend that fits and suits the plant"
+  :short      | _     => "Blend that fits with the most leeway"
+  :missing    | false => "Nothing fits. This comes closest"
+  :missing    | true  => "Nothing that can be made fits. This comes closest"
+  :unmakeable | _     => "No blend can be made"
+}
+
+table own_heading(outcome: Outcome, is_fit: Bool) -> Str {
+  :suitable or :short | _     => "Your own blend fits"
+  :missing            | _     => "Your own blend doesn't fit"
+  :unmakeable         | true  => "Your own blend fits, but can't be made"
+  :unmakeable         | false => "Your own blend doesn't fit, and can't be made"
 }
 
 pub view Verdict() {
@@ -48,40 +53,35 @@ pub view Verdict() {
 }
 
 view Headline(blend: Recipe?) {
-  live is_fit = blend?.is_fit() else false
   live is_narrowed = blending.suitable != blending.fitting
   live tried = blending.survey?.trials.size else 0
 
-  <header
-    role="status"
-    class.fits={@is_fit and not blending.is_short}
-    class.short={blending.is_short}
-  >
+  <header role="status" class={blending.outcome.name}>
     <span class="seal">
-      if blending.is_short {
-        <Icon name={icons.triangle_alert}/>
-      } else if @is_fit {
-        <Icon name={icons.check}/>
-      } else {
-        <Icon name={icons.x}/>
+      match blending.outcome {
+        :suitable => <Icon name={icons.check}/>
+        :short => <Icon name={icons.triangle_alert}/>
+        :unmakeable | :missing => <Icon name={icons.x}/>
       }
     </span>
     <hgroup>
       <h2>
-        if blend is none {
-          "No blend can be made"
+        if blending.is_own {
+          {own_heading(blending.outcome, blend?.is_fit() == true)}
         } else {
-          {heading(blending.is_own, @is_fit, blending.is_short, @is_narrowed)}
+          {proposal_heading(blending.outcome, @is_narrowed)}
         }
       </h2>
       if blending.is_own {
         <p>
-          <button class="link" on.click={blending.show_best()}>"Back to the best blend"</button>
+          <button class="link" on.click={blending.show_best()}>
+            if blending.best is none { "Put this blend away" } else { "Back to the best blend" }
+          </button>
         </p>
       } else {
         <p>"Blends that fit: {blending.fitting.with_commas()} of {@tried.with_commas()}"</p>
         if @is_narrowed {
-          <p class="suitable">
+          <p class="second-count">
             "That also can be made and stand the drift: "
             <span>{blending.suitable.with_commas()}</span>
           </p>
@@ -152,20 +152,28 @@ view Room() {
     }
     if blending.largest_order is some(largest) {
       <p class="largest">
-        "Largest order from stock: " <b>{words.tonnes(Thousandths.units(100 * largest.units))}</b>
+        "Largest order from stock: " <b>{words.tenths_of_tonnes(largest)}</b>
       </p>
     }
   </div>
 }
 
 view Cautions() {
+  for it in blending.refusals {
+    <Caution class="refusal">
+      {words.objection(it.objection, desk.sheet.title_of(it.pile_id))}
+    </Caution>
+  }
+  if blending.is_own and blending.impasse is some(impasse) {
+    <Caution class="refusal">"No blend can be made. {words.impasse(impasse, desk.sheet)}"</Caution>
+  }
   if blending.is_short and blending.leeway is some(leeway) {
-    <Caution class="short">
+    <Caution>
       "It's short of the drift of {words.points(blending.terms.drift)}. Its leeway is only {leeway}."
     </Caution>
   }
-  if not blending.is_own and blending.shown?.is_fit() == false and blending.fitting > 0 {
-    <Caution class="ruled-out">
+  if not blending.is_own and blending.outcome == :missing and blending.fitting > 0 {
+    <Caution>
       if blending.fitting == 1 {
         "1 blend fits, but the stock or the shares rule it out."
       } else {

@@ -1,7 +1,7 @@
 // The expected blends were worked out apart from the page, in exact fractions.
 import json
 import test_tabs { BrowserTab, css, open_tab }
-import ./driving { answer, cell, column, enter, figures, fill }
+import ./driving { answer, cautions, cell, column, enter, figures, fill, has_tick }
 import ./model { Batch, Job }
 
 with test_tabs
@@ -95,8 +95,6 @@ const drift = "Feed drift, in points"
 const order = "Order, in tonnes"
 
 fn title(tab: BrowserTab) -> Text { tab.texts(css(".verdict h2")).join("|") }
-fn cautions(tab: BrowserTab) -> List<Text> { tab.texts(css(".caution")) }
-fn has_tick(tab: BrowserTab) -> Bool { tab.count(css(".verdict header.fits")) > 0 }
 
 test "a drift asks for leeway, and past the most that there is, the page warns" {
   set_time_limit(120s)

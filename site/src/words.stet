@@ -5,7 +5,8 @@ import ./recipe
 import ./grading { Grading }
 import ./pile { Fault }
 import ./plant { Impasse }
-import ./units { Hundredths, Opening, Thousandths }
+import ./supply { Objection }
+import ./units { Hundredths, Opening, Tenths, Thousandths }
 import ./worksheet { Worksheet }
 
 // Drops the zeros at the end of a decimal, as in 4.750 or 19.000.
@@ -39,6 +40,8 @@ pub fn tonnes(amount: Thousandths) -> Text {
   short("{(amount.units / 1000).with_commas()}.{(amount.units % 1000).zero_pad(3)}") + " t"
 }
 
+pub fn tenths_of_tonnes(amount: Tenths) -> Text { tonnes(Thousandths.units(100 * amount.units)) }
+
 expect [Thousandths(0), 250, 1200.05].map(tonnes) == ["0 t", "250 t", "1,200.05 t"]
 
 pub fn impasse(found: Impasse, sheet: Worksheet) -> Text {
@@ -50,6 +53,15 @@ pub fn impasse(found: Impasse, sheet: Worksheet) -> Text {
     :leasts_too_high(total) => "The least shares total {total}%, which is over 100%."
     :supply_too_low(total) =>
       "In whole shares, the stocks and the most shares let the piles supply only {total}%."
+  }
+}
+
+pub fn objection(found: Objection, title: Str) -> Text {
+  match found {
+    :under_least(least) => "It has less of {title} than its least share, of {least}%."
+    :over_most(most) => "It has more of {title} than its most share, of {most}%."
+    :over_stock(needed, stock) =>
+      "It needs {tonnes(needed)} of {title}, and the stock is {tenths_of_tonnes(stock)}."
   }
 }
 
