@@ -259,8 +259,11 @@ dialog { margin-top: min(12dvh, 6rem); max-height: calc(88dvh - 1rem) }
   .top-bar .tools button:not(.icon) { padding-inline: 0.5rem }
   .top-bar .tools button:not(.icon) svg { display: none }
   .part { padding-inline: 0.85rem }
-  #limits table { min-width: 0; table-layout: auto }
+  #limits table { min-width: 0; table-layout: auto; font-size: 0.8rem }
   #limits :is(td, th) { width: auto; min-width: 0; max-width: none; padding-inline: 0.25rem }
+
+  /* If a long result made these wrap, the map below would move in the middle of a drag. */
+  #limits th { white-space: nowrap }
   #limits .number-editor { width: 0; min-width: 100%; padding-inline: 0.25rem }
 }
 

@@ -23,6 +23,9 @@ svg {
 
 .fitting { --from: light-dark(#046a38, #7af0a8); --to: light-dark(#86d79b, #23864e) }
 .missing { --from: light-dark(#a3937f, #8a7d6d); --to: light-dark(#e9e3da, #302c27) }
+.short { --ink: light-dark(#e59500, #f0b43c) }
+.unmakeable { --ink: light-dark(#c4baac, #655d52) }
+.unmakeable.fits { --ink: light-dark(#b3261e, #f2867e) }
 .shade-0 { --part: 0% }
 .shade-1 { --part: 25% }
 .shade-2 { --part: 50% }
@@ -36,6 +39,9 @@ path {
 }
 
 path.fitting { stroke-width: 3.8 }
+path.short { stroke: var(--ink) }
+path.unmakeable { stroke: var(--ink); stroke-width: 0.9; stroke-linecap: butt }
+path.unmakeable.fits { stroke-width: 1.3 }
 .best { fill: var(--foreground); stroke: var(--card); stroke-width: 1.5 }
 .shown { fill: none; stroke: var(--foreground); stroke-width: 2 }
 
@@ -49,7 +55,8 @@ path.fitting { stroke-width: 3.8 }
   list-style: none;
 }
 
-.key li { margin: 0; color: var(--muted-foreground); font-size: 0.82rem }
+.key li { margin: 0; color: var(--muted-foreground); font-size: 0.82rem; text-align: center }
+.key span { display: inline-block }
 
 .key i {
   display: inline-block;
@@ -57,6 +64,14 @@ path.fitting { stroke-width: 3.8 }
   height: 0.6rem;
   border-radius: 1rem;
   background: linear-gradient(to right, var(--from), var(--to));
+}
+
+.key i.short { width: 0.6rem; background: var(--ink) }
+
+.key i.unmakeable {
+  width: 1.2rem;
+  border-radius: 0;
+  background: repeating-linear-gradient(120deg, var(--ink) 0 1.3px, transparent 0 4px);
 }
 
 .slider {

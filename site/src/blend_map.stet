@@ -2,10 +2,11 @@
 import ./blend { Mixer }
 import ./blending
 import ./desk
-import ./search { Survey }
+import ./plant
+import ./search { Survey, Terms }
 import ./section { Section }
 import ./shares { Share, Shares }
-import ./triangle
+import ./triangle { Marks }
 import ./words
 
 pub view MapSection() {
@@ -22,7 +23,7 @@ pub view MapSection() {
             "Fits, at {words.per_tonne(blend.cost)} a tonne"
           </span>
           :short => <span class="badge warning">
-            "Short of the drift, at {words.per_tonne(blend.cost)}"
+            "Short of drift, at {words.per_tonne(blend.cost)}"
           </span>
           :unmakeable => <span class="badge danger">
             if blend.is_fit() { "Fits, but can't be made" } else { "Misses, and can't be made" }
@@ -34,8 +35,7 @@ pub view MapSection() {
       }
     }
     if blending.mixer is some(mixer) and mixer.count > 1 and blending.survey is some(survey) {
-      <BlendMap mixer={mixer} survey={survey}/>
-      <Key survey={survey}/>
+      <BlendMap mixer={mixer} survey={survey} terms={blending.terms}/>
       <Sliders mixer={mixer}/>
     } else {
       <p class="empty">"The map appears when two or three piles are being blended."</p>
@@ -43,9 +43,16 @@ pub view MapSection() {
   </Section>
 }
 
-view BlendMap(mixer: Mixer, survey: Survey) {
+view BlendMap(mixer: Mixer, survey: Survey, terms: Terms) {
   var is_dragging = false
-  live marks = triangle.marks(survey.trials, mixer.count)
+
+  // These don't depend on the pick, so a drag doesn't work them out again.
+  live marks = triangle.marks(
+    survey.trials,
+    mixer.count,
+    terms.drift,
+    split => plant.can_make(mixer, terms.order, split),
+  )
 
   fn pick(event: PointerEvent) {
     scale = triangle.width / event.width
@@ -64,6 +71,9 @@ view BlendMap(mixer: Mixer, survey: Survey) {
     on.pointerup={@is_dragging = false}
     on.pointercancel={@is_dragging = false}
   >
+    <path class="unmakeable" d={@marks.unmakeable_missing}/>
+    <path class="unmakeable fits" d={@marks.unmakeable_fitting}/>
+    <path class="short" d={@marks.short}/>
     for shade in 0..triangle.shades {
       <path class="missing shade-{shade}" d={@marks.missing[shade]}/>
       <path class="fitting shade-{shade}" d={@marks.fitting[shade]}/>
@@ -78,6 +88,7 @@ view BlendMap(mixer: Mixer, survey: Survey) {
       <circle class="shown" cx={x.round()} cy={y.round()} r="8"/>
     }
   </svg>
+  <Key marks={@marks}/>
 }
 
 // Each name has a box of its own, where the browser wraps it, and ends it with … if it has to.
@@ -111,16 +122,28 @@ view Corner(id: Int, side: Literal, x: F64, y: F64, width: F64, lines: Int) {
   </foreignObject>
 }
 
-view Key(survey: Survey) {
+view Key(marks: Marks) {
   <ul class="key">
-    if triangle.cost_range(survey.trials) is some((cheapest, dearest)) {
+    if marks.costs is some((cheapest, dearest)) {
       <li>
-        "Fits, from {words.per_tonne(cheapest)} "
-        <i class="fitting"></i>
-        " to {words.per_tonne(dearest)}"
+        if blending.is_narrowed { "Fits, can be made and stands the drift, " } else { "Fits, " }
+        <span>
+          "from {words.per_tonne(cheapest)} "
+          <i class="fitting"></i>
+          " to {words.per_tonne(dearest)}"
+        </span>
       </li>
     }
+    if not marks.short.is_empty() {
+      <li><i class="short"></i>" Fits, but is short of the drift"</li>
+    }
+    if not marks.unmakeable_fitting.is_empty() {
+      <li><i class="unmakeable fits"></i>" Fits, but can't be made"</li>
+    }
     <li>"Misses, by a little " <i class="missing"></i>" or a lot"</li>
+    if not marks.unmakeable_missing.is_empty() {
+      <li><i class="unmakeable"></i>" Misses, and can't be made"</li>
+    }
   </ul>
 }
 

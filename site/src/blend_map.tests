@@ -25,6 +25,53 @@ test "every blend has a mark, and the cheapest is ringed" {
   expect tab.count(css("#map circle[cx='248'][cy='243']")) == 2
 }
 
+fn count_in(tab: BrowserTab, path: Str) -> Int {
+  (tab.attribute(css("path{path}"), "d") else "").bytes.count(it => it == 'M')
+}
+
+test "the map tells apart what suits the plant, what's short of the drift and what can't be made" {
+  set_time_limit(120s)
+  tab = open_tab("/")
+  expect tab.count(css(".key li")) == 2
+  fill(tab, "Feed drift, in points", "2")
+  expect count_marks(tab, "fitting") == 149 and count_in(tab, ".short") == 310 - 149
+
+  // A most of 25 rules out 75 + 74 + … + 1 blends.
+  fill(tab, "Most share of Pea gravel", "25")
+  (fitting, missing) = (count_in(tab, ".unmakeable.fits"), count_in(tab, ".unmakeable:not(.fits)"))
+  expect count_marks(tab, "fitting") == 49 and fitting + missing == 2850
+  expect count_in(tab, ".short") + fitting == 310 - 49
+  expect count_marks(tab, "missing") + missing == 5151 - 310
+  expect tab.texts(css(".key li"))[0]
+    .starts_with("Fits, can be made and stands the drift, from 13.58")
+  expect tab.texts(css(".key li"))[1..] == [
+    "Fits, but is short of the drift",
+    "Fits, but can't be made",
+    "Misses, by a little or a lot",
+    "Misses, and can't be made",
+  ]
+}
+
+test "on a phone, the map stays under the finger while the verdict changes" {
+  set_time_limit(120s)
+  tab = open_tab("/")
+  tab.resize(360, 800)
+  fill(tab, "Stock of Stone", "90")
+  fill(tab, "Feed drift, in points", "2")
+  tab.point_at(map, 150.0, 160.0)
+  top = tab.bounding_box(map).y
+  tab.pointer_down()
+  var badges = Set<Text>()
+  for (x, y) in [(244.0, 250.2), (248.0, 243.3), (206.0, 267.6), (30.0, 378.0), (230.0, 5.0)] {
+    tab.point_at(map, x, y)
+    expect (tab.bounding_box(map).y - top).abs() < 1.0
+    expect not tab.overflows_horizontally(css("#limits .figures"))
+    badges.add(tab.texts(css("#map .badge"))[0])
+  }
+
+  expect badges.size == 5
+}
+
 test "a drag tries blends until it's let go, and the search's own can be had back" {
   tab = open_tab("/")
   tab.click("Map")
@@ -160,7 +207,7 @@ test "a pick that's short of the drift gets a warning" {
   tab.pointer_down()
   expect answer(tab) == "Your own blend fits 40% 28% 32% 13.96"
   expect cautions(tab) == ["It's short of the drift of 3 points. Its leeway is only 2."]
-  expect tab.texts(css("#map .badge.warning")) == ["Short of the drift, at 13.96"]
+  expect tab.texts(css("#map .badge.warning")) == ["Short of drift, at 13.96"]
 }
 
 test "any blend may be picked even when none can be made, and each pile gives its reason" {

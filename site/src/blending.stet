@@ -28,6 +28,9 @@ pub live best: Shares? = @survey?.best(@terms)?.split
 pub live fitting = @survey?.fitting() else 0
 pub live suitable = @survey?.suitable(@terms) else 0
 
+// Whether the plant rules out any of the blends that fit.
+pub live is_narrowed = @suitable != @fitting
+
 pub live impasse: Impasse? = if @survey is some(survey) {
   plant.impasse(survey.mixer, @terms.order)
 } else {

@@ -3,6 +3,7 @@
 import ./blend { Cost }
 import ./search { Trial }
 import ./shares { Shares }
+import ./units { Points }
 
 pub const width = 460.0
 pub const left = 30.0
@@ -45,16 +46,30 @@ pub fn cost_range(trials: [Trial]) -> (Cost, Cost)? {
 }
 
 // All the marks of one shade are a single path, since 5,151 elements would be slow to draw.
-pub data Marks { fitting: List<Text>, missing: List<Text> }
+// `fitting` has the blends that also can be made and stand the drift, and `costs` is their range.
+pub data Marks {
+  fitting: List<Text> = List.filled(shades, ""),
+  costs: (Cost, Cost)?,
+  short: Text = "",
+  missing: List<Text> = List.filled(shades, ""),
+  unmakeable_fitting: Text = "",
+  unmakeable_missing: Text = "",
+}
 
-pub fn marks(trials: [Trial], count: Int) -> Marks {
-  (cheapest, dearest) = cost_range(trials) else (0, 0)
+pub fn marks(trials: [Trial], count: Int, drift: Points, can_make: fn(Shares) -> Bool) -> Marks {
+  costs = cost_range(trials.filter(it => it.stands_drift(drift) and can_make(it.split)))
+  (cheapest, dearest) = costs else (0, 0)
   worst = trials.map(it => it.miss).max() else 0
-  var paths = Marks { fitting: List.filled(shades, ""), missing: List.filled(shades, "") }
+  var paths = Marks { costs }
   for it in trials {
-    if it.is_fit() {
+    if not can_make(it.split) {
+      edit path = if it.is_fit() { paths.unmakeable_fitting } else { paths.unmakeable_missing }
+      path.add(slash(it.split, count))
+    } else if it.stands_drift(drift) {
       shade = (it.cost - cheapest).units * shades / ((dearest - cheapest).units + 1)
       paths.fitting[shade].add(mark(it.split, count))
+    } else if it.is_fit() {
+      paths.short.add(mark(it.split, count))
     } else {
       // The root gives more of the shades to near misses.
       shade = ((F64(it.miss) / F64(worst)).sqrt() * F64(shades)).floor()
@@ -72,6 +87,13 @@ fn mark(split: Shares, count: Int) -> Text {
   "M{x.to_fixed(0)} {(y - reach).to_fixed(1)}v{2.0 * reach}"
 }
 
+// A slash reaches the next row, so neighbors join up into hatching.
+fn slash(split: Shares, count: Int) -> Text {
+  (x, y) = place(split, count)
+  (across, up) = if count == 3 { (2.0, 3.5) } else { (6.0, 24.0) }
+  "M{(x - across / 2.0).to_fixed(0)} {(y + up / 2.0).to_fixed(1)}l{across} {-up}"
+}
+
 test "every blend is found again at its own place" {
   count = each(2, 3)
   for split in shares.every_split(count) {
@@ -87,15 +109,30 @@ test "any point gives a blend of the piles that there are" (x: i16, y: i16) {
 
 test "a mark is at its blend's place, shaded by its cost if it fits, or else by its miss" {
   trials = [
-    Trial { split: Shares(0, 0), cost: 10, miss: 0, off_center: 0 },
-    Trial { split: Shares(10, 0), cost: 15, miss: 0, off_center: 0 },
-    Trial { split: Shares(20, 0), cost: 20, miss: 0, off_center: 0 },
+    Trial { split: Shares(0, 0), cost: 10, miss: 0, off_center: 0, leeway: 0 },
+    Trial { split: Shares(10, 0), cost: 15, miss: 0, off_center: 0, leeway: 0 },
+    Trial { split: Shares(20, 0), cost: 20, miss: 0, off_center: 0, leeway: 0 },
     Trial { split: Shares(50, 0), cost: 5, miss: 1, off_center: 0 },
     Trial { split: Shares(100, 0), cost: 25, miss: 250, off_center: 0 },
     Trial { split: Shares(0, 100), cost: 15, miss: 1000, off_center: 0 },
   ]
 
-  drawn = marks(trials, 3)
+  drawn = marks(trials, 3, 0, _ => true)
   expect drawn.fitting == ["M30 378.4v0", "", "M70 378.4v0", "", "M110 378.4v0"]
   expect drawn.missing == ["M230 378.4v0", "", "M430 378.4v0", "", "M230 32.0v0"]
+}
+
+test "a blend that's short of the drift, or can't be made, is marked apart, and isn't priced" {
+  trials = [
+    Trial { split: Shares(0, 0), cost: 10, miss: 0, off_center: 0, leeway: 1 },
+    Trial { split: Shares(10, 0), cost: 15, miss: 0, off_center: 0, leeway: 2 },
+    Trial { split: Shares(20, 0), cost: 20, miss: 0, off_center: 0, leeway: 3 },
+    Trial { split: Shares(50, 0), cost: 5, miss: 1, off_center: 0 },
+  ]
+
+  drawn = marks(trials, 3, 2, split => split.second < 20)
+  expect drawn.fitting.join("") == "M70 378.4v0" and drawn.costs == some((15, 15))
+  expect drawn.short == "M30 378.4v0" and drawn.missing.join("") == ""
+  expect drawn.unmakeable_fitting == "M109 380.1l2 -3.5"
+  expect drawn.unmakeable_missing == "M229 380.1l2 -3.5"
 }

@@ -15,7 +15,6 @@ fn advice(obstacle: Obstacle) -> Text {
   }
 }
 
-// `is_narrowed` is whether the plant rules out any of the blends that fit.
 table proposal_heading(outcome: Outcome, is_narrowed: Bool) -> Str {
   :suitable   | false => "Cheapest blend that fits"
   :suitable   | true  => "Cheapest blend that fits and suits the plant"
@@ -53,7 +52,6 @@ pub view Verdict() {
 }
 
 view Headline(blend: Recipe?) {
-  live is_narrowed = blending.suitable != blending.fitting
   live tried = blending.survey?.trials.size else 0
 
   <header role="status" class={blending.outcome.name}>
@@ -69,7 +67,7 @@ view Headline(blend: Recipe?) {
         if blending.is_own {
           {own_heading(blending.outcome, blend?.is_fit() == true)}
         } else {
-          {proposal_heading(blending.outcome, @is_narrowed)}
+          {proposal_heading(blending.outcome, blending.is_narrowed)}
         }
       </h2>
       if blending.is_own {
@@ -80,9 +78,9 @@ view Headline(blend: Recipe?) {
         </p>
       } else {
         <p>"Blends that fit: {blending.fitting.with_commas()} of {@tried.with_commas()}"</p>
-        if @is_narrowed {
+        if blending.is_narrowed {
           <p class="second-count">
-            "That also can be made and stand the drift: "
+            "That can also be made and stand the drift: "
             <span>{blending.suitable.with_commas()}</span>
           </p>
         }
