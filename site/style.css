@@ -272,6 +272,7 @@ dialog { margin-top: min(12dvh, 6rem); max-height: calc(88dvh - 1rem) }
   .printed-job { display: block; margin: 0 0 0 auto; font-weight: 600 }
   .printed-name { display: block; font-weight: 600; overflow-wrap: anywhere }
   .job, .piles .name, .top-bar .tools, .hint, #map, button { display: none }
+  #passing .hint { display: block }
   .part { break-inside: avoid }
   .part input:not([type="checkbox"]) { border-color: transparent; box-shadow: none }
   .figures table { min-width: 0; font-size: 0.75rem }

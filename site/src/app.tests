@@ -224,6 +224,13 @@ test "a printout has the job's name and no buttons" {
   expect tab.is_visible("Example: road base") and not tab.is_visible("Add a pile")
 }
 
+test "a printout says how the percentages passing are counted, and has no other hint" {
+  tab = open_tab("/")
+  tab.set_printing(true)
+  [hint] = tab.texts(css(".hint")) else panic("one hint is printed")
+  expect hint.contains("what was lost counts as passing") and hint.contains("its recovered weight")
+}
+
 // What's left of A4's width by the usual margins, in pixels.
 const paper_width = 718
 
