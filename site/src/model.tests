@@ -1,6 +1,6 @@
 // A plain model of a whole job, which weighs out a real batch of each blend and sieves it. It's
 // written from README.md, and shares no arithmetic with the code that it checks.
-import ./units { Grams, Hundredths, Opening, Percent, Tenths }
+import ./units { Grams, Hundredths, Opening, Percent, Points, Tenths }
 import ./worksheet { Worksheet }
 
 // There are few prices, so that ties are common.
@@ -85,6 +85,20 @@ pub fn Job.batches(self) -> List<Batch> {
   all
 }
 
+pub type Margin = Int where 1 <= it <= 50
+
+// The same heaps, with a narrow band around an even blend of them. In a drawn band, the blends that
+// fit are usually none or so many that one has a leeway of 10.
+pub fn Job.narrowed(self, margin: Margin) -> Job {
+  var band = List<Limits>()
+  for row in 0..@band.size {
+    even = @heaps.sum(heap => 1000 - 1000 * heap.held(row + 1) / @whole(heap)) / @heaps.size
+    band.push(Limits { low: max(0, even - margin), high: min(1000, even + margin) })
+  }
+
+  Job { ..self, band }
+}
+
 // Types the job in. The first pile is free, and mustn't be used: it's unticked if three others
 // are, and otherwise it's ticked but spilled.
 pub fn Job.worksheet(self) -> Worksheet {
@@ -114,4 +128,90 @@ fn Job.type_in(self, edit sheet: Worksheet, heap: Heap) {
   }
 
   sheet.weigh(id, :pan, Grams(heap.pan))
+}
+
+// These are in tenths of a tonne, and close enough to each other for a stock to matter.
+type InStock = Int where 0 <= it <= 200
+type OnOrder = Int where 1 <= it <= 250
+
+type Least = Int where 0 <= it <= 55
+type Most = Int where 20 <= it <= 100
+
+pub data Bin { stock: InStock?, least: Least?, most: Most? }
+
+// What a job's heaps are fed from.
+pub data Plant { bins: [Bin; 3], order: OnOrder?, drift: Points }
+
+pub fn Plant.can_make(self, shares: [Int]) -> Bool {
+  for i, share in shares {
+    bin = @bins[i]
+    if share < (bin.least else 0) or share > (bin.most else 100) { return false }
+    if bin.stock is some(stock) and @order is some(order) and order * share > stock * 100 {
+      return false
+    }
+  }
+
+  true
+}
+
+// A batch's leeway, found by feeding every blend that's one more point off until one fails.
+// `fits[a][b]` is for the blend that has a of the first heap and b of the second.
+fn leeway_of(batch: Batch, fits: [List<Bool>]) -> Int? {
+  if batch.missed() > 0 { return none }
+  [a, b, c] = [0, 1, 2].map(i => batch.shares.get(i) else 0) else panic("there are three")
+  for points in 1..=10 {
+    for new_a in max(0, a - points)..=a + points {
+      for new_b in max(0, b - points)..=b + points {
+        new_c = 100 - new_a - new_b
+        if new_c < 0 or (new_c - c).abs() > points { continue }
+        if (a == 0 and new_a > 0) or (b == 0 and new_b > 0) or (c == 0 and new_c > 0) { continue }
+        if not fits[new_a][new_b] { return points - 1 }
+      }
+    }
+  }
+
+  10
+}
+
+pub data Run { batch: Batch, leeway: Int? }
+
+// The batches that the plant can make.
+pub fn Plant.runs(self, batches: [Batch]) -> List<Run> {
+  var fits = List.filled(101, List.filled(101, false))
+  for it in batches { fits[it.shares[0]][it.shares.get(1) else 0] = it.missed() == 0 }
+  batches
+    .filter(it => @can_make(it.shares))
+    .map(batch => Run { batch, leeway: leeway_of(batch, fits) })
+}
+
+pub fn Plant.standing(self, runs: [Run]) -> List<Run> {
+  runs.filter(it => it.leeway is some(points) and points >= @drift)
+}
+
+// The runs that may be proposed. There's more than one only if they tie in every way.
+pub fn Plant.winners(self, runs: [Run]) -> List<Run> {
+  var finalists = @standing(runs)
+  if finalists.is_empty() {
+    // When none of them fits, none has a leeway, and they all stay in.
+    most = runs.filter_map(it => it.leeway).max()
+    finalists = runs.filter(it => it.leeway == most)
+  }
+
+  lowest = finalists.map(it => it.batch.rank()).min()
+  finalists.filter(it => it.batch.rank() == lowest)
+}
+
+// Types the plant in too. The pile that mustn't be used gets a least that would spoil any blend.
+pub fn Plant.worksheet(self, job: Job) -> Worksheet {
+  var sheet = job.worksheet()
+  sheet.drift = @drift
+  if @order is some(order) { sheet.order = Tenths.units(order) }
+  sheet.set_least(1, 100)
+  for i, bin in @bins[..job.heaps.size] {
+    if bin.stock is some(stock) { sheet.set_stock(i + 2, Tenths.units(stock)) }
+    if bin.least is some(least) { sheet.set_least(i + 2, least) }
+    if bin.most is some(most) { sheet.set_most(i + 2, most) }
+  }
+
+  sheet
 }

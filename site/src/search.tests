@@ -1,5 +1,5 @@
 import ./fixtures { ingredient }
-import ./model { Job }
+import ./model { Job, Margin, Plant }
 import ./pile { Ingredient }
 import ./units { Grams, Percent, Price }
 
@@ -108,5 +108,50 @@ test "each trial, and the choice among them, agree with the model" (job: Job) {
     expect chosen.rank() == batches.filter(it => it.missed() == 0).map(it => it.rank()).min()
   } else {
     expect chosen.rank() == batches.map(it => it.rank()).min()
+  }
+}
+
+test "with no stocks, shares or drift, even a full tie goes as it did before them" (job: Job) {
+  set_time_limit(120s)
+  sheet = job.worksheet()
+  found = survey(sheet.mixer() else panic("a job has a sound pile"), sheet.sieves)
+  expect found.best(Terms { order: 250 })
+    == found.trials.min_by(it => (it.miss, it.cost.units, it.off_center))
+  expect found.suitable(Terms { order: 250 }) == found.fitting()
+}
+
+test "each leeway, and the choice for a plant, agree with the model" (
+  drawn: Job,
+  margin: Margin,
+  works: Plant,
+) {
+  set_time_limit(120s)
+  job = each(drawn, drawn.narrowed(margin))
+  sheet = works.worksheet(job)
+  mixer = sheet.mixer() else panic("a job has a sound pile")
+  (found, runs) = (survey(mixer, sheet.sieves), works.runs(job.batches()))
+  terms = Terms { order: sheet.order, drift: sheet.drift }
+
+  leeways = Map.of(runs, it => (it.batch.shares, it.leeway))
+  for it in found.trials {
+    modeled = leeways.get(listed(it.split, mixer.count))
+    expect can_make(mixer, terms.order, it.split) == (modeled is not none)
+    if modeled is some(leeway) { expect it.leeway.map(points => Int(points)) == leeway }
+  }
+
+  expect found.suitable(terms) == works.standing(runs).size
+  expect (plant.impasse(mixer, terms.order) is none) == not runs.is_empty()
+
+  // Here too, each of the search's four cases has an expect of its own.
+  chosen = found.best(terms).map(it => listed(it.split, mixer.count))
+  is_winner = works.winners(runs).any(it => it.batch.shares == chosen)
+  if not works.standing(runs).is_empty() {
+    expect is_winner
+  } else if runs.any(it => it.leeway is not none) {
+    expect is_winner
+  } else if not runs.is_empty() {
+    expect is_winner
+  } else {
+    expect chosen is none
   }
 }

@@ -2,7 +2,7 @@
 import json
 import test_tabs { BrowserTab, css, open_tab }
 import ./driving { answer, cautions, cell, column, enter, figures, fill, has_tick }
-import ./model { Batch, Job }
+import ./model { Batch, Job, Plant }
 
 with test_tabs
 
@@ -274,7 +274,30 @@ fn expected_misses(job: Job, batch: Batch) -> List<Text> {
   lines
 }
 
-test "the page's verdict on a drawn job is the model's" (job: Job) {
+fn shown_shares(tab: BrowserTab) -> List<Int> {
+  tab.texts(css(".portion strong")).filter_map(it => it.replace("%", "").to_int())
+}
+
+fn expect_verdict_for_plant(tab: BrowserTab, job: Job, works: Plant, batches: [Batch]) {
+  (runs, shares) = (works.runs(batches), shown_shares(tab))
+  (fitting, standing) = (batches.count(it => it.missed() == 0), works.standing(runs).size)
+  expect tab.texts(css(".second-count span")).join("")
+    == if standing == fitting { "" } else { standing.with_commas() }
+  expect has_tick(tab) == (standing > 0)
+  if runs.is_empty() {
+    expect answer(tab) == "No blend can be made"
+    return
+  }
+
+  chosen = works.winners(runs).first_where(it => it.batch.shares == shares)
+    else panic("the page's blend isn't one that the model would propose")
+  expect tab.texts(css(".leeway b")).join("").cut(' ').0.to_int() == chosen.leeway
+}
+
+test "the page's verdict on a drawn job is the model's, and then for a plant" (
+  job: Job,
+  works: Plant,
+) {
   set_time_limit(120s)
   tab = open_tab("/")
   tab.store(:unsent, "worksheet", json.encode(job.worksheet()))
@@ -284,7 +307,7 @@ test "the page's verdict on a drawn job is the model's" (job: Job) {
   }
 
   expect tab.texts(css(".portion .title")) == List.filled_by(job.heaps.size, i => "Pile {i + 2}")
-  shares = tab.texts(css(".portion strong")).filter_map(it => it.replace("%", "").to_int())
+  shares = shown_shares(tab)
   (chosen, batches) = (job.batch(shares), job.batches())
   expect shares.sum() == 100 and chosen.rank() == batches.map(it => it.rank()).min()
   expect tab.texts(css(".cost strong")) == [two_places((chosen.price + 50) / 100)]
@@ -297,4 +320,7 @@ test "the page's verdict on a drawn job is the model's" (job: Job) {
   } else {
     expect tab.texts(css(".verdict h2")) == ["Nothing fits. This comes closest"]
   }
+
+  tab.store(:unsent, "worksheet", json.encode(works.worksheet(job)))
+  expect_verdict_for_plant(tab, job, works, batches)
 }
