@@ -62,15 +62,51 @@ pub fn Region.leeway(self, split: Shares) -> Points? {
   if not @has(split) { return none }
   var points: Points = max_points
   for third in lowest(split.third)..=highest(split.third) {
+    invariant every moved: Shares {
+      if moved.third < third and is_within(points, split, moved) { @has(moved) }
+    }
+
     from = max(lowest(split.second), 100 - third - highest(split.first))
     to = min(highest(split.second), 100 - third - lowest(split.first))
     for second in from..=to {
+      invariant every moved: Shares {
+        is_done = moved.third < third or (moved.third == third and moved.second < second)
+        if is_done and is_within(points, split, moved) { @has(moved) }
+      }
+
       if @cells[cell(second, third)] { continue }
       points = min(points, split.distance(Shares(second, third)) - 1)
     }
   }
 
   points
+}
+
+// Whether a region holds just those blends of a mixer that fit.
+pub spec fn is_region_of(region: Region, mixer: Mixer, sieves: [Sieve]) -> Bool {
+  every split: Shares {
+    if split.suits(mixer.count) { region.has(split) == fits(mixer.grading(split), sieves) }
+  }
+}
+
+pub proof fn leeway_is_exact(region: Region, mixer: Mixer, sieves: [Sieve], split: Shares) {
+  require is_region_of(region, mixer, sieves) and split.suits(mixer.count)
+  claim is_leeway(region.leeway(split), mixer, sieves, split)
+}
+
+// A blend stands any drift up to its leeway, and no other.
+pub proof fn stands_up_to_leeway(
+  found: Points?,
+  drift: Points,
+  mixer: Mixer,
+  sieves: [Sieve],
+  split: Shares,
+) {
+  require is_leeway(found, mixer, sieves, split)
+  claim stands(drift, mixer, sieves, split) == (found is some(points) and points >= drift)
+  claim fits(mixer.grading(split), sieves) == (found is not none)
+
+  prove is_within(0, split, split)
 }
 
 fn lowest(share: Int) -> Int { max(0, share - max_points) }

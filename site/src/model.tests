@@ -178,7 +178,10 @@ pub data Run { batch: Batch, leeway: Int? }
 // The batches that the plant can make.
 pub fn Plant.runs(self, batches: [Batch]) -> List<Run> {
   var fits = List.filled(101, List.filled(101, false))
-  for it in batches { fits[it.shares[0]][it.shares.get(1) else 0] = it.missed() == 0 }
+  for it in batches {
+    fits[it.shares[0]][it.shares.get(1) else 0] = it.missed() == 0
+  }
+
   batches
     .filter(it => @can_make(it.shares))
     .map(batch => Run { batch, leeway: leeway_of(batch, fits) })

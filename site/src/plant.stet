@@ -1,8 +1,10 @@
 // Which blends the plant can make, from its stocks and its least and most shares.
 import ./blend { Mixer }
+import ./recipe { Recipe }
 import ./shares { Share, Shares }
 import ./supply { Objection, allows, is_fair }
 import ./units { Tenths, Tonnes }
+import ./worksheet { Worksheet }
 
 pub spec fn can_be_made(mixer: Mixer, order: Tonnes?, split: Shares) -> Bool {
   split.suits(mixer.count)
@@ -18,11 +20,27 @@ pub fn can_make(mixer: Mixer, order: Tonnes?, split: Shares) -> Bool {
     and (mixer.count < 3 or mixer.third.supply.objection(split.third, order) is none)
 }
 
+// The harm, in terms of what's typed and what's read off: no portion of a blend that can be made is
+// more tonnes than its pile has in stock, or a share outside that pile's least and most.
+pub proof fn no_pile_is_overdrawn(sheet: Worksheet, mixer: Mixer, split: Shares) {
+  require sheet.mixer() == mixer and can_be_made(mixer, sheet.order, split)
+  claim every portion in Recipe(mixer, sheet.sieves, split).portions {
+    any it in sheet.piles {
+      it.id == portion.pile_id
+        and (it.supply.least else 0) <= portion.share <= (it.supply.most else 100)
+        and if it.supply.stock is some(stock) and sheet.order is some(order) {
+          portion.tonnes(order).units <= 100 * stock.units
+        }
+    }
+  }
+}
+
 pub data Refusal { key pile_id: Int, objection: Objection }
 
 // A reason for each pile that can't give its share.
 pub fn refusals(mixer: Mixer, order: Tonnes?, split: Shares) -> List<Refusal> {
   require split.suits(mixer.count)
+  claim never panics
   claim result.is_empty() == can_be_made(mixer, order, split)
   claim every i, it in mixer.ingredients() {
     allows(it.supply, split.listed()[i], order)
@@ -77,6 +95,7 @@ spec fn explains(found: Impasse, mixer: Mixer, order: Tonnes?) -> Bool {
 }
 
 pub fn impasse(mixer: Mixer, order: Tonnes?) -> Impasse? {
+  claim never panics
   claim (result is none) == any split: Shares { can_be_made(mixer, order, split) }
   claim if result is some(found) { explains(found, mixer, order) }
 
@@ -91,7 +110,22 @@ pub fn impasse(mixer: Mixer, order: Tonnes?) -> Impasse? {
   leasts = piles.sum(it => Int(it.supply.lowest()))
   if leasts > 100 { return :leasts_too_high(leasts) }
   supplied = piles.sum(it => Int(it.supply.highest(order)))
-  if supplied < 100 { :supply_too_low(supplied) } else { none }
+  if supplied < 100 { return :supply_too_low(supplied) }
+  proof some_blend_is_made(mixer, order)
+  none
+}
+
+// Start each pile at its least, and top them up in turn, from the last.
+proof fn some_blend_is_made(mixer: Mixer, order: Tonnes?) {
+  require every it in mixer.ingredients() { it.supply.lowest() <= it.supply.highest(order) }
+  require mixer.ingredients().sum(it => Int(it.supply.lowest())) <= 100
+  require mixer.ingredients().sum(it => Int(it.supply.highest(order))) >= 100
+  claim any split: Shares { can_be_made(mixer, order, split) }
+
+  (a, b, c) = (mixer.first.supply, mixer.second.supply, mixer.third.supply)
+  third = if mixer.count < 3 { 0 } else { min(c.highest(order), 100 - a.lowest() - b.lowest()) }
+  second = if mixer.count < 2 { 0 } else { min(b.highest(order), 100 - a.lowest() - third) }
+  prove can_be_made(mixer, order, Shares(second, third))
 }
 
 // Whether the stocks cover an order of this many tenths of a tonne.
@@ -104,6 +138,7 @@ spec fn covers(mixer: Mixer, split: Shares, tenths: Int) -> Bool {
 // The largest order of a blend that the stocks allow, if any pile that it uses has a stock. It may
 // be 0, or more than an order can be.
 pub fn largest_order(mixer: Mixer, split: Shares) -> Tenths? {
+  claim never panics
   claim (result is none)
     == every i, it in mixer.ingredients() { split.listed()[i] == 0 or it.supply.stock is none }
   claim if result is some(tonnes) {

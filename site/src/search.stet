@@ -1,9 +1,10 @@
 // Tries every blend of the chosen piles, and picks the one to propose.
 import ./band { Sieve, fits, total_from_middle, total_outside }
 import ./blend { Cost, Mixer, batch_price }
-import ./leeway { Region, is_leeway, stands }
+import ./leeway { Region, is_leeway, is_region_of, leeway_is_exact, stands, stands_up_to_leeway }
 import ./plant { can_be_made, can_make }
 import ./shares { Shares, every_split }
+import ./supply { Supply }
 import ./units { Points, Tonnes, max_sieves }
 
 // How one blend did. `miss` and `off_center` are distances, as band.stet describes.
@@ -73,6 +74,14 @@ pub fn trial(mixer: Mixer, sieves: [Sieve], split: Shares) -> Trial {
   }
 }
 
+fn region_of(trials: [Trial]) -> Region {
+  claim every split: Shares {
+    result.has(split) == any it in trials { it.split == split and it.is_fit() }
+  }
+
+  Region(trials.filter(it => it.is_fit()).map(it => it.split))
+}
+
 pub fn survey(mixer: Mixer, sieves: [Sieve]) -> Survey {
   require mixer.sieve_count() == sieves.size
   require sieves.size <= max_sieves
@@ -86,7 +95,19 @@ pub fn survey(mixer: Mixer, sieves: [Sieve]) -> Survey {
   }
 
   sieved = every_split(mixer.count).map(split => trial(mixer, sieves, split))
-  region = Region(sieved.filter(it => it.is_fit()).map(it => it.split))
+  prove every it in sieved { it.is_fit() == fits(mixer.grading(it.split), sieves) }
+  prove every split: Shares {
+    if split.suits(mixer.count) {
+      any it in sieved { it.split == split }
+    }
+  }
+
+  region = region_of(sieved)
+  prove is_region_of(region, mixer, sieves)
+  prove every it in sieved { is_leeway(region.leeway(it.split), mixer, sieves, it.split) } by {
+    leeway_is_exact(region, mixer, sieves, it.split)
+  }
+
   trials = sieved.map(it => Trial { ..it, leeway: region.leeway(it.split) })
   Survey { mixer, sieves, trials }
 }
@@ -130,41 +151,62 @@ pub fn Survey.best(self, terms: Terms) -> Trial? {
       and best.is_fit() == fits(@mixer.grading(best.split), @sieves)
   }
 
-  // Nobody is given a blend that the drift can spoil when there's one that it can't, or pays more
-  // than they have to.
-  claim every other: Shares {
-    if can_be_made(@mixer, order, other) and stands(terms.drift, @mixer, @sieves, other) {
-      result is some(best)
-        and stands(terms.drift, @mixer, @sieves, best.split)
-        and best.cost <= @mixer.cost(other)
-    }
-  }
-
-  // Nobody is told that nothing fits when something that can be made does. With no drift, none of
-  // those is cheaper.
-  claim every other: Shares {
-    if can_be_made(@mixer, order, other) and fits(@mixer.grading(other), @sieves) {
-      result is some(best)
-        and best.is_fit()
-        and (terms.drift > 0 or best.cost <= @mixer.cost(other))
-    }
-  }
-
-  // No blend that can be made comes closer.
-  claim every other: Shares {
-    if result is some(best) and can_be_made(@mixer, order, other) {
-      band.miss(@mixer.grading(best.split), @sieves) <= band.miss(@mixer.grading(other), @sieves)
-    }
-  }
-
-  // So none beats the best, even among those that are short of the drift or don't fit.
+  // None beats it, even among those that are short of the drift or don't fit.
   claim every it in @trials {
     if result is some(best) and can_be_made(@mixer, order, it.split) {
       not beats(it, best, terms.drift)
     }
   }
 
+  prove every it in @trials { it.is_fit() == (it.leeway is not none) } by {
+    stands_up_to_leeway(it.leeway, terms.drift, @mixer, @sieves, it.split)
+  }
+
   @trials
     .filter(it => can_make(@mixer, terms.order, it.split))
     .min_by(it => (it.miss, max(0, terms.drift - (it.leeway else 0)), it.cost.units, it.off_center))
+}
+
+// What the choice means for someone who would rather have had another blend that can be made.
+pub proof fn no_blend_is_better(found: Survey, terms: Terms, best: Trial, other: Shares) {
+  spec mixer = found.mixer
+  spec sieves = found.sieves
+
+  require found.best(terms) == best and can_be_made(mixer, terms.order, other)
+
+  // Nobody is told that nothing fits when something does, and nothing comes closer.
+  claim if fits(mixer.grading(other), sieves) { fits(mixer.grading(best.split), sieves) }
+  claim band.miss(mixer.grading(best.split), sieves) <= band.miss(mixer.grading(other), sieves)
+
+  // Nobody is given a blend that the drift can spoil when there's one that it can't, or pays more
+  // than they have to.
+  claim if stands(terms.drift, mixer, sieves, other) {
+    stands(terms.drift, mixer, sieves, best.split) and best.cost <= mixer.cost(other)
+  }
+
+  // With no drift, that goes for every blend that fits.
+  claim if terms.drift == 0 and fits(mixer.grading(other), sieves) {
+    best.cost <= mixer.cost(other)
+  }
+
+  prove every_split(mixer.count).has(other)
+  prove any it in found.trials { it.split == other }
+  rival = found.trials.first_where(it => it.split == other) else return
+  prove not beats(rival, best, terms.drift)
+  stands_up_to_leeway(rival.leeway, terms.drift, mixer, sieves, other)
+  stands_up_to_leeway(best.leeway, terms.drift, mixer, sieves, best.split)
+  prove rival.cost == mixer.cost(other)
+  prove rival.miss == band.miss(mixer.grading(other), sieves)
+  prove best.miss == band.miss(mixer.grading(best.split), sieves)
+  prove best.miss <= rival.miss
+}
+
+// With no stocks, shares or drift, the plant plays no part, even in a tie.
+pub proof fn blanks_restrict_nothing(found: Survey, order: Tonnes?) {
+  require every it in found.mixer.ingredients() { it.supply == Supply {} }
+  claim found.best(Terms { order })
+    == found.trials.min_by(it => (it.miss, it.cost.units, it.off_center))
+
+  prove every it in found.trials { can_make(found.mixer, order, it.split) }
+  prove found.trials.filter(it => can_make(found.mixer, order, it.split)) == found.trials
 }
