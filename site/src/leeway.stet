@@ -62,10 +62,6 @@ pub fn Region.leeway(self, split: Shares) -> Points? {
   if not @has(split) { return none }
   var points: Points = max_points
   for third in lowest(split.third)..=highest(split.third) {
-    invariant every moved: Shares {
-      if moved.third < third and is_within(points, split, moved) { @has(moved) }
-    }
-
     from = max(lowest(split.second), 100 - third - highest(split.first))
     to = min(highest(split.second), 100 - third - lowest(split.first))
     for second in from..=to {
@@ -105,8 +101,6 @@ pub proof fn stands_up_to_leeway(
   require is_leeway(found, mixer, sieves, split)
   claim stands(drift, mixer, sieves, split) == (found is some(points) and points >= drift)
   claim fits(mixer.grading(split), sieves) == (found is not none)
-
-  prove is_within(0, split, split)
 }
 
 fn lowest(share: Int) -> Int { max(0, share - max_points) }

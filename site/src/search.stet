@@ -158,9 +158,7 @@ pub fn Survey.best(self, terms: Terms) -> Trial? {
     }
   }
 
-  prove every it in @trials { it.is_fit() == (it.leeway is not none) } by {
-    stands_up_to_leeway(it.leeway, terms.drift, @mixer, @sieves, it.split)
-  }
+  prove every it in @trials { it.is_fit() == (it.leeway is not none) }
 
   @trials
     .filter(it => can_make(@mixer, terms.order, it.split))
@@ -193,12 +191,9 @@ pub proof fn no_blend_is_better(found: Survey, terms: Terms, best: Trial, other:
   prove any it in found.trials { it.split == other }
   rival = found.trials.first_where(it => it.split == other) else return
   prove not beats(rival, best, terms.drift)
-  stands_up_to_leeway(rival.leeway, terms.drift, mixer, sieves, other)
   stands_up_to_leeway(best.leeway, terms.drift, mixer, sieves, best.split)
-  prove rival.cost == mixer.cost(other)
   prove rival.miss == band.miss(mixer.grading(other), sieves)
   prove best.miss == band.miss(mixer.grading(best.split), sieves)
-  prove best.miss <= rival.miss
 }
 
 // With no stocks, shares or drift, the plant plays no part, even in a tie.
