@@ -18,8 +18,8 @@ that another took the place of.
 2. Type each sample's weight, and what each sieve caught. Enter goes down the stack, and you can
    paste from a spreadsheet. **Change sieves** edits the stack.
 3. Type the customer's limits.
-4. Read the cheapest blend that fits, or the sieves where the closest one fails. Give an order's
-   size to get the tonnes of each pile.
+4. Read the cheapest blend that fits and that the plant can make, or the sieves where the closest
+   one fails. Give an order's size to get the tonnes of each pile.
 
 The cheapest blend usually sits close to a limit. The map shows all the others, and you can drag on
 it to try one with more room. Any change to the worksheet can be undone, and it can be printed or
@@ -71,6 +71,9 @@ The answer gives the leeway of any blend that fits. If a pile with a share above
 gives the largest order that the stocks allow, rounded down to 0.1 t. When it differs from the count
 of blends that fit, a second count gives those that also can be made and stand the drift.
 
+On the map those are green, and the key's range of costs is theirs. A blend that fits but is short
+of the drift is amber. One that can't be made is hatched, in red if it fits.
+
 ## The rules that it keeps
 
 These are proved, in the files named, which are in site/src.
@@ -94,25 +97,35 @@ These are proved, in the files named, which are in site/src.
   a least of 35, and fail. Each miss has the right side and size (band.stet, recipe.stet).
 - **A blend costs its piles' prices, weighted by their shares,** which is never below the cheapest
   or above the dearest (blend.stet). An order's cost is to the nearest hundredth (recipe.stet).
-- **If any blend of those piles fits, the search gives one that fits, and none that fits is
-  cheaper.** If none fits, no blend has fewer points outside the limits, added up over the sieves.
-  Ties go as the next section says (search.stet).
-- **Every blend is tried once,** and gets the right cost and miss, and the count of those that fit
-  is exact (search.stet). So is their range of costs (triangle.stet). Drawing them on the map is
-  only tested.
+- **A proposed blend never takes more of a pile than its stock, or a share outside its least and
+  most** (search.stet, plant.stet). None is proposed only if none can be made.
+- **A leeway is exact.** Every blend within it fits before any rounding, and unless it's 10, one
+  more point would let in a blend that fails. Every blend that fits has one (leeway.stet,
+  search.stet).
+- **If any blend can be made, fits and stands the drift, the search gives one that does, and none
+  of them is cheaper.** Otherwise it gives the most leeway that can be made, and then the lowest
+  cost. If none that can be made fits, none of them has fewer points outside the limits, added up
+  over the sieves. Ties go as the next section says. With no stocks, shares or drift, the choice is
+  by miss, cost and the middle of the band alone, whatever the order (search.stet).
+- **The reason that a blend can't be made is true, and so are its figures.** Each pile that can't
+  give its share has one. When no blend can be made, the reason is the first of the three that
+  applies. The largest order is covered by the stocks, and 0.1 t more isn't (plant.stet).
+- **Every blend is tried once,** and gets the right cost and miss, and both counts are exact
+  (search.stet). So is the range of costs of the fitting blends that the key is given
+  (triangle.stet). Choosing those, and drawing the map, are only tested.
 - **Changing the stack never drops a limit or a weight.** A sieve that has a least or a most stays,
   and nothing changes. Any other's weights are added to the row below, or else it stays too. A new
   sieve is blank, and every other weight and limit stays with its own sieve. The reason for a
   sieve's staying is true, and its limits are given ahead of its weights (worksheet.stet).
-- **A change touches nothing else.** That goes for setting a weight, a price, a tick, a name or a
-  sieve's limits, clearing the limits, and adding or removing a pile or a sieve. None of them
-  changes the allowed loss, the job's name or the order. A new pile has no weights and no price
-  (worksheet.stet).
+- **A change touches nothing else.** That goes for setting a weight, a price, a stock, a least or
+  most share, a tick, a name or a sieve's limits, clearing the limits, and adding or removing a pile
+  or a sieve. None of them changes the allowed loss, the job's name, the order or the drift. A new
+  pile has no weights, price, stock or shares (worksheet.stet).
 - **Setting a worksheet aside keeps it, and the nine before it** (shelf.stet). That the page sets
   one aside whenever it's replaced is only tested.
 - **No worksheet makes these overflow or panic:** checking the samples, the search, judging a blend,
-  rounding a curve and taking out a sieve. Elsewhere, the proofs say nothing about a call that
-  panics.
+  saying why it can't be made, finding its largest order, rounding a curve and taking out a sieve.
+  Elsewhere, the proofs say nothing about a call that panics.
 
 The proofs stop where the page begins. These are checked as it runs:
 
@@ -122,13 +135,14 @@ The proofs stop where the page begins. These are checked as it runs:
   piles.
 
 Everything else is only tested: that the page hands the right worksheet to those rules, all that it
-writes and draws, reading what's typed or pasted, forgetting a pick, copying, printing, the sliders'
-proportions, that the largest order doesn't overflow, that a pile is added when there's room, saving,
-tabs and Undo. Each kind of number is compared with a value that's worked out from drawn digits
-(entry.tests). The search, and the verdict that the page shows, are also compared with a model that
-weighs out each batch and sieves it, on drawn jobs of one to three piles and one to four sieves,
-whose samples lose and gain weight (model.tests). One script kills a real browser to see that the
-worksheet outlasts it, and another looks at what's painted beside the tables (test/).
+writes and draws, its warnings and its tick, reading what's typed or pasted, forgetting a pick,
+copying, printing, the sliders' proportions, that the cost of an order of 1,000,000 t doesn't
+overflow, that a pile is added when there's room, saving, tabs and Undo. Each kind of number is
+compared with a value that's worked out from drawn digits (entry.tests). The search, and the verdict
+that the page shows, are also compared with a model that weighs out each batch and sieves it, on
+drawn jobs of one to three piles and one to four sieves, whose samples lose and gain weight, with
+and without drawn stocks, shares and drift (model.tests). One script kills a real browser to see
+that the worksheet outlasts it, and another looks at what's painted beside the tables (test/).
 
 ## Other rules
 
@@ -153,14 +167,16 @@ worksheet outlasts it, and another looks at what's painted beside the tables (te
   0, and can't be blank.
 - On the map, a name has two lines at a lower corner, or one at the top, and then ends in "…".
 - Any blend may be picked by hand. The page warns if it's short of the drift, and if it can't be
-  made, gives each pile's reason and no green tick.
+  made, gives each pile's reason and no green tick. A pile has one reason: its least, or else its
+  most, or else its stock. Any blend that's short of the drift has a warning sign for its tick.
+- When no blend can be made, the order and the map stay, and the sliders start from even shares.
 - A pick isn't saved. It gives way to the search's when there's a change to which piles are blended,
   their curves, prices, stocks or least and most shares, the stack, the limits or the drift. Then
   it's forgotten for good, even after Undo. It outlasts a change of order, and is judged afresh.
-- A printout has the stocks, the shares and the drift, and says how the percentages passing are
-  counted.
+- A printout has the drift, and the stocks and shares that aren't blank. It says how the percentages
+  passing are counted.
 - The closest blend has the fewest percentage points outside the limits, added up over the sieves.
-  A tie goes to the cheaper blend, and then to the one nearer the middle of the band, added up over
+  Any tie goes to the cheaper blend, and then to the one nearer the middle of the band, added up over
   the sieves that have a limit.
 - Prices have no currency. A worksheet holds up to 8 piles and 30 sieves.
 - An entry counts once Enter is pressed, its field is left, or the page is closed or printed.
