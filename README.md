@@ -168,7 +168,8 @@ that the worksheet outlasts it, and another looks at what's painted beside the t
 - On the map, a name has two lines at a lower corner, or one at the top, and then ends in "…".
 - Any blend may be picked by hand. The page warns if it's short of the drift, and if it can't be
   made, gives each pile's reason and no green tick. A pile has one reason: its least, or else its
-  most, or else its stock. Any blend that's short of the drift has a warning sign for its tick.
+  most, or else its stock.
+- Only a blend that fits, can be made and stands the drift gets the green tick.
 - When no blend can be made, the order and the map stay, and the sliders start from even shares.
 - A pick isn't saved. It gives way to the search's when there's a change to which piles are blended,
   their curves, prices, stocks or least and most shares, the stack, the limits or the drift. Then
