@@ -74,6 +74,22 @@ of blends that fit, a second count gives those that also can be made and stand t
 On the map those are green, and the key's range of costs is theirs. A blend that fits but is short
 of the drift is amber. One that can't be made is hatched, in red if it fits.
 
+## How the tonnes are rounded
+
+The loader's scale reads to 0.1 t, so each pile's tonnes of the order are given in whole tenths, and
+they still total exactly the order. Each pile's exact tonnes are rounded down, and the tenths that
+this leaves over go, one each, to the piles that lost the most. In a tie, the pile that's listed
+first gets one. A figure that's already in whole tenths stays as it is.
+
+That gives each pile its nearest tenth, unless those wouldn't total the order. For 12.5 t of the
+example, the exact 3.25, 4.375 and 4.875 t are given as 3.2, 4.4 and 4.9 t, since 3.3 t of the first
+would make 12.6 t.
+
+The search, the leeway, the counts, the largest order and the costs go by the shares, and not by the
+rounded tonnes. So a pile may need more than its stock, and yet be rounded down to it. The warning
+about a stock always has the pile's rounded tonnes, and in that case it says "It needs just over
+45 t of Stone, and the stock is 45 t."
+
 ## The rules that it keeps
 
 These are proved, in the files named, which are in site/src.
