@@ -277,4 +277,7 @@ dialog { margin-top: min(12dvh, 6rem); max-height: calc(88dvh - 1rem) }
   .part input:not([type="checkbox"]) { border-color: transparent; box-shadow: none }
   .figures table { min-width: 0; font-size: 0.75rem }
   .figures :is(td, th) { height: 1.2rem; padding-inline: 0.25rem; outline: 0 }
+
+  /* A printed table doesn't scroll, so nothing cuts off the shade on a row's left. */
+  .figures td:first-child { box-shadow: none }
 }

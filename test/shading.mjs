@@ -1,6 +1,6 @@
 #!/usr/bin/env node
-// Shading has to stop at a table's sides. A page test can't see what's painted, so this compares
-// pictures.
+// Shading has to stop at a table's sides, on screen and on paper. A page test can't see what's
+// painted, so this compares pictures.
 import assert from "node:assert/strict";
 import { settle, with_site } from "./lib/chromium.mjs";
 
@@ -24,11 +24,11 @@ async function picture(page, x, y, height) {
   return (await page.send("Page.captureScreenshot", { clip })).data;
 }
 
-async function check(page, width, scheme) {
+async function check(page, width, scheme, media = "screen") {
   const screen = { width, height: 4000, deviceScaleFactor: 1, mobile: false };
   await page.send("Emulation.setDeviceMetricsOverride", screen);
   const features = [{ name: "prefers-color-scheme", value: scheme }];
-  await page.send("Emulation.setEmulatedMedia", { features });
+  await page.send("Emulation.setEmulatedMedia", { media, features });
   assert.equal(await settle(page, `innerWidth == ${width} && ${sums}.length`, 3), 3);
 
   const tables = JSON.parse(await page.run(sides));
@@ -37,7 +37,7 @@ async function check(page, width, scheme) {
     const plain = await picture(page, card + 1, y, height);
     for (const x of [left - 4, right + 2]) {
       const is_plain = (await picture(page, x, y, height)) === plain;
-      assert(is_plain, `something is painted beside #${id}, at ${width} pixels in ${scheme} mode`);
+      assert(is_plain, `something is painted beside #${id} (${media}, ${width} pixels, ${scheme})`);
     }
   }
 
@@ -51,6 +51,7 @@ await with_site((visit) =>
   visit(async (page) => {
     await check(page, 1280, "light");
     await check(page, 360, "dark");
+    await check(page, 718, "light", "print");
 
     // That leaves the tables narrower than their sections.
     for (const name of ["Sharp sand", "Pit run"]) {
@@ -58,5 +59,6 @@ await with_site((visit) =>
     }
 
     await check(page, 980, "light");
+    await check(page, 980, "light", "print");
   }),
 );
