@@ -57,5 +57,6 @@ pub fn figures(tab: BrowserTab) -> Text {
   line
 }
 
+pub fn tonnes(tab: BrowserTab) -> List<Text> { tab.texts(css(".portion .muted")) }
 pub fn cautions(tab: BrowserTab) -> List<Text> { tab.texts(css(".caution")) }
 pub fn has_tick(tab: BrowserTab) -> Bool { tab.count(css(".verdict header.suitable")) > 0 }

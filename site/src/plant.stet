@@ -21,15 +21,17 @@ pub fn can_make(mixer: Mixer, order: Tonnes?, split: Shares) -> Bool {
 }
 
 // The harm, in terms of what's typed and what's read off: no portion of a blend that can be made is
-// more tonnes than its pile has in stock, or a share outside that pile's least and most.
+// more tonnes than its pile has in stock, before or after rounding, or a share outside that pile's
+// least and most.
 pub proof fn no_pile_is_overdrawn(sheet: Worksheet, mixer: Mixer, split: Shares) {
   require sheet.mixer() == mixer and can_be_made(mixer, sheet.order, split)
-  claim every portion in Recipe(mixer, sheet.sieves, split).portions {
+  spec blend = Recipe(mixer, sheet.sieves, split)
+  claim every i, portion in blend.portions {
     any it in sheet.piles {
       it.id == portion.pile_id
         and (it.supply.least else 0) <= portion.share <= (it.supply.most else 100)
         and if it.supply.stock is some(stock) and sheet.order is some(order) {
-          portion.tonnes(order).units <= 100 * stock.units
+          portion.share * order.units <= 100 * stock.units and blend.tonnes(order)[i] <= stock
         }
     }
   }

@@ -2,24 +2,28 @@
 import ./band { Sieve, Standing, describes, fits, meets }
 import ./blend { Cost, Mixer }
 import ./grading { Grading }
+import ./loads { excess }
 import ./shares { Share, Shares }
-import ./units { Hundredths, Thousandths, Tonnes }
+import ./units { Hundredths, Tenths, Tonnes }
 
 pub data Portion { key pile_id: Int, share: Share }
 
 pub type Recipe {
+  pub readonly split: Shares,
   pub readonly portions: List<Portion>,
   pub readonly cost: Cost,
   pub readonly curve: Grading,
   pub readonly standings: List<Standing>,
 }
   claim @portions.sum(it => Int(it.share)) == 100
+  claim @split.suits(@portions.size)
+  claim every i, portion in @portions { portion.share == @split.listed()[i] }
 
 pub fn Recipe.new(mixer: Mixer, sieves: [Sieve], split: Shares) -> Recipe {
   require split.suits(mixer.count) and mixer.sieve_count() == sieves.size
   claim never panics
   claim result.curve == mixer.grading(split) and result.cost == mixer.cost(split)
-  claim result.portions.size == mixer.count
+  claim result.split == split and result.portions.size == mixer.count
   claim every i, portion in result.portions {
     portion.pile_id == mixer.ingredients()[i].pile_id
       and portion.share == [split.first, split.second, split.third][i]
@@ -45,7 +49,7 @@ pub fn Recipe.new(mixer: Mixer, sieves: [Sieve], split: Shares) -> Recipe {
   }
 
   curve = mixer.grading(split)
-  Recipe { portions, cost: mixer.cost(split), standings: band.standings(curve, sieves), curve }
+  Recipe { split, portions, cost: mixer.cost(split), standings: band.standings(curve, sieves), curve }
 }
 
 pub fn Recipe.is_fit(self) -> Bool { @standings.all(it => it == :within) }
@@ -60,15 +64,13 @@ pub fn cost_of(order: Tonnes, per_tonne: Cost) -> Hundredths {
   Hundredths.units((per_tonne.units * order.units + 500) / 1000)
 }
 
-pub fn Portion.tonnes(self, order: Tonnes) -> Thousandths {
-  // Thousandths of a tonne are hundredths of an order's tenths, so nothing is rounded.
-  claim result.units == order.units * @share
+// What the loader is to weigh out for each portion.
+pub fn Recipe.tonnes(self, order: Tonnes) -> List<Tenths> {
+  claim result.size == @portions.size and result.sum(it => it.units) == order.units
+  claim every i, portion in @portions {
+    result[i] == loads.divide(order, @split)[i]
+      and -100 < excess(result[i], portion.share, order) < 100
+  }
 
-  Thousandths.units(order.units * @share)
-}
-
-pub proof fn portions_fill_the_order(blend: Recipe, order: Tonnes) {
-  claim blend.portions.sum(it => it.tonnes(order).units) == 100 * order.units
-
-  sum_scaled(blend.portions, order.units, it => Int(it.share), it => it.tonnes(order).units)
+  loads.divide(order, @split)[..@portions.size]
 }

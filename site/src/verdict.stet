@@ -103,14 +103,14 @@ view Portions(blend: Recipe?) {
   }
   <div class="amounts">
     if blend is some(shown) {
-      for portion in shown.portions {
+      for i, portion in shown.portions {
         <p class="portion pile-{portion.pile_id}">
           <span class="title">
             <span class="heap"></span>{desk.sheet.title_of(portion.pile_id)}
           </span>
           <strong>"{portion.share}%"</strong>
           if desk.sheet.order is some(order) {
-            <span class="muted">" {words.short("{portion.tonnes(order)}")} t"</span>
+            <span class="muted">" {words.tenths_of_tonnes(shown.tonnes(order)[i])}"</span>
           }
         </p>
       }

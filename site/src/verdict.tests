@@ -1,8 +1,9 @@
 // The expected blends were worked out apart from the page, in exact fractions.
 import json
 import test_tabs { BrowserTab, css, open_tab }
-import ./driving { answer, cautions, cell, column, enter, figures, fill, has_tick }
+import ./driving { answer, cautions, cell, column, enter, figures, fill, has_tick, tonnes }
 import ./model { Batch, Job, Plant }
+import ./units { Tenths }
 
 with test_tabs
 
@@ -18,7 +19,7 @@ test "the example's cheapest blend, and what an order of it takes" {
   expect widths == [26.0, 35.0, 39.0]
 
   fill(tab, "Order, in tonnes", "12.5")
-  expect tab.texts(css(".portion .muted")) == ["3.25 t", "4.375 t", "4.875 t"]
+  expect tab.texts(css(".portion .muted")) == ["3.2 t", "4.4 t", "4.9 t"]
   expect tab.is_visible("costs 161.59")
 
   fill(tab, "Order, in tonnes", "")
@@ -95,6 +96,47 @@ const drift = "Feed drift, in points"
 const order = "Order, in tonnes"
 
 fn title(tab: BrowserTab) -> Text { tab.texts(css(".verdict h2")).join("|") }
+
+test "each pile's tonnes are in tenths, on screen and on paper, and the cost goes by the shares" {
+  set_time_limit(120s)
+  tab = open_tab("/")
+  fill(tab, order, "128")
+  for is_printing in [true, false] {
+    tab.set_printing(is_printing)
+    expect figures(tab).starts_with("26/35/39 ") and tab.is_visible("costs 1,654.72")
+    expect tonnes(tab) == ["33.3 t", "44.8 t", "49.9 t"]
+  }
+
+  fill(tab, drift, "2")
+  expect figures(tab).starts_with("28/35/37 ") and tab.is_visible("costs 1,680.96")
+  expect tonnes(tab) == ["35.8 t", "44.8 t", "47.4 t"]
+}
+
+test "a pile's tonnes have commas for thousands" {
+  tab = open_tab("/")
+  fill(tab, order, "12,348")
+  expect tonnes(tab) == ["3,210.5 t", "4,321.8 t", "4,815.7 t"]
+  expect tab.is_visible("costs 159,628.77")
+  fill(tab, order, "1,000,000")
+  expect tonnes(tab) == ["260,000 t", "350,000 t", "390,000 t"]
+}
+
+test "the closest blend's tonnes are in tenths too" {
+  tab = open_tab("/")
+  tab.click("Blend Stone")
+  fill(tab, order, "128.2")
+  expect answer(tab).starts_with("Nothing fits. This comes closest 74% 26% ")
+  expect tab.texts(css(".portion .title")) == ["Pea gravel", "Rock dust"]
+  expect tonnes(tab) == ["94.9 t", "33.3 t"] and tab.is_visible("costs 1,603.14")
+}
+
+test "a pile with no share gives 0 t" {
+  tab = open_tab("/")
+  fill(tab, order, "128")
+  fill(tab, "Stock of Rock dust", "0")
+  expect figures(tab).starts_with("18/82/0 ") and tab.is_visible("costs 1,895.68")
+  expect tonnes(tab) == ["23 t", "105 t", "0 t"]
+}
 
 test "a drift asks for leeway, and past the most that there is, the page warns" {
   set_time_limit(120s)
@@ -292,6 +334,17 @@ fn expect_verdict_for_plant(tab: BrowserTab, job: Job, works: Plant, batches: [B
   chosen = works.winners(runs).first_where(it => it.batch.shares == shares)
     else panic("the page's blend isn't one that the model would propose")
   expect tab.texts(css(".leeway b")).join("").cut(' ').0.to_int() == chosen.leeway
+  expect_tonnes_fill_order(tab, works, shares)
+}
+
+fn expect_tonnes_fill_order(tab: BrowserTab, works: Plant, shares: [Int]) {
+  tenths = tonnes(tab).map(it => Tenths.read(it.replace(" t", ""))?.units else panic("{it}"))
+  expect tenths.sum() == (works.order else 0)
+  ordered = works.order else return
+  for i, share in shares {
+    expect (100 * tenths[i] - share * ordered).abs() < 100
+    if works.bins[i].stock is some(stock) { expect tenths[i] <= stock }
+  }
 }
 
 test "the page's verdict on a drawn job is the model's, and then for a plant" (

@@ -1,0 +1,41 @@
+// Divides an order among its piles, in the tenths of a tonne that the loader's scale can read.
+import arrays
+import ./shares { Shares }
+import ./units { Tenths, Tonnes }
+
+// How far a pile's load is above its exact share of an order, in thousandths of a tonne.
+pub spec fn excess(load: Tenths, share: Int, order: Tonnes) -> Int {
+  100 * load.units - share * order.units
+}
+
+// Each pile's nearest tenth may not add up to the order. So they're all rounded down, and the
+// tenths that are left over go to the piles that lost the most, or in a tie to the earlier.
+pub fn divide(order: Tonnes, split: Shares) -> [Tenths; 3] {
+  spec shares = split.listed()
+  claim never panics
+
+  // The customer gets just what was ordered.
+  claim result.sum(load => load.units) == order.units
+
+  // Each load is less than 0.1 t from its exact share, so one that's in whole tenths isn't changed.
+  claim every i, load in result { load >= 0 and -100 < excess(load, shares[i], order) < 100 }
+
+  // Moving a tenth from one pile to another wouldn't bring the two closer to their exact shares. If
+  // it would leave them as close, the earlier pile has it.
+  claim every i in 0..3 {
+    every j in 0..3 {
+      lead = excess(result[i], shares[i], order) - excess(result[j], shares[j], order)
+      lead < 100 or (lead == 100 and i < j)
+    }
+  }
+
+  // These are in thousandths of a tonne.
+  exact = split.listed().map(share => share * order.units)
+  lost = exact.map(it => it % 100)
+
+  left_over = lost.sum() / 100
+  arrays.map([0, 1, 2], i => {
+    ahead = lost[..i].count(it => it >= lost[i]) + lost[i + 1..].count(it => it > lost[i])
+    Tenths.units(exact[i] / 100 + if ahead < left_over { 1 } else { 0 })
+  })
+}
