@@ -1,5 +1,5 @@
 import test_tabs { BrowserTab, css, open_tab }
-import ./driving { answer, cautions, enter, figures, fill, has_tick }
+import ./driving { answer, cautions, enter, figures, fill, has_tick, tonnes }
 
 with test_tabs
 
@@ -198,6 +198,35 @@ test "a pick that can't be made says why, and is judged afresh for a new order" 
   expect has_tick(tab) and cautions(tab).is_empty()
   fill(tab, "Feed drift, in points", "1")
   expect figures(tab).starts_with("27/35/38 at 13.03")
+}
+
+test "a pick's tonnes are in tenths, and the warning about a stock has the same figure" {
+  set_time_limit(120s)
+  tab = open_tab("/")
+  fill(tab, "Order, in tonnes", "128.2")
+  fill(tab, "Stock of Stone", "45")
+  tab.type("Share of Stone", "40")
+  expect figures(tab) == "40/28/32 at 13.96, leeway 2 points, up to 112.5 t"
+  expect tonnes(tab) == ["51.3 t", "35.9 t", "41 t"] and tab.is_visible("costs 1,789.67")
+  expect cautions(tab) == ["It needs 51.3 t of Stone, and the stock is 45 t."]
+
+  // The exact tonnes are 45.04, 31.528 and 36.032, so Stone gets the tenth that's left over.
+  fill(tab, "Order, in tonnes", "112.6")
+  expect tonnes(tab) == ["45.1 t", "31.5 t", "36 t"]
+  expect cautions(tab) == ["It needs 45.1 t of Stone, and the stock is 45 t."]
+}
+
+test "a pick that's rounded down to its stock still can't be made, and needs just over it" {
+  set_time_limit(120s)
+  tab = open_tab("/")
+  fill(tab, "Order, in tonnes", "112.3")
+  fill(tab, "Stock of Stone", "44.9")
+  tab.type("Share of Stone", "40")
+
+  // The exact tonnes are 44.92, 31.444 and 35.936.
+  expect answer(tab) == "Your own blend fits, but can't be made 40% 28% 32% 13.96"
+  expect tonnes(tab) == ["44.9 t", "31.5 t", "35.9 t"]
+  expect cautions(tab) == ["It needs just over 44.9 t of Stone, and the stock is 44.9 t."]
 }
 
 test "a pick that's short of the drift gets a warning" {

@@ -15,9 +15,9 @@ pub fn can_make(mixer: Mixer, order: Tonnes?, split: Shares) -> Bool {
   require split.suits(mixer.count)
   claim result == can_be_made(mixer, order, split)
 
-  mixer.first.supply.objection(split.first, order) is none
-    and (mixer.count < 2 or mixer.second.supply.objection(split.second, order) is none)
-    and (mixer.count < 3 or mixer.third.supply.objection(split.third, order) is none)
+  mixer.first.supply.can_give(split.first, order)
+    and (mixer.count < 2 or mixer.second.supply.can_give(split.second, order))
+    and (mixer.count < 3 or mixer.third.supply.can_give(split.third, order))
 }
 
 // The harm, in terms of what's typed and what's read off: no portion of a blend that can be made is
@@ -25,6 +25,7 @@ pub fn can_make(mixer: Mixer, order: Tonnes?, split: Shares) -> Bool {
 // least and most.
 pub proof fn no_pile_is_overdrawn(sheet: Worksheet, mixer: Mixer, split: Shares) {
   require sheet.mixer() == mixer and can_be_made(mixer, sheet.order, split)
+
   spec blend = Recipe(mixer, sheet.sieves, split)
   claim every i, portion in blend.portions {
     any it in sheet.piles {
@@ -51,13 +52,13 @@ pub fn refusals(mixer: Mixer, order: Tonnes?, split: Shares) -> List<Refusal> {
 
   claim every given in result {
     any i, it in mixer.ingredients() {
-      given.pile_id == it.pile_id and is_fair(given.objection, it.supply, split.listed()[i], order)
+      given.pile_id == it.pile_id and is_fair(given.objection, it.supply, split, i, order)
     }
   }
 
   var found = List<Refusal>()
   for i, it in mixer.ingredients() {
-    if it.supply.objection(split.listed()[i], order) is some(objection) {
+    if it.supply.objection(split, i, order) is some(objection) {
       found.push(Refusal { pile_id: it.pile_id, objection })
     }
   }

@@ -1,15 +1,16 @@
 // How much of one pile the plant can put in a blend.
-import ./shares { Share }
-import ./units { Stock, Thousandths, Tonnes }
+import ./loads
+import ./shares { Share, Shares }
+import ./units { Stock, Tenths, Tonnes }
 
 // A blank restricts nothing. The least may be above the most while they're being retyped.
 pub data Supply { stock: Stock? = none, least: Share? = none, most: Share? = none }
 
-// Why a pile can't give its share.
+// Why a pile can't give its share. What's needed is rounded, so it may be no more than the stock.
 pub type Objection =
   | under_least(least: Share)
   | over_most(most: Share)
-  | over_stock(needed: Thousandths, stock: Stock)
+  | over_stock(needed: Tenths, stock: Stock)
 
 // Whether a share is within the least and the most, and its exact tonnes are in stock.
 pub spec fn allows(supply: Supply, share: Int, order: Tonnes?) -> Bool {
@@ -20,27 +21,40 @@ pub spec fn allows(supply: Supply, share: Int, order: Tonnes?) -> Bool {
     })
 }
 
-// Whether an objection is true of a share, figures and all.
-pub spec fn is_fair(objection: Objection, supply: Supply, share: Int, order: Tonnes?) -> Bool {
+// Whether an objection is true of a blend's pile i, figures and all.
+pub spec fn is_fair(objection: Objection, supply: Supply, split: Shares, i: Int, order: Tonnes?) -> Bool {
+  require 0 <= i < 3
+
+  share = split.listed()[i]
   match objection {
     :under_least(least) => supply.least == least and share < least
     :over_most(most) => supply.most == most and share > most
     :over_stock(needed, stock) => order is some(tonnes)
-      and needed.units == share * tonnes.units
+      and needed == loads.divide(tonnes, split)[i]
       and supply.stock == stock
-      and needed.units > 100 * stock.units
+      and share * tonnes.units > 100 * stock.units
+      and needed >= stock
   }
 }
 
-pub fn Supply.objection(self, share: Share, order: Tonnes?) -> Objection? {
-  claim (result is none) == allows(self, share, order)
-  claim if result is some(objection) { is_fair(objection, self, share, order) }
+pub fn Supply.objection(self, split: Shares, i: Size, order: Tonnes?) -> Objection? {
+  require i < 3
+  claim (result is none) == allows(self, split.listed()[i], order)
+  claim if result is some(objection) { is_fair(objection, self, split, i, order) }
 
+  share = split.listed()[i]
   if @least is some(least) and share < least { return :under_least(least) }
   if @most is some(most) and share > most { return :over_most(most) }
   (stock, tonnes) = (try @stock, try order)
-  needed = Thousandths.units(tonnes.units * share)
-  if needed.units > 100 * stock.units { :over_stock(needed, stock) } else { none }
+  if share * tonnes.units <= 100 * stock.units { return none }
+  :over_stock(loads.divide(tonnes, split)[i], stock)
+}
+
+// The search asks this of every blend, and has no use for the reason.
+pub fn Supply.can_give(self, share: Share, order: Tonnes?) -> Bool {
+  claim result == allows(self, share, order)
+
+  @lowest() <= share <= @highest(order)
 }
 
 pub fn Supply.lowest(self) -> Share { @least else 0 }

@@ -110,7 +110,7 @@ view Portions(blend: Recipe?) {
           </span>
           <strong>"{portion.share}%"</strong>
           if desk.sheet.order is some(order) {
-            <span class="muted">" {words.tenths_of_tonnes(shown.tonnes(order)[i])}"</span>
+            <span class="muted">" {words.tonnes(shown.tonnes(order)[i])}"</span>
           }
         </p>
       }
@@ -150,7 +150,7 @@ view Room() {
     }
     if blending.largest_order is some(largest) {
       <p class="largest">
-        "Largest order from stock: " <b>{words.tenths_of_tonnes(largest)}</b>
+        "Largest order from stock: " <b>{words.tonnes(largest)}</b>
       </p>
     }
   </div>

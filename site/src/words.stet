@@ -6,7 +6,7 @@ import ./grading { Grading }
 import ./pile { Fault }
 import ./plant { Impasse }
 import ./supply { Objection }
-import ./units { Hundredths, Opening, Tenths, Thousandths }
+import ./units { Hundredths, Opening, Tenths }
 import ./worksheet { Worksheet }
 
 // Drops the zeros at the end of a decimal, as in 4.750 or 19.000.
@@ -36,13 +36,11 @@ pub fn money(amount: Hundredths) -> Text {
 
 pub fn per_tonne(cost: Cost) -> Text { money(recipe.cost_of(1, cost)) }
 
-pub fn tonnes(amount: Thousandths) -> Text {
-  short("{(amount.units / 1000).with_commas()}.{(amount.units % 1000).zero_pad(3)}") + " t"
+pub fn tonnes(amount: Tenths) -> Text {
+  short("{(amount.units / 10).with_commas()}.{amount.units % 10}") + " t"
 }
 
-pub fn tenths_of_tonnes(amount: Tenths) -> Text { tonnes(Thousandths.units(100 * amount.units)) }
-
-expect [Thousandths(0), 250, 1200.05].map(tonnes) == ["0 t", "250 t", "1,200.05 t"]
+expect [Tenths(0), 250, 1200.5].map(tonnes) == ["0 t", "250 t", "1,200.5 t"]
 
 pub fn impasse(found: Impasse, sheet: Worksheet) -> Text {
   match found {
@@ -60,8 +58,11 @@ pub fn objection(found: Objection, title: Str) -> Text {
   match found {
     :under_least(least) => "It has less of {title} than its least share, of {least}%."
     :over_most(most) => "It has more of {title} than its most share, of {most}%."
+    // What's needed has been rounded down to the stock.
+    :over_stock(needed, stock) if needed == stock =>
+      "It needs just over {tonnes(needed)} of {title}, and the stock is {tonnes(stock)}."
     :over_stock(needed, stock) =>
-      "It needs {tonnes(needed)} of {title}, and the stock is {tenths_of_tonnes(stock)}."
+      "It needs {tonnes(needed)} of {title}, and the stock is {tonnes(stock)}."
   }
 }
 
