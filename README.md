@@ -19,7 +19,7 @@ that another took the place of.
    paste from a spreadsheet. **Change sieves** edits the stack.
 3. Type the customer's limits.
 4. Read the cheapest blend that fits and that the plant can make, or the sieves where the closest
-   one fails. Give an order's size to get the tonnes of each pile.
+   one fails. Give an order's size to get the tonnes of each pile, to 0.1 t.
 
 The cheapest blend usually sits close to a limit. The map shows all the others, and you can drag on
 it to try one with more room. Any change to the worksheet can be undone, and it can be printed or
@@ -107,14 +107,17 @@ These are proved, in the files named, which are in site/src.
   allowance. Each is used once, and there are never more than three (worksheet.stet). The reason
   for keeping a pile out is true, and so are its loss and limit (pile.stet). Counting its blanks is
   only tested.
-- **Shares are whole percentages that total exactly one hundred,** and the piles' tonnes total
-  exactly the order (shares.stet, recipe.stet).
+- **Shares are whole percentages that total exactly one hundred** (shares.stet, recipe.stet).
+- **The piles' tonnes are whole tenths, and total exactly the order.** Each is less than 0.1 t from
+  its exact share. They're the nearest tenths whenever those total the order, and the tenths that
+  are left over go as described above (loads.stet, recipe.stet).
 - **Passing is judged before any rounding,** in exact fractions. So a blend can show as 35.0 against
   a least of 35, and fail. Each miss has the right side and size (band.stet, recipe.stet).
 - **A blend costs its piles' prices, weighted by their shares,** which is never below the cheapest
   or above the dearest (blend.stet). An order's cost is to the nearest hundredth (recipe.stet).
 - **A proposed blend never takes more of a pile than its stock, or a share outside its least and
-  most** (search.stet, plant.stet). None is proposed only if none can be made.
+  most** (search.stet, plant.stet). That goes for its rounded tonnes too. None is proposed only if
+  none can be made.
 - **A leeway is exact.** Every blend within it fits before any rounding, and unless it's 10, one
   more point would let in a blend that fails. Every blend that fits has one (leeway.stet,
   search.stet).
@@ -124,7 +127,9 @@ These are proved, in the files named, which are in site/src.
   over the sieves. Ties go as the next section says. With no stocks, shares or drift, the choice is
   by miss, cost and the middle of the band alone, whatever the order (search.stet).
 - **The reason that a blend can't be made is true, and so are its figures.** Each pile that can't
-  give its share has one. When no blend can be made, the reason is the first of the three that
+  give its share has one. A pile that's over its stock is so by its exact tonnes, and the figure
+  that's given is its rounded tonnes, which are never below the stock. Saying "just over" when
+  they're equal is only tested. When no blend can be made, the reason is the first of the three that
   applies. The largest order is covered by the stocks, and 0.1 t more isn't (plant.stet).
 - **Every blend is tried once,** and gets the right cost and miss, and both counts are exact
   (search.stet). So is the range of costs of the fitting blends that the key is given
@@ -140,8 +145,8 @@ These are proved, in the files named, which are in site/src.
 - **Setting a worksheet aside keeps it, and the nine before it** (shelf.stet). That the page sets
   one aside whenever it's replaced is only tested.
 - **No worksheet makes these overflow or panic:** checking the samples, the search, judging a blend,
-  saying why it can't be made, finding its largest order, rounding a curve and taking out a sieve.
-  Elsewhere, the proofs say nothing about a call that panics.
+  saying why it can't be made, finding its largest order, rounding its tonnes or a curve, and taking
+  out a sieve. Elsewhere, the proofs say nothing about a call that panics.
 
 The proofs stop where the page begins. These are checked as it runs:
 
@@ -157,8 +162,10 @@ overflow, that a pile is added when there's room, saving, tabs and Undo. Each ki
 compared with a value that's worked out from drawn digits (entry.tests). The search, and the verdict
 that the page shows, are also compared with a model that weighs out each batch and sieves it, on
 drawn jobs of one to three piles and one to four sieves, whose samples lose and gain weight, with
-and without drawn stocks, shares and drift (model.tests). One script kills a real browser to see
-that the worksheet outlasts it, and another looks at what's painted beside the tables (test/).
+and without drawn stocks, shares and drift (model.tests). The rounding of tonnes is compared with a
+model that loads a tenth at a time (loads.tests). One script kills a real browser to see that the
+worksheet outlasts it, and another looks at what's painted beside the tables, on screen and on paper
+(test/).
 
 ## Other rules
 

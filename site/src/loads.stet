@@ -8,7 +8,7 @@ pub spec fn excess(load: Tenths, share: Int, order: Tonnes) -> Int {
   100 * load.units - share * order.units
 }
 
-// Each pile's nearest tenth may not add up to the order. So they're all rounded down, and the
+// The piles' nearest tenths may not add up to the order. So they're all rounded down, and the
 // tenths that are left over go to the piles that lost the most, or in a tie to the earlier.
 pub fn divide(order: Tonnes, split: Shares) -> [Tenths; 3] {
   spec shares = split.listed()
@@ -19,6 +19,12 @@ pub fn divide(order: Tonnes, split: Shares) -> [Tenths; 3] {
 
   // Each load is less than 0.1 t from its exact share, so one that's in whole tenths isn't changed.
   claim every i, load in result { load >= 0 and -100 < excess(load, shares[i], order) < 100 }
+
+  // Each is its nearest tenth, with a half going up, whenever those total the order.
+  spec nearest = shares.map(share => (share * order.units + 50) / 100)
+  claim if nearest.sum() == order.units {
+    every i, load in result { load.units == nearest[i] }
+  }
 
   // Moving a tenth from one pile to another wouldn't bring the two closer to their exact shares. If
   // it would leave them as close, the earlier pile has it.

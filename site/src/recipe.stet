@@ -49,7 +49,13 @@ pub fn Recipe.new(mixer: Mixer, sieves: [Sieve], split: Shares) -> Recipe {
   }
 
   curve = mixer.grading(split)
-  Recipe { split, portions, cost: mixer.cost(split), standings: band.standings(curve, sieves), curve }
+  Recipe {
+    split,
+    portions,
+    cost: mixer.cost(split),
+    standings: band.standings(curve, sieves),
+    curve,
+  }
 }
 
 pub fn Recipe.is_fit(self) -> Bool { @standings.all(it => it == :within) }
@@ -66,6 +72,7 @@ pub fn cost_of(order: Tonnes, per_tonne: Cost) -> Hundredths {
 
 // What the loader is to weigh out for each portion.
 pub fn Recipe.tonnes(self, order: Tonnes) -> List<Tenths> {
+  claim never panics
   claim result.size == @portions.size and result.sum(it => it.units) == order.units
   claim every i, portion in @portions {
     result[i] == loads.divide(order, @split)[i]

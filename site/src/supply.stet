@@ -22,7 +22,13 @@ pub spec fn allows(supply: Supply, share: Int, order: Tonnes?) -> Bool {
 }
 
 // Whether an objection is true of a blend's pile i, figures and all.
-pub spec fn is_fair(objection: Objection, supply: Supply, split: Shares, i: Int, order: Tonnes?) -> Bool {
+pub spec fn is_fair(
+  objection: Objection,
+  supply: Supply,
+  split: Shares,
+  i: Int,
+  order: Tonnes?,
+) -> Bool {
   require 0 <= i < 3
 
   share = split.listed()[i]
