@@ -1,5 +1,4 @@
 // Divides an order among its piles, in the tenths of a tonne that the loader's scale can read.
-import arrays
 import ./shares { Shares }
 import ./units { Tenths, Tonnes }
 
@@ -10,9 +9,10 @@ pub spec fn excess(load: Tenths, share: Int, order: Tonnes) -> Int {
 
 // The piles' nearest tenths may not add up to the order. So they're all rounded down, and the
 // tenths that are left over go to the piles that lost the most, or in a tie to the earlier.
-pub fn divide(order: Tonnes, split: Shares) -> [Tenths; 3] {
+pub fn divide(order: Tonnes, split: Shares) -> List<Tenths> {
   spec shares = split.listed()
   claim never panics
+  claim result.size == 3
 
   // The customer gets just what was ordered.
   claim result.sum(load => load.units) == order.units
@@ -40,7 +40,7 @@ pub fn divide(order: Tonnes, split: Shares) -> [Tenths; 3] {
   lost = exact.map(it => it % 100)
 
   left_over = lost.sum() / 100
-  arrays.map([0, 1, 2], i => {
+  List.filled_by(3, i => {
     ahead = lost[..i].count(it => it >= lost[i]) + lost[i + 1..].count(it => it > lost[i])
     Tenths.units(exact[i] / 100 + if ahead < left_over { 1 } else { 0 })
   })
