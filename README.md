@@ -94,14 +94,18 @@ about a stock always has the pile's rounded tonnes, and in that case it says "It
 
 These are proved, in the files named, which are in site/src.
 
+Whether a blend fits, its leeway, its cost and its piles' least and most shares all go by its whole
+percentages, and not by its rounded tonnes. Those tonnes make a slightly different mix, which can
+miss a limit, or a least or most share, without a warning. That's likeliest in a small order: 4 t of
+the example passes 70.3% at 9.5 mm, where the most is 70.
+
 - **The percentage passing never rises as the sieves get finer,** for a pile or a blend, before or
-  after rounding (grading.stet). A pile's curve is exactly what its weights give (sample.stet), and
-  a blend's is exactly its piles' curves averaged by their shares (blend.stet). Each is from 0 to
-  100.
-- **What passes a sieve is the whole sample, less what that sieve and the coarser ones caught, out
-  of the whole sample.** So what was lost counts as passing. A sample that gained is out of its
-  recovered weight, and one with nothing recovered has no curve. No pile passes less than it would
-  by its starting weight (sample.stet).
+  after rounding, and is always from 0 to 100 (grading.stet).
+- **What passes a sieve is the whole sample, less what that sieve and the coarser ones caught, as a
+  percentage of the whole sample.** So what was lost counts as passing. If a sample gained, its
+  recovered weight counts as the whole, which never lowers a percentage. If nothing was recovered,
+  it has no curve (sample.stet). A blend's curve is exactly its piles' curves, averaged by their
+  shares (blend.stet).
 - **A sample that lost more than the allowed weight is kept out of blends.** The piles that are
   blended are just those that are ticked, priced, fully weighed, not empty and within the
   allowance. Each is used once, and there are never more than three (worksheet.stet). The reason
@@ -109,44 +113,45 @@ These are proved, in the files named, which are in site/src.
   only tested.
 - **Shares are whole percentages that total exactly one hundred** (shares.stet, recipe.stet).
 - **The piles' tonnes are whole tenths, and total exactly the order.** Each is less than 0.1 t from
-  its exact share. They're the nearest tenths whenever those total the order, and the tenths that
-  are left over go as described above (loads.stet, recipe.stet).
+  its exact share, and is rounded as described above (loads.stet, recipe.stet).
 - **Passing is judged before any rounding,** in exact fractions. So a blend can show as 35.0 against
-  a least of 35, and fail. Each miss has the right side and size (band.stet, recipe.stet).
+  a least of 35, and fail. Each miss is rightly given as over or under, and by how much (band.stet,
+  recipe.stet).
 - **A blend costs its piles' prices, weighted by their shares,** which is never below the cheapest
   or above the dearest (blend.stet). An order's cost is to the nearest hundredth (recipe.stet).
-- **A proposed blend never takes more of a pile than its stock, or a share outside its least and
-  most** (search.stet, plant.stet). That goes for its rounded tonnes too. None is proposed only if
-  none can be made.
+- **A proposed blend never takes more of a pile than its stock,** in exact or in rounded tonnes. Each
+  of its percentages is within that pile's least and most. A blend is proposed whenever any can be
+  made (search.stet, plant.stet).
 - **A leeway is exact.** Every blend within it fits before any rounding, and unless it's 10, one
   more point would let in a blend that fails. Every blend that fits has one (leeway.stet,
   search.stet).
-- **If any blend can be made, fits and stands the drift, the search gives one that does, and none
-  of them is cheaper.** Otherwise it gives the most leeway that can be made, and then the lowest
-  cost. If none that can be made fits, none of them has fewer points outside the limits, added up
-  over the sieves. Ties go as the next section says. With no stocks, shares or drift, the choice is
-  by miss, cost and the middle of the band alone, whatever the order (search.stet).
+- **Of the blends that can be made, the search gives the cheapest that fits and stands the drift.**
+  If some fit but none stands it, it gives the one with the most leeway, and then the cheapest. If
+  none fits, it gives the closest. "Other rules" says what's closest, and how ties go. With no
+  stocks, least or most shares or drift, only the limits and the cost decide, whatever the order's
+  size (search.stet).
 - **The reason that a blend can't be made is true, and so are its figures.** Each pile that can't
-  give its share has one. A pile that's over its stock is so by its exact tonnes, and the figure
-  that's given is its rounded tonnes, which are never below the stock. Saying "just over" when
-  they're equal is only tested. When no blend can be made, the reason is the first of the three that
-  applies. The largest order is covered by the stocks, and 0.1 t more isn't (plant.stet).
-- **Every blend is tried once,** and gets the right cost and miss, and both counts are exact
-  (search.stet). So is the range of costs of the fitting blends that the key is given
-  (triangle.stet). Choosing those, and drawing the map, are only tested.
-- **Changing the stack never drops a limit or a weight.** A sieve that has a least or a most stays,
-  and nothing changes. Any other's weights are added to the row below, or else it stays too. A new
-  sieve is blank, and every other weight and limit stays with its own sieve. The reason for a
-  sieve's staying is true, and its limits are given ahead of its weights (worksheet.stet).
+  give its share has one. A stock is judged by the exact tonnes, and the warning has the rounded
+  ones, which are never below the stock. Saying "just over" when they're equal is only tested. When
+  no blend can be made, the reason is the first that applies, of the three under "What the plant
+  can make" (plant.stet).
+- **The stocks cover the largest order,** and wouldn't cover 0.1 t more (plant.stet).
+- **Every blend is tried once,** and gets the right cost and miss. Both counts of blends are exact
+  (search.stet). The map's key has the lowest and highest cost of the blends that are passed to it
+  (triangle.stet). That those are the green ones is only tested.
+- **Changing the stack never drops a limit or a weight.** A sieve with limits can't be taken out. Nor
+  can one whose weights can't be added to the row below. Then nothing changes, and the reason is
+  true, with limits named first. A new sieve is blank, and every other weight and limit stays with
+  its own sieve (worksheet.stet).
 - **A change touches nothing else.** That goes for setting a weight, a price, a stock, a least or
   most share, a tick, a name or a sieve's limits, clearing the limits, and adding or removing a pile
   or a sieve. None of them changes the allowed loss, the job's name, the order or the drift. A new
   pile has no weights, price, stock or shares (worksheet.stet).
-- **Setting a worksheet aside keeps it, and the nine before it** (shelf.stet). That the page sets
-  one aside whenever it's replaced is only tested.
-- **No worksheet makes these overflow or panic:** checking the samples, the search, judging a blend,
+- **Setting a worksheet aside keeps it, and the nine before it** (shelf.stet). That New and Open set
+  aside the one that they replace is only tested.
+- **No worksheet makes these overflow or crash:** checking the samples, the search, judging a blend,
   saying why it can't be made, finding its largest order, rounding its tonnes or a curve, and taking
-  out a sieve. Elsewhere, the proofs say nothing about a call that panics.
+  out a sieve. Elsewhere, a rule is proved only for a step that doesn't crash.
 
 The proofs stop where the page begins. These are checked as it runs:
 
