@@ -1,5 +1,5 @@
 import test_tabs { BrowserTab, css, open_tab }
-import ./driving { answer, cautions, enter, figures, fill, has_tick, tonnes }
+import ./driving { answer, cautions, enter, figures, fill, has_tick, load_misses, tonnes }
 
 with test_tabs
 
@@ -227,6 +227,32 @@ test "a pick that's rounded down to its stock still can't be made, and needs jus
   expect answer(tab) == "Your own blend fits, but can't be made 40% 28% 32% 13.96"
   expect tonnes(tab) == ["44.9 t", "31.5 t", "35.9 t"]
   expect cautions(tab) == ["It needs just over 44.9 t of Stone, and the stock is 44.9 t."]
+}
+
+fn pick_at(tab: BrowserTab, x: F64, y: F64) {
+  tab.point_at(map, x, y)
+  tab.pointer_down()
+  tab.pointer_up()
+}
+
+test "a pick gets the tick only if its shares fit, and its rounded tonnes do too" {
+  set_time_limit(120s)
+  tab = open_tab("/")
+  fill(tab, "Order, in tonnes", "2.5")
+  pick_at(tab, 206.0, 267.6)
+  expect figures(tab).starts_with("40/28/32 ") and tonnes(tab) == ["1 t", "0.7 t", "0.8 t"]
+  expect has_tick(tab) and cautions(tab).is_empty()
+
+  pick_at(tab, 210.0, 274.5)
+  expect figures(tab).starts_with("40/30/30 ") and tonnes(tab) == ["1 t", "0.8 t", "0.7 t"]
+  expect not has_tick(tab) and load_misses(tab) == ["4.75 mm: 1.07 under 35%"]
+  expect tab.texts(css("#map .badge.warning")) == ["Fits, but its tonnes miss"]
+  expect count_marks(tab, "fitting") == 310
+
+  // These tonnes would fit.
+  pick_at(tab, 190.0, 274.5)
+  expect figures(tab).starts_with("45/25/30 ") and not has_tick(tab)
+  expect tab.texts(css(".misses li")) == ["4.75 mm: 0.37 under 35%"] and cautions(tab).is_empty()
 }
 
 test "a pick that's short of the drift gets a warning" {

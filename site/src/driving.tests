@@ -60,3 +60,11 @@ pub fn figures(tab: BrowserTab) -> Text {
 pub fn tonnes(tab: BrowserTab) -> List<Text> { tab.texts(css(".portion .muted")) }
 pub fn cautions(tab: BrowserTab) -> List<Text> { tab.texts(css(".caution")) }
 pub fn has_tick(tab: BrowserTab) -> Bool { tab.count(css(".verdict header.suitable")) > 0 }
+
+// The sieves that the rounded tonnes are said to miss, if there's a warning about them.
+pub fn load_misses(tab: BrowserTab) -> List<Text> {
+  is_warned = cautions(tab).any(it => it.contains("rounded tonnes miss"))
+  sieves = tab.texts(css(".load .misses li"))
+  expect is_warned == not sieves.is_empty()
+  sieves
+}

@@ -1,7 +1,9 @@
 // The expected blends were worked out apart from the page, in exact fractions.
 import json
 import test_tabs { BrowserTab, css, open_tab }
-import ./driving { answer, cautions, cell, column, enter, figures, fill, has_tick, tonnes }
+import ./driving {
+  answer, cautions, cell, column, enter, figures, fill, has_tick, load_misses, tonnes,
+}
 import ./model { Batch, Job, Plant }
 import ./units { Tenths }
 
@@ -136,6 +138,44 @@ test "a pile with no share gives 0 t" {
   fill(tab, "Stock of Rock dust", "0")
   expect figures(tab).starts_with("18/82/0 ") and tab.is_visible("costs 1,895.68")
   expect tonnes(tab) == ["23 t", "105 t", "0 t"]
+}
+
+test "a blend whose rounded tonnes miss gets a warning and no tick, on screen and on paper" {
+  set_time_limit(120s)
+  tab = open_tab("/")
+  fill(tab, order, "2.5")
+  for is_printing in [true, false] {
+    tab.set_printing(is_printing)
+    expect figures(tab) == "26/35/39 at 12.93, leeway 0 points" and tab.is_visible("costs 32.32")
+    expect tonnes(tab) == ["0.6 t", "0.9 t", "1 t"] and not has_tick(tab)
+    expect load_misses(tab) == ["9.5 mm: 0.98 over 70%", "0.075 mm: 0.05 over 8%"]
+    expect tab.is_visible("Blends that fit: 310 of 5,151")
+  }
+
+  fill(tab, order, "4")
+  expect load_misses(tab) == ["9.5 mm: 0.28 over 70%", "0.075 mm: 0.05 over 8%"]
+  fill(tab, order, "7.8")
+  expect load_misses(tab) == ["0.075 mm: <0.01 over 8%"] and not has_tick(tab)
+  for size in ["5", "7.9", "12.5", "250", ""] {
+    fill(tab, order, size)
+    expect has_tick(tab) and cautions(tab).is_empty() and load_misses(tab).is_empty()
+  }
+}
+
+test "the rounded tonnes are held to the customer's limits, and not to a least or most share" {
+  set_time_limit(120s)
+  tab = open_tab("/")
+  fill(tab, order, "12.5")
+  fill(tab, "Least share of Stone", "26")
+  fill(tab, "Most share of Rock dust", "39")
+  expect figures(tab).starts_with("26/35/39 ") and tonnes(tab) == ["3.2 t", "4.4 t", "4.9 t"]
+  expect has_tick(tab)
+
+  enter(tab, "Most", "9.5 mm", "69.4")
+  expect figures(tab).starts_with("26/35/39 ") and tonnes(tab) == ["3.2 t", "4.4 t", "4.9 t"]
+  expect load_misses(tab) == ["9.5 mm: 0.30 over 69.4%"] and not has_tick(tab)
+  fill(tab, order, "250")
+  expect has_tick(tab)
 }
 
 test "a drift asks for leeway, and past the most that there is, the page warns" {
