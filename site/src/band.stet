@@ -18,7 +18,7 @@ pub fn Sieve.highest(self) -> Percent { @high else 100 }
 pub fn Sieve.is_crossed(self) -> Bool { @lowest() > @highest() }
 
 // Whether the fraction `parts / whole` is within a sieve's limits. A limit itself is within.
-pub spec fn meets(sieve: Sieve, parts: i128, whole: i128) -> Bool {
+pub spec fn meets(sieve: Sieve, parts: Int, whole: Int) -> Bool {
   (if sieve.low is some(low) { parts * 1000 >= low.units * whole })
     and (if sieve.high is some(high) { parts * 1000 <= high.units * whole })
 }

@@ -2,6 +2,7 @@
 import ./band { Sieve }
 import ./blend { Mixer }
 import ./desk
+import ./outcome { Outcome, judge }
 import ./plant { Impasse, Refusal }
 import ./recipe { Recipe }
 import ./search { Survey, Terms }
@@ -76,17 +77,10 @@ pub live refusals: List<Refusal> = if @mixer is some(mixer) and @split is some(s
   []
 }
 
-// The worst that can be said of the blend that's shown, or of there being none.
-pub type Outcome = suitable | short | unmakeable | missing
-
-pub live outcome: Outcome = if @shown is none or not @refusals.is_empty() {
-  :unmakeable
-} else if @shown?.is_fit() == false {
-  :missing
-} else if @is_short {
-  :short
+pub live outcome: Outcome = if @mixer is some(mixer) and @split is some(split) {
+  judge(mixer, @sieves, split, @terms.order, @is_short)
 } else {
-  :suitable
+  :unmakeable
 }
 
 pub live largest_order: Tenths? = if @mixer is some(mixer) and @split is some(split) {

@@ -1,9 +1,10 @@
 // The answer: the blend to make, or what stands in its way.
 import icons { Icon }
-import ./blending { Obstacle, Outcome }
+import ./blending { Obstacle }
 import ./desk
 import ./entry
 import ./number_field { NumberField }
+import ./outcome { Outcome }
 import ./recipe { Recipe, cost_of }
 import ./words
 
