@@ -85,20 +85,26 @@ That gives each pile its nearest tenth, unless those wouldn't total the order. F
 example, the exact 3.25, 4.375 and 4.875 t are given as 3.2, 4.4 and 4.9 t, since 3.3 t of the first
 would make 12.6 t.
 
-The search, the leeway, the counts, the largest order and the costs go by the shares, and not by the
-rounded tonnes. So a pile may need more than its stock, and yet be rounded down to it. The warning
-about a stock always has the pile's rounded tonnes, and in that case it says "It needs just over
-45 t of Stone, and the stock is 45 t."
+The rounded tonnes make a slightly different mix from the shares, most of all in a small order. If a
+blend's shares fit but that mix misses a limit, it gets no green tick, and a warning gives each sieve
+that's missed. For 2.5 t of the example, 26/35/39 is loaded as 24/36/40, which is 0.98 over at
+9.5 mm. The badge above the map says so too. The page doesn't look for another blend.
+
+The search, the map, the chart, the table of limits, the leeway, the counts, the largest order, the
+costs and a pile's least and most go by the shares. So the rounded tonnes can be outside a least or
+most share with no warning. And a pile may need more than its stock, and yet be rounded down to it.
+The warning about a stock always has the pile's rounded tonnes, and in that case it says "It needs
+just over 45 t of Stone, and the stock is 45 t."
 
 ## The rules that it keeps
 
 These are proved, in the files named, which are in site/src.
 
-Whether a blend fits, its leeway, its cost and its piles' least and most shares all go by its whole
-percentages, and not by its rounded tonnes. Those tonnes make a slightly different mix, which can
-miss a limit, or a least or most share, without a warning. That's likeliest in a small order: 4 t of
-the example passes 70.3% at 9.5 mm, where the most is 70.
-
+- **A blend that gets the green tick is within every limit, both by its shares and by its rounded
+  tonnes,** before any rounding of what passes. Such a blend gets it unless it can't be made or is
+  short of the drift. The tonnes are reported just when the shares fit and they miss, with each miss
+  on the right side and of the right size (outcome.stet). Drawing the tick and the warning is only
+  tested.
 - **The percentage passing never rises as the sieves get finer,** for a pile or a blend, before or
   after rounding, and is always from 0 to 100 (grading.stet).
 - **What passes a sieve is the whole sample, less what that sieve and the coarser ones caught, as a
@@ -197,7 +203,8 @@ worksheet outlasts it, and another looks at what's painted beside the tables, on
 - Any blend may be picked by hand. The page warns if it's short of the drift, and if it can't be
   made, gives each pile's reason and no green tick. A pile has one reason: its least, or else its
   most, or else its stock.
-- Only a blend that fits, can be made and stands the drift gets the green tick.
+- Only a blend that fits by its shares and by its rounded tonnes, can be made and stands the drift
+  gets the green tick.
 - When no blend can be made, the order and the map stay, and the sliders start from even shares.
 - A pick isn't saved. It gives way to the search's when there's a change to which piles are blended,
   their curves, prices, stocks or least and most shares, the stack, the limits or the drift. Then

@@ -57,16 +57,22 @@ pub fn Mixer.cost(self, split: Shares) -> Cost {
   )
 }
 
-// Whether `parts / whole` is the sum of each pile's share times its fraction passing sieve i. Both
-// sides have been multiplied by all the denominators.
-spec fn is_average(parts: i128, whole: i128, mixer: Mixer, split: Shares, i: Int) -> Bool {
+// How much of a pile goes into a mixture, in percent or in tenths of a tonne.
+type Amount = Int where 0 <= it <= max_amount
+
+const max_amount = 10_000_000
+
+// Of a mixture of these amounts of the piles, the fraction that passes sieve i. Both of its terms
+// have been multiplied by the three samples' weights.
+pub spec fn fraction(mixer: Mixer, amounts: [Int], i: Int) -> (Int, Int) {
   require 0 <= i < mixer.sieve_count()
 
   (a, b, c) = (mixer.first.grading, mixer.second.grading, mixer.third.grading)
-  from_a = split.first * a.passing[i] * b.whole * c.whole
-  from_b = split.second * a.whole * b.passing[i] * c.whole
-  from_c = split.third * a.whole * b.whole * c.passing[i]
-  parts * 100 * a.whole * b.whole * c.whole == whole * (from_a + from_b + from_c)
+  (of_a, of_b, of_c) = (amounts.get(0) else 0, amounts.get(1) else 0, amounts.get(2) else 0)
+  from_a = of_a * a.passing[i] * b.whole * c.whole
+  from_b = of_b * a.whole * b.passing[i] * c.whole
+  from_c = of_c * a.whole * b.whole * c.passing[i]
+  (from_a + from_b + from_c, (of_a + of_b + of_c) * a.whole * b.whole * c.whole)
 }
 
 // The piles' curves, averaged by their shares. Every blend from one mixer has the same `whole`,
@@ -74,13 +80,28 @@ spec fn is_average(parts: i128, whole: i128, mixer: Mixer, split: Shares, i: Int
 pub fn Mixer.grading(self, split: Shares) -> Grading {
   claim result.passing.size == @sieve_count()
   claim result.whole == 100 * @first.grading.whole * @second.grading.whole * @third.grading.whole
-  claim every i, parts in result.passing { is_average(parts, result.whole, self, split, i) }
+  claim every i, parts in result.passing {
+    (parts, result.whole) == fraction(self, [split.first, split.second, split.third], i)
+  }
+
+  @mixture(split.first, split.second, split.third)
+}
+
+// The piles' curves, averaged by how much there is of each.
+pub fn Mixer.mixture(self, first: Amount, second: Amount, third: Amount) -> Grading {
+  spec total = first + second + third
+  proved require 0 < first + second + third <= max_amount
+  claim result.passing.size == @sieve_count()
+  claim result.whole == total * @first.grading.whole * @second.grading.whole * @third.grading.whole
+  claim every i, parts in result.passing {
+    (parts, result.whole) == fraction(self, [first, second, third], i)
+  }
 
   (a, b, c) = (@first.grading, @second.grading, @third.grading)
-  scale_a = b.whole * c.whole * split.first
-  scale_b = a.whole * c.whole * split.second
-  scale_c = a.whole * b.whole * split.third
-  spec largest_scale = 100 * 11_000_000 * 11_000_000
+  scale_a = b.whole * c.whole * first
+  scale_b = a.whole * c.whole * second
+  scale_c = a.whole * b.whole * third
+  spec largest_scale = max_amount * 11_000_000 * 11_000_000
   prove 0 <= scale_a <= largest_scale
   prove 0 <= scale_b <= largest_scale
   prove 0 <= scale_c <= largest_scale
@@ -91,6 +112,6 @@ pub fn Mixer.grading(self, split: Shares) -> Grading {
   )
 
   whole = scale_a * a.whole + scale_b * b.whole + scale_c * c.whole
-  prove whole == 100 * a.whole * b.whole * c.whole
+  prove whole == total * a.whole * b.whole * c.whole
   Grading(passing, whole)
 }

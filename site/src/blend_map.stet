@@ -22,6 +22,7 @@ pub view MapSection() {
           :suitable => <span class="badge success">
             "Fits, at {words.per_tonne(blend.cost)} a tonne"
           </span>
+          :misloaded => <span class="badge warning">"Fits, but its tonnes miss"</span>
           :short => <span class="badge warning">
             "Short of drift, at {words.per_tonne(blend.cost)}"
           </span>

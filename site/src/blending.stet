@@ -2,7 +2,7 @@
 import ./band { Sieve }
 import ./blend { Mixer }
 import ./desk
-import ./outcome { Outcome, judge }
+import ./outcome { Load, Outcome, judge, misload }
 import ./plant { Impasse, Refusal }
 import ./recipe { Recipe }
 import ./search { Survey, Terms }
@@ -75,6 +75,12 @@ pub live refusals: List<Refusal> = if @mixer is some(mixer) and @split is some(s
   plant.refusals(mixer, @terms.order, split)
 } else {
   []
+}
+
+pub live missed_load: Load? = if @mixer is some(mixer) and @split is some(split) {
+  misload(mixer, @sieves, split, @terms.order)
+} else {
+  none
 }
 
 pub live outcome: Outcome = if @mixer is some(mixer) and @split is some(split) {

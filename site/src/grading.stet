@@ -1,8 +1,9 @@
 // A grading curve, kept as exact fractions.
 import ./units { Tenths }
 
-// A blend's `whole` is a hundred times the product of three samples' weights, which is under this.
-pub const max_whole: i128 = 1_000_000_000_000_000_000_000_000
+// A mixture's `whole` is the product of three samples' weights, times a hundred shares or an
+// order's tenths of a tonne. That's under this.
+pub const max_whole: i128 = 100_000_000_000_000_000_000_000_000_000
 
 // Of `whole` parts of some material, `passing[i]` go through sieve i. The coarsest sieve is first.
 pub type Grading { pub readonly passing: List<i128>, pub readonly whole: i128 }

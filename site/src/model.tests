@@ -23,9 +23,9 @@ pub type Band = List<Limits> where 1 <= it.size <= 4
 
 pub data Job { heaps: Heaps, band: Band }
 
-// `surplus` is how many grams too many passed each sieve, and is negative where too few did.
-// `price` is in cents, for a hundred tonnes.
-pub data Batch { shares: List<Int>, price: Int, surplus: List<Int>, from_middle: Int }
+// `surplus` is how many of its `grams` too many passed each sieve, and is negative where too few
+// did. `price` is in cents, for a hundred tonnes.
+pub data Batch { shares: List<Int>, grams: Int, price: Int, surplus: List<Int>, from_middle: Int }
 
 pub fn Batch.missed(self) -> Int { @surplus.sum(grams => grams.abs()) }
 
@@ -44,21 +44,23 @@ fn Job.whole(self, heap: Heap) -> Int {
   if heap.spill < 0 { @recovered(heap) } else { @start(heap) }
 }
 
-// A batch is large enough for every amount in it to be whole.
-pub fn Job.batch_grams(self) -> Int {
+// A scoop is large enough for every amount in it to be whole.
+fn Job.scoop_grams(self) -> Int {
   var grams = 2000
   for heap in @heaps { grams *= @whole(heap) }
   grams
 }
 
+// There's a scoop for each point of a share, or for each tenth of a tonne that's loaded.
 pub fn Job.batch(self, shares: [Int]) -> Batch {
-  grams = @batch_grams()
-  var made = Batch { shares, price: 0, surplus: [], from_middle: 0 }
+  scoop = @scoop_grams()
+  grams = scoop * shares.sum()
+  var made = Batch { shares, grams, price: 0, surplus: [], from_middle: 0 }
   for i, heap in @heaps { made.price += shares[i] * heap.price }
   for row, limits in @band {
     var passed = 0
     for i, heap in @heaps {
-      samples = grams / 100 * shares[i] / @whole(heap)
+      samples = scoop * shares[i] / @whole(heap)
       passed += samples * (@whole(heap) - heap.held(row + 1))
     }
 

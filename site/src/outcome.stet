@@ -1,31 +1,55 @@
 // The worst that can be said of a blend, which decides whether it gets the green tick.
-import ./band { Sieve, fits, meets }
-import ./blend { Mixer }
+import ./band { Sieve, Standing, describes, fits, meets }
+import ./blend { Mixer, fraction }
+import ./grading { Grading }
+import ./loads
 import ./plant { can_be_made }
 import ./recipe { Recipe }
 import ./shares { Shares }
 import ./units { Tenths, Tonnes }
 
-pub type Outcome = suitable | short | unmakeable | missing
+// A blend is `misloaded` if its shares fit, but its rounded tonnes don't.
+pub type Outcome = suitable | misloaded | short | unmakeable | missing
 
-// Whether these tonnes of the piles, tipped together, are within every limit. The tonnes that pass
-// and the tonnes in all have both been multiplied by the three samples' weights.
+// Whether these tonnes of the piles, tipped together, are within every limit.
 spec fn load_fits(mixer: Mixer, tonnes: [Tenths], sieves: [Sieve]) -> Bool {
   require mixer.sieve_count() == sieves.size
 
-  (a, b, c) = (mixer.first.grading, mixer.second.grading, mixer.third.grading)
-  of_a = tonnes.get(0)?.units else 0
-  of_b = tonnes.get(1)?.units else 0
-  of_c = tonnes.get(2)?.units else 0
   every i, sieve in sieves {
-    meets(
-      sieve,
-      of_a * a.passing[i] * b.whole * c.whole
-        + of_b * a.whole * b.passing[i] * c.whole
-        + of_c * a.whole * b.whole * c.passing[i],
-      (of_a + of_b + of_c) * a.whole * b.whole * c.whole,
-    )
+    (parts, whole) = fraction(mixer, tonnes.map(it => it.units), i)
+    meets(sieve, parts, whole)
   }
+}
+
+// The exact mix of a blend's rounded tonnes, and how it stands at each sieve.
+pub data Load { curve: Grading, standings: List<Standing> }
+
+// The load, if it misses a limit that the shares give no warning of.
+pub fn misload(mixer: Mixer, sieves: [Sieve], split: Shares, order: Tonnes?) -> Load? {
+  require split.suits(mixer.count) and mixer.sieve_count() == sieves.size
+  spec shown = Recipe(mixer, sieves, split)
+  claim never panics
+  claim (result is not none)
+    == (fits(shown.curve, sieves)
+      and order is some(ordered)
+      and not load_fits(mixer, shown.tonnes(ordered), sieves))
+
+  // Each miss that's reported is the tonnes' own, on the right side and of the right size.
+  claim if result is some(load) and order is some(ordered) {
+    load.curve.passing.size == sieves.size
+      and load.standings.size == sieves.size
+      and every i, sieve in sieves {
+        (parts, whole) = (load.curve.passing[i], load.curve.whole)
+        (parts, whole) == fraction(mixer, shown.tonnes(ordered).map(it => it.units), i)
+          and describes(load.standings[i], sieve, parts, whole)
+      }
+  }
+
+  tonnes = loads.divide(try order, split)
+  if not Recipe(mixer, sieves, split).is_fit() { return none }
+  curve = mixer.mixture(tonnes[0].units, tonnes[1].units, tonnes[2].units)
+  standings = band.standings(curve, sieves)
+  if standings.all(it => it == :within) { none } else { Load { curve, standings } }
 }
 
 pub fn judge(
@@ -50,5 +74,6 @@ pub fn judge(
 
   if not plant.can_make(mixer, order, split) { return :unmakeable }
   if not Recipe(mixer, sieves, split).is_fit() { return :missing }
-  if is_short { :short } else { :suitable }
+  if is_short { return :short }
+  if misload(mixer, sieves, split, order) is none { :suitable } else { :misloaded }
 }

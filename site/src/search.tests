@@ -99,7 +99,7 @@ test "each trial, and the choice among them, agree with the model" (job: Job) {
   for it in found.trials {
     batch = job.batch(listed(it.split, job.heaps.size))
     expect it.cost.units == batch.price
-    expect it.miss * job.batch_grams() == whole * batch.missed() * 1000
+    expect it.miss * batch.grams == whole * batch.missed() * 1000
   }
 
   // With an expect for each case, `stet test` says so if the drawn jobs never reach one of them.

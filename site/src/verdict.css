@@ -10,7 +10,7 @@ header {
 }
 
 header.suitable { --tone: var(--success) }
-header.short { --tone: var(--warning) }
+header:is(.misloaded, .short) { --tone: var(--warning) }
 hgroup { flex: 1 1 14rem; gap: 0; margin: 0 }
 hgroup h2 { font-size: 1.2rem }
 hgroup p { color: var(--muted-foreground) }
@@ -63,6 +63,8 @@ hgroup p { color: var(--muted-foreground) }
 .misses { display: flex; flex-wrap: wrap; gap: 0.35rem; margin: 0; padding: 0; list-style: none }
 .misses li, .caution { margin: 0; padding: 0.2rem 0.6rem; border-radius: 6px; font-size: 0.85rem }
 .misses li { background: var(--destructive-soft); color: var(--destructive) }
+
+.load { display: grid; gap: 0.35rem }
 
 .caution {
   display: flex;

@@ -1,8 +1,10 @@
 // The answer: the blend to make, or what stands in its way.
 import icons { Icon }
+import ./band { Standing }
 import ./blending { Obstacle }
 import ./desk
 import ./entry
+import ./grading { Grading }
 import ./number_field { NumberField }
 import ./outcome { Outcome }
 import ./recipe { Recipe, cost_of }
@@ -17,19 +19,19 @@ fn advice(obstacle: Obstacle) -> Text {
 }
 
 table proposal_heading(outcome: Outcome, is_narrowed: Bool) -> Str {
-  :suitable   | false => "Cheapest blend that fits"
-  :suitable   | true  => "Cheapest blend that fits and suits the plant"
-  :short      | _     => "Blend that fits with the most leeway"
-  :missing    | false => "Nothing fits. This comes closest"
-  :missing    | true  => "Nothing that can be made fits. This comes closest"
-  :unmakeable | _     => "No blend can be made"
+  :suitable or :misloaded | false => "Cheapest blend that fits"
+  :suitable or :misloaded | true  => "Cheapest blend that fits and suits the plant"
+  :short                  | _     => "Blend that fits with the most leeway"
+  :missing                | false => "Nothing fits. This comes closest"
+  :missing                | true  => "Nothing that can be made fits. This comes closest"
+  :unmakeable             | _     => "No blend can be made"
 }
 
 table own_heading(outcome: Outcome, is_fit: Bool) -> Str {
-  :suitable or :short | _     => "Your own blend fits"
-  :missing            | _     => "Your own blend doesn't fit"
-  :unmakeable         | true  => "Your own blend fits, but can't be made"
-  :unmakeable         | false => "Your own blend doesn't fit, and can't be made"
+  :suitable or :misloaded or :short | _     => "Your own blend fits"
+  :missing                          | _     => "Your own blend doesn't fit"
+  :unmakeable                       | true  => "Your own blend fits, but can't be made"
+  :unmakeable                       | false => "Your own blend doesn't fit, and can't be made"
 }
 
 pub view Verdict() {
@@ -38,7 +40,15 @@ pub view Verdict() {
       <Headline blend={blending.shown}/>
       <Portions blend={blending.shown}/>
       <Room/>
-      if blending.shown is some(blend) and not blend.is_fit() { <Misses blend={blend}/> }
+      if blending.shown is some(blend) and not blend.is_fit() {
+        <Misses curve={blend.curve} standings={blend.standings}/>
+      }
+      if blending.missed_load is some(load) {
+        <div class="load">
+          <Caution>"The shares fit, but the rounded tonnes miss the customer's limits."</Caution>
+          <Misses curve={load.curve} standings={load.standings}/>
+        </div>
+      }
       <Cautions/>
     }
     if blending.obstacle is some(obstacle) {
@@ -59,7 +69,7 @@ view Headline(blend: Recipe?) {
     <span class="seal">
       match blending.outcome {
         :suitable => <Icon name={icons.check}/>
-        :short => <Icon name={icons.triangle_alert}/>
+        :misloaded | :short => <Icon name={icons.triangle_alert}/>
         :unmakeable | :missing => <Icon name={icons.x}/>
       }
     </span>
@@ -186,13 +196,13 @@ view Caution(children: view(), ...p) {
   <p class="caution" ...><Icon name={icons.triangle_alert}/>children()</p>
 }
 
-view Misses(blend: Recipe) {
+view Misses(curve: Grading, standings: [Standing]) {
   <ul class="misses" aria-label="Sieves where it fails">
     for row, sieve in desk.sheet.sieves key sieve.opening.units {
-      standing = blend.standings.get(row) else continue
+      standing = standings.get(row) else continue
       if standing == :within { continue }
       <li>
-        <b>"{words.sieve_size(sieve.opening)}: "</b>{words.standing(standing, sieve, blend.curve)}
+        <b>"{words.sieve_size(sieve.opening)}: "</b>{words.standing(standing, sieve, curve)}
       </li>
     }
   </ul>

@@ -345,7 +345,7 @@ fn expected_misses(job: Job, batch: Batch) -> List<Text> {
   var lines = List<Text>()
   for row, grams in batch.surplus {
     if grams == 0 { continue }
-    gap = (grams.abs() * 10_000 + job.batch_grams() / 2) / job.batch_grams()
+    gap = (grams.abs() * 10_000 + batch.grams / 2) / batch.grams
     by = if gap == 0 { "<0.01" } else { two_places(gap) }
     side = if grams < 0 { "under" } else { "over" }
     limit = if grams < 0 { job.band[row].low else 0 } else { job.band[row].high else 1000 }
@@ -365,20 +365,26 @@ fn expect_verdict_for_plant(tab: BrowserTab, job: Job, works: Plant, batches: [B
   (fitting, standing) = (batches.count(it => it.missed() == 0), works.standing(runs).size)
   expect tab.texts(css(".second-count span")).join("")
     == if standing == fitting { "" } else { standing.with_commas() }
-  expect has_tick(tab) == (standing > 0)
   if runs.is_empty() {
-    expect answer(tab) == "No blend can be made"
+    expect answer(tab) == "No blend can be made" and not has_tick(tab)
     return
   }
 
   chosen = works.winners(runs).first_where(it => it.batch.shares == shares)
     else panic("the page's blend isn't one that the model would propose")
   expect tab.texts(css(".leeway b")).join("").cut(' ').0.to_int() == chosen.leeway
-  expect_tonnes_fill_order(tab, works, shares)
+
+  tenths = tonnes(tab).map(it => Tenths.read(it.replace(" t", ""))?.units else panic("{it}"))
+  expect_tonnes_fill_order(tenths, works, shares)
+  var missed = List<Text>()
+  if chosen.batch.missed() == 0 and works.order is not none {
+    missed = expected_misses(job, job.batch(tenths))
+  }
+
+  expect load_misses(tab) == missed and has_tick(tab) == (standing > 0 and missed.is_empty())
 }
 
-fn expect_tonnes_fill_order(tab: BrowserTab, works: Plant, shares: [Int]) {
-  tenths = tonnes(tab).map(it => Tenths.read(it.replace(" t", ""))?.units else panic("{it}"))
+fn expect_tonnes_fill_order(tenths: [Int], works: Plant, shares: [Int]) {
   expect tenths.sum() == (works.order else 0)
   ordered = works.order else return
   for i, share in shares {
