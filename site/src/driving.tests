@@ -20,6 +20,11 @@ pub fn key_in(tab: BrowserTab, text: Str) {
   tab.press("enter")
 }
 
+// Presses a key for each character, wherever the focus is.
+pub fn type_keys(tab: BrowserTab, text: Str) {
+  for char in text.chars { tab.press("{char}") }
+}
+
 pub fn enter(tab: BrowserTab, column: Str, row: Str, text: Str) {
   select_cell(tab, column, row)
   key_in(tab, text)

@@ -1,7 +1,7 @@
 import csv
 import random
-import test_tabs { BrowserTab, css, open_tab }
-import ./driving { cell, enter, select_cell }
+import test_tabs { BrowserTab, css, open_blank_tab, open_tab, wait }
+import ./driving { answer, cell, cell_target, enter, select_cell, type_keys }
 
 with test_tabs
 
@@ -73,4 +73,57 @@ test "a grid copies just what it shows" {
   tab.press("ctrl+c")
   shown = tab.texts(css("{grid} td")).map(it => it.replace("…", "").replace("–", ""))
   expect csv.rows(tab.copied() else "", '\t').flat_map(row => row) == shown
+}
+
+const limit_rule = "must be from 0 to 100%, with at most one decimal place"
+const weight_rule = "must be from 0 to 1,000,000 g, with at most one decimal place"
+
+fn open_narrow(is_touch: Bool) -> BrowserTab {
+  tab = open_blank_tab()
+  if is_touch { tab.add_touch_screen() }
+  tab.resize(390, 844)
+  tab.visit("/")
+  tab
+}
+
+fn point(tab: BrowserTab, is_touch: Bool, target: Str) {
+  if is_touch { tab.tap(target) } else { tab.click(target) }
+  wait(100ms)
+}
+
+// Whether a message has all of these, and is wholly within the window.
+fn is_told(tab: BrowserTab, parts: [Text]) -> Bool {
+  messages = css(".toast, .figures + :not(:empty)")
+  if tab.count(messages) == 0 { return false }
+  boxes = tab.bounding_boxes(messages)
+  for i, text in tab.texts(messages) {
+    box = boxes[i]
+    is_in_view =
+      0.0 <= box.x and box.x + box.width <= 390.0 and 0.0 <= box.y and box.y + box.height <= 844.5
+    if is_in_view and parts.all(it => text.contains(it)) { return true }
+  }
+
+  false
+}
+
+test "a refused entry that's left for the next cell is named, with what's wanted" {
+  set_time_limit(120s)
+  is_touch = each(true, false)
+  tab = open_narrow(is_touch)
+  point(tab, is_touch, cell_target("Most", "9.5 mm"))
+  type_keys(tab, "65.25")
+  point(tab, is_touch, cell_target("Most", "4.75 mm"))
+  expect cell(tab, "Most", "9.5 mm") == "70.0"
+  expect is_told(tab, ["“65.25” was refused", "Most", "9.5 mm", "A limit {limit_rule}"])
+
+  point(tab, is_touch, cell_target("Most", "9.5 mm"))
+  type_keys(tab, "65.2")
+  tab.press("enter")
+  expect answer(tab) == "Cheapest blend that fits 32% 29% 39% 13.20"
+
+  point(tab, is_touch, cell_target("Stone", "25 mm"))
+  type_keys(tab, "1,245")
+  point(tab, is_touch, cell_target("Stone", "19 mm"))
+  expect cell(tab, "Stone", "25 mm") == "1230.0"
+  expect is_told(tab, ["“1,245” was refused", "Stone", "25 mm", "A weight {weight_rule}"])
 }
