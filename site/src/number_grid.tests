@@ -127,3 +127,60 @@ test "a refused entry that's left for the next cell is named, with what's wanted
   expect cell(tab, "Stone", "25 mm") == "1230.0"
   expect is_told(tab, ["“1,245” was refused", "Stone", "25 mm", "A weight {weight_rule}"])
 }
+
+type Exit =
+  | next_cell
+  | other_grid
+  | column_name
+  | field
+  | far_title
+  | enter_key
+  | tab_key
+  | printing
+
+fn leave(tab: BrowserTab, is_touch: Bool, exit: Exit, column: Str) {
+  match exit {
+    :next_cell => point(tab, is_touch, cell_target(column, "0.6 mm"))
+    :other_grid =>
+      point(tab, is_touch, cell_target(if column == "Most" { "Stone" } else { "Most" }, "0.6 mm"))
+    :column_name => point(tab, is_touch, css(":is(#weights, #limits) th", text: column))
+    :field => point(tab, is_touch, "Allowed loss, in percent")
+    :far_title => point(tab, is_touch, css("h1"))
+    :enter_key => tab.press("enter")
+    :tab_key => tab.press("tab")
+    :printing => for is_printing in [true, false] { tab.set_printing(is_printing) }
+  }
+}
+
+test "however a cell is left, its entry is kept, or a message in view says why not" {
+  set_time_limit(240s)
+  is_touch = each(true, false)
+  (column, rule) = each(("Most", limit_rule), ("Pit run", weight_rule))
+  tab = open_narrow(is_touch)
+  for turn, exit in Exit.all {
+    (sound, unsound) = ("9{turn}.5", "9{turn}.25")
+    for typed in [sound, unsound] {
+      point(tab, is_touch, cell_target(column, "19 mm"))
+      type_keys(tab, typed)
+      leave(tab, is_touch, exit, column)
+
+      // A refused entry may stay open to be mended. Otherwise the message has to quote it.
+      is_open = tab.count(css("td input:focus[aria-invalid='true']")) == 1
+      told = is_told(tab, if is_open { [column, rule] } else { [column, rule, "19 mm", typed] })
+      expect (exit, typed, told) == (exit, typed, typed == unsound)
+
+      tab.press("escape")
+      expect (exit, cell(tab, column, "19 mm")) == (exit, sound)
+      if tab.count(css(".toast")) > 0 { tab.click("Dismiss") }
+    }
+  }
+}
+
+test "a number that's typed on a cell that can't take one gets a message" {
+  (column, row) = each(("Blend", "9.5 mm"), ("Stone", "Recovered"))
+  tab = open_narrow(false)
+  select_cell(tab, column, row)
+  type_keys(tab, "125")
+  expect is_told(tab, ["can't be edited"]) and tab.count(css(".toast")) == 1
+  expect tab.is_disabled("Undo")
+}
