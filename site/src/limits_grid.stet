@@ -6,6 +6,7 @@ import extra/data_table/grid
 import ./band { Sieve }
 import ./blending
 import ./desk
+import ./entry
 import ./figure { Bound }
 import ./number_grid { NumberGrid }
 import ./recipe { Recipe }
@@ -84,7 +85,12 @@ view LimitsGrid() {
   live cursor =
     grid.cursor(@table, can_edit: (_, field) => field is "low" | "high", on.edit: save(value))
 
-  <NumberGrid table={@table} cursor={@cursor} label="Limits in percent">
+  <NumberGrid
+    table={@table}
+    cursor={@cursor}
+    label="Limits in percent"
+    rule="A limit {entry.limit_wanted}"
+  >
     view cell(row, field) {
       match field {
         "low" => <Limit row={row} column="Least" limit={row.sieve.low}/>

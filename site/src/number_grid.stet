@@ -6,10 +6,12 @@ import extra/data_table/grid
 import widgets/toasts
 import ./pasting
 
+// `rule` says what the grid's numbers must be, as in "A weight must be …".
 pub view NumberGrid<T: fields.Fields + Owned + Copy>(
   table: data_table.table<T>,
   cursor: grid.cursor<T>,
   label: Str,
+  rule: Str,
   cell: view(T, Text),
 ) {
   // A phone has no keys to begin an edit with. The old number is selected, so typing replaces it.
@@ -25,6 +27,31 @@ pub view NumberGrid<T: fields.Fields + Owned + Copy>(
     _ = await Window.next_frame()
     field = document.get_element_by_id(cursor.editor_id)?.as<HTMLInputElement>() else return
     field.select()
+  }
+
+  // The line under the grid may be out of view by now, and the next edit clears it.
+  fn leave_cell() {
+    if cursor.keep() { return }
+    refused = cursor.editing else return
+    place = "{refused.column.label}, {refused.row_id}"
+    toasts.show("“{refused.text}” was refused for {place}. {rule}.", kind: :error, duration: 15s)
+
+    // `cancel` would take the focus back to the grid, and scroll to it.
+    cursor.set_text(table.cell_text(refused.record, refused.column.field))
+    _ = cursor.keep()
+  }
+
+  // The grid drops a refused entry when another cell is pressed, before its field loses the focus.
+  fn check_press(press: MouseEvent) {
+    if press.target?.as<HTMLInputElement>() is none { leave_cell() }
+  }
+
+  // One message does for all of a number's digits.
+  action refuse_digit() {
+    skip if running
+
+    toasts.show("That cell can't be edited, so the number wasn't kept.", kind: :warning)
+    await sleep(5s)
   }
 
   // The grid skips whatever is pasted over the labels, so that's checked before the grid hears it.
@@ -43,20 +70,36 @@ pub view NumberGrid<T: fields.Fields + Owned + Copy>(
 
   <div
     role="presentation"
-    on.mount={element.on_paste(paste => check_paste(paste), capture: true)}
+    on.mount={
+      element.on_paste(paste => check_paste(paste), capture: true)
+      element.on_mousedown(press => check_press(press), capture: true)
+    }
+    on.keydown={if is_digit(event) and cursor.editing is none { refuse_digit() }}
     on.click={if event.touch or event.pen { edit_tapped_cell() }}
   >
     <grid.Grid table={table} cursor={cursor} label={label} cell={cell} class="pin-first figures">
-      view editor(editing) { <NumberEditor cursor={cursor} editing={editing}/> }
+      view editor(editing) {
+        <NumberEditor cursor={cursor} editing={editing} on.leave={leave_cell()}/>
+      }
     </grid.Grid>
   </div>
+}
+
+fn is_digit(key: KeyEvent) -> Bool {
+  key.key.size == 1 and key.key[0].is_digit() and not (key.ctrl or key.meta or key.alt)
 }
 
 // The field in a grid's cell. Unlike the grid's own, it brings up a phone's number pad.
 view NumberEditor<T: fields.Fields + Owned + Copy>(
   cursor: grid.cursor<T>,
   editing: grid.Editing<T>,
+  on.leave,
 ) {
+  // When it's the window that loses the focus, the field is still there to come back to.
+  fn lose_focus() {
+    if document.active_element?.id == "{cursor.editor_id}" { _ = cursor.keep() } else { on.leave() }
+  }
+
   <input
     id={cursor.editor_id}
     class="number-editor"
@@ -66,6 +109,6 @@ view NumberEditor<T: fields.Fields + Owned + Copy>(
     aria-invalid={editing.problem is not none}
     value={editing.text}
     on.input={cursor.set_text(value)}
-    on.blur={_ = cursor.keep()}
+    on.blur={lose_focus()}
   />
 }

@@ -85,7 +85,12 @@ view WeightsGrid() {
     on.edit: save(value),
   )
 
-  <NumberGrid table={@table} cursor={@cursor} label="Weights in grams">
+  <NumberGrid
+    table={@table}
+    cursor={@cursor}
+    label="Weights in grams"
+    rule="A weight {entry.weight_wanted}"
+  >
     view cell(row, field) {
       if per_pile.owner(desk.sheet.piles, field) is some(owner) {
         <WeightCell row={row} owner={owner}/>

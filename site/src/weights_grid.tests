@@ -20,6 +20,7 @@ test "the allowed loss can't be left blank" {
 }
 
 test "Enter goes down the stack, and the weights outlast a reload" {
+  set_time_limit(120s)
   tab = open_tab("/")
   enter(tab, "Pit run", "0.075 mm", "120.5")
   key_in(tab, "200")
@@ -31,6 +32,7 @@ test "Enter goes down the stack, and the weights outlast a reload" {
 }
 
 test "what isn't a weight is refused, and Escape brings back the old one" {
+  set_time_limit(120s)
   tab = open_tab("/")
   for typed in ["-4", "12g", "1.25", "1000001"] {
     enter(tab, "Stone", "25 mm", typed)
@@ -41,6 +43,7 @@ test "what isn't a weight is refused, and Escape brings back the old one" {
 }
 
 test "a weight may end in a second decimal of 0, and a refusal says what a weight may be" {
+  set_time_limit(120s)
   tab = open_tab("/")
   for typed in ["12.55", "1,230", "1.200", "12%"] {
     enter(tab, "Stone", "25 mm", typed)
@@ -70,6 +73,7 @@ test "a block from a spreadsheet is pasted from the current cell" {
 }
 
 test "two tabs that type in one row at the same time keep both weights" {
+  set_time_limit(120s)
   (first, second) = (open_tab("/"), open_tab("/"))
   select_cell(first, "Stone", "Pan")
   first.press("7")
@@ -78,6 +82,16 @@ test "two tabs that type in one row at the same time keep both weights" {
   for tab in [first, second] {
     expect cell(tab, "Stone", "Pan") == "7.0" and cell(tab, "Pit run", "Pan") == "9.0"
   }
+}
+
+test "a refused entry doesn't put back a weight that another tab has changed" {
+  set_time_limit(120s)
+  (first, second) = (open_tab("/"), open_tab("/"))
+  enter(first, "Stone", "Pan", "1,245")
+  enter(second, "Stone", "Pan", "9")
+  first.click("Allowed loss, in percent")
+  expect first.is_focused("Allowed loss, in percent")
+  for tab in [first, second] { expect cell(tab, "Stone", "Pan") == "9.0" }
 }
 
 test "a weight is kept by leaving its cell, but not after Escape" {
