@@ -231,6 +231,26 @@ test "a printout says how the percentages passing are counted, and has no other 
   expect hint.contains("what was lost counts as passing") and hint.contains("its recovered weight")
 }
 
+test "a printout has every row, and no notice of a paste or a Delete" {
+  set_time_limit(120s)
+  tab = open_tab("/")
+  tab.resize(1400, 900)
+  for (name, row, pasted) in [
+    ("Least", "9.5 mm", "50\t65"), ("Most", "0.6 mm", ""), ("Stone", "25 mm", "1231"),
+  ] {
+    select_cell(tab, name, row)
+    if pasted.is_empty() { tab.press("delete") } else { tab.paste(css(":focus"), pasted) }
+    expect tab.screen().contains("Changed 1 cell")
+
+    tab.set_printing(true)
+    expect not tab.screen().contains("Changed 1 cell")
+    expect ["#weights", "#passing", "#limits"].map(it => tab.count(css("{it} tbody tr")))
+      == [17, 12, 12]
+    if name == "Least" { expect answer(tab).contains(" 33% 28% 39% ") }
+    tab.set_printing(false)
+  }
+}
+
 // What's left of A4's width by the usual margins, in pixels.
 const paper_width = 718
 
