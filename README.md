@@ -45,8 +45,9 @@ changes, and the page says what's wanted. Its decimal mark may be a point or a c
 - A weight or a limit such as 1,230 or 1.200 is refused, since it could be thousands. One refused
   cell refuses a whole paste.
 - After Enter or Tab, a refused weight or limit stays open to be mended, and Escape drops it. If its
-  cell is left in any other way, the old number comes back, and for 15 seconds a message gives the
-  entry, its cell and what's wanted. A number that's typed on a sum or a result gets a message too.
+  cell is left in any other way, the old number comes back, and a message gives the entry, its cell
+  and what's wanted. That stays for 15 seconds, or until it's dismissed if the window was left. A
+  number that's typed on a sum or a result gets a message too.
 - A price, an order or a stock of 1,850 is 1850. But if the browser's language has a decimal comma,
   commas for thousands are refused, since 18,500 may be eighteen and a half.
 - In a sieve's size, a comma is always the decimal mark, so 1,700 is 1.7 mm.
@@ -213,7 +214,7 @@ worksheet outlasts it, and another looks at what's painted beside the tables, on
   their curves, prices, stocks or least and most shares, the stack, the limits or the drift. Then
   it's forgotten for good, even after Undo. It outlasts a change of order, and is judged afresh.
 - A printout has the drift, and the stocks and shares that aren't blank. It says how the percentages
-  passing are counted.
+  passing are counted. It has every row of every table, and no notice, message, menu or dialog.
 - The closest blend has the fewest percentage points outside the limits, added up over the sieves.
   Any tie goes to the cheaper blend, and then to the one nearer the middle of the band, added up over
   the sieves that have a limit.

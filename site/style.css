@@ -273,6 +273,10 @@ dialog { margin-top: min(12dvh, 6rem); max-height: calc(88dvh - 1rem) }
   .printed-name { display: block; font-weight: 600; overflow-wrap: anywhere }
   .job, .piles .name, .top-bar .tools, .hint, #map, button { display: none }
   #passing .hint { display: block }
+
+  /* These would be printed over the worksheet. */
+  .figures + *, dialog, [popover] { display: none }
+
   .part { break-inside: avoid }
   .part input:not([type="checkbox"]) { border-color: transparent; box-shadow: none }
   .figures table { min-width: 0; font-size: 0.75rem }

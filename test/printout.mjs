@@ -52,13 +52,15 @@ const last_steps = {
   "opening the stack": ["#weights .tools button", () => {}, "dialog"],
 };
 
-// Each run of text on the paper, with its place.
+// Each run of text on the paper, with its size and place. A font is named by its position in the
+// file, which says nothing of the paper, so that's left out.
 async function printed(page) {
   const { data } = await page.send("Page.printToPDF", { paperWidth: 8.27, paperHeight: 11.69 });
   const pdf = Buffer.from(data, "base64").toString("latin1");
   return [...pdf.matchAll(/FlateDecode[^]*?stream\n([^]*?)\nendstream/g)]
     .map(([, packed]) => inflateSync(Buffer.from(packed, "latin1")).toString("latin1"))
-    .flatMap((drawing) => drawing.match(/^BT$[^]*?^ET$/gm) ?? []);
+    .flatMap((drawing) => drawing.match(/^BT$[^]*?^ET$/gm) ?? [])
+    .map((run) => run.replace(/^\/F\d+ /gm, ""));
 }
 
 async function reload(page) {

@@ -34,7 +34,10 @@ pub view NumberGrid<T: fields.Fields + Owned + Copy>(
     if cursor.keep() { return }
     refused = cursor.editing else return
     place = "{refused.column.label}, {refused.row_id}"
-    toasts.show("“{refused.text}” was refused for {place}. {rule}.", kind: :error, duration: 15s)
+
+    // Someone who has gone to another window finds the message on coming back.
+    duration = if document.has_focus() { 15s } else { 0s }
+    toasts.show("“{refused.text}” was refused for {place}. {rule}.", kind: :error, duration)
 
     // `cancel` would take the focus back to the grid, and scroll to it.
     cursor.set_text(table.cell_text(refused.record, refused.column.field))
@@ -95,11 +98,6 @@ view NumberEditor<T: fields.Fields + Owned + Copy>(
   editing: grid.Editing<T>,
   on.leave,
 ) {
-  // When it's the window that loses the focus, the field is still there to come back to.
-  fn lose_focus() {
-    if document.active_element?.id == "{cursor.editor_id}" { _ = cursor.keep() } else { on.leave() }
-  }
-
   <input
     id={cursor.editor_id}
     class="number-editor"
@@ -109,6 +107,6 @@ view NumberEditor<T: fields.Fields + Owned + Copy>(
     aria-invalid={editing.problem is not none}
     value={editing.text}
     on.input={cursor.set_text(value)}
-    on.blur={lose_focus()}
+    on.blur={on.leave()}
   />
 }
