@@ -1,5 +1,5 @@
 import test_tabs { css, open_tab }
-import ./driving { cell, column, enter, select_cell }
+import ./driving { answer, cell, column, enter, select_cell, type_keys }
 
 with test_tabs
 
@@ -38,4 +38,27 @@ test "a paste that has a refused cell changes nothing, and says what a limit may
   tab.paste(css(":focus"), "71%\t{each("91.55%", "101%")}\r\n")
   expect cell(tab, "Least", "19 mm") == "70.0" and tab.is_disabled("Undo")
   expect tab.has_text(css("#limits"), "from 0 to 100%, with at most one decimal place")
+}
+
+test "an arrow ends a limit, and goes on to the next" {
+  set_time_limit(120s)
+  tab = open_tab("/")
+  select_cell(tab, "Most", "0.075 mm")
+  tab.press("delete")
+  select_cell(tab, "Least", "0.075 mm")
+  for key in ["0", "right", "8", "enter"] { tab.press(key) }
+  expect cell(tab, "Least", "0.075 mm") == "0.0" and cell(tab, "Most", "0.075 mm") == "8.0"
+  expect answer(tab) == "Cheapest blend that fits 26% 35% 39% 12.93"
+}
+
+test "an arrow does as Enter does with a limit that's refused" {
+  set_time_limit(120s)
+  tab = open_tab("/")
+  select_cell(tab, "Least", "9.5 mm")
+  type_keys(tab, "55.25")
+  tab.press(each("right", "enter"))
+  expect tab.value(css("td input:focus")) == "55.25"
+  expect tab.has_text(css("#limits"), "Least: must be from 0 to 100%")
+  tab.press("escape")
+  expect cell(tab, "Least", "9.5 mm") == "50.0" and cell(tab, "Most", "9.5 mm") == "70.0"
 }

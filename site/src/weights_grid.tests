@@ -1,5 +1,5 @@
 import test_tabs { css, open_blank_tab, open_tab, wait }
-import ./driving { cell, cell_target, enter, fill, key_in, select_cell }
+import ./driving { cell, cell_target, enter, fill, key_in, select_cell, type_keys }
 
 with test_tabs
 
@@ -29,6 +29,26 @@ test "Enter goes down the stack, and the weights outlast a reload" {
   expect cell(tab, "Pit run", "0.075 mm") == "120.5" and cell(tab, "Pit run", "Pan") == "200.0"
   expect cell(tab, "Pit run", "Lost") == "4.5"
   expect tab.count(css("#weights .wrong")) == 0
+}
+
+test "an arrow ends a weight, and goes on to the next" {
+  set_time_limit(120s)
+  tab = open_tab("/")
+  select_cell(tab, "Stone", "25 mm")
+  type_keys(tab, "1000")
+  tab.press("down")
+  type_keys(tab, "2640")
+  tab.press("enter")
+  expect cell(tab, "Stone", "25 mm") == "1000.0" and cell(tab, "Stone", "19 mm") == "2640.0"
+  expect tab.texts(css(".piles .pile-1 .status")) == ["Weights add up"]
+}
+
+test "in a cell that was opened to amend its weight, the left arrow moves within it" {
+  set_time_limit(120s)
+  tab = open_tab("/")
+  select_cell(tab, "Stone", "25 mm")
+  for key in ["enter", "left", "left", "backspace", "5", "enter"] { tab.press(key) }
+  expect cell(tab, "Stone", "25 mm") == "1235.0"
 }
 
 test "what isn't a weight is refused, and Escape brings back the old one" {
