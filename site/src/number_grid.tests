@@ -184,3 +184,65 @@ test "a number that's typed on a cell that can't take one gets a message" {
   expect is_told(tab, ["can't be edited"]) and tab.count(css(".toast")) == 1
   expect tab.is_disabled("Undo")
 }
+
+table Ending | rows: Int | columns: Int {
+  up         | -1        | 0
+  down       | 1         | 0
+  left       | 0         | -1
+  right      | 0         | 1
+  enter      | 1         | 0
+  tab        | 0         | 1
+}
+
+// The model is a sheet of numbers, in which each entry lands where the last one's key led.
+test "numbers that are typed one after another land as they would in a spreadsheet" {
+  set_time_limit(240s)
+  is_touch = each(true, false)
+  (left, right, first_sieve) = each(("Stone", "Pea gravel", 1), ("Least", "Most", 0))
+  names: List<Text> = [left, right]
+  tab = open_narrow(is_touch)
+  var rng = random.new(3), expected = names.map(name => figures(tab, name))
+  var row = 5, column = 0, used = Set<Ending>()
+  for turn in 0..24 {
+    // A tap opens its cell with the old number selected, and a click just makes it the current one.
+    if turn % 3 == 0 {
+      point(tab, is_touch, cell_target(names[column], "{sizes[row]} mm"))
+    }
+
+    endings = Ending.all.filter(it => 0 <= row + it.rows < 12 and 0 <= column + it.columns < 2)
+    (number, ending) = (rng.below(100), endings[rng.below(endings.size)])
+    type_keys(tab, "{number}")
+    tab.press(ending.name)
+
+    expected[column][first_sieve + row] = "{number}.0"
+    for i, name in names {
+      expect figures(tab, name)[..first_sieve + 12] == expected[i][..first_sieve + 12]
+    }
+
+    (row, column) = (row + ending.rows, column + ending.columns)
+    used.add(ending)
+  }
+
+  expect used.size == Ending.all.size
+}
+
+test "however a number is opened to be amended, only the up and down arrows end it" {
+  set_time_limit(120s)
+  opener = each("enter", "f2", "double click", "tap")
+  tab = open_narrow(opener == "tap")
+  target = cell_target("Stone", "25 mm")
+  if opener == "double click" {
+    tab.double_click(target)
+  } else {
+    point(tab, opener == "tap", target)
+  }
+
+  if opener is "enter" | "f2" { tab.press(opener) }
+  for key in [
+    "right", "left", "left", "backspace", "5", "left", "left", "backspace", "4", "up", "7", "enter",
+  ] {
+    tab.press(key)
+  }
+
+  expect figures(tab, "Stone")[1..4] == ["7.0", "1435.0", "2410.0"]
+}
