@@ -15,8 +15,8 @@ that another took the place of.
 
 1. Add the stockpiles, give each a price, and tick up to three. If the plant is limited, give a
    pile's stock or its least and most share, and how far the feeders drift.
-2. Type each sample's weight, and what each sieve caught. Enter goes down the stack, and you can
-   paste from a spreadsheet. **Change sieves** edits the stack.
+2. Type each sample's weight, and what each sieve caught. Enter goes down the stack, an arrow
+   goes its own way, and you can paste from a spreadsheet. **Change sieves** edits the stack.
 3. Type the customer's limits.
 4. Read the cheapest blend that fits and that the plant can make, or the sieves where the closest
    one fails. Give an order's size to get the tonnes of each pile, to 0.1 t.
@@ -44,10 +44,10 @@ changes, and the page says what's wanted. Its decimal mark may be a point or a c
 
 - A weight or a limit such as 1,230 or 1.200 is refused, since it could be thousands. One refused
   cell refuses a whole paste.
-- After Enter or Tab, a refused weight or limit stays open to be mended, and Escape drops it. If its
-  cell is left in any other way, the old number comes back, and a message gives the entry, its cell
-  and what's wanted. That stays for 15 seconds, or until it's dismissed if the window was left. A
-  number that's typed on a sum or a result gets a message too.
+- After Enter, Tab or an arrow, a refused weight or limit stays open to be mended, and Escape drops
+  it. If its cell is left in any other way, the old number comes back, and a message gives the entry,
+  its cell and what's wanted. That stays for 15 seconds, or until it's dismissed if the window was
+  left. A number that's typed on a sum or a result gets a message too.
 - A price, an order or a stock of 1,850 is 1850. But if the browser's language has a decimal comma,
   commas for thousands are refused, since 18,500 may be eighteen and a half.
 - In a sieve's size, a comma is always the decimal mark, so 1,700 is 1.7 mm.
@@ -220,6 +220,9 @@ worksheet outlasts it, and another looks at what's painted beside the tables, on
   the sieves that have a limit.
 - Prices have no currency. A worksheet holds up to 8 piles and 30 sieves.
 - An entry counts once Enter is pressed, its field is left, or the page is closed or printed.
+- In a grid, an arrow ends an entry and moves to the next cell that way. But ← and → move within a
+  number that's being amended: one opened by Enter, F2 or a double click, or clicked while it's open.
+  After a tap, typing replaces the number, unless ← or → comes first.
 - Tabs share one job, so New in one changes them all. A reload, or a change in another tab, ends
   what can be undone. After that, a whole worksheet can be brought back from New, but a pile, a
   sieve or limits that were removed can't.

@@ -6,6 +6,9 @@ import extra/data_table/grid
 import widgets/toasts
 import ./pasting
 
+// What a cell was opened for. After a tap, that depends on what's done next.
+type Purpose = replace | amend | undecided
+
 // `rule` says what the grid's numbers must be, as in "A weight must be …".
 pub view NumberGrid<T: fields.Fields + Owned + Copy>(
   table: data_table.table<T>,
@@ -14,6 +17,8 @@ pub view NumberGrid<T: fields.Fields + Owned + Copy>(
   rule: Str,
   cell: view(T, Text),
 ) {
+  var purpose = Purpose.replace
+
   // A phone has no keys to begin an edit with. The old number is selected, so typing replaces it.
   action edit_tapped_cell() {
     restart if running
@@ -27,6 +32,31 @@ pub view NumberGrid<T: fields.Fields + Owned + Copy>(
     _ = await Window.next_frame()
     field = document.get_element_by_id(cursor.editor_id)?.as<HTMLInputElement>() else return
     field.select()
+    @purpose = :undecided
+  }
+
+  fn old_text(editing: grid.Editing<T>) -> Text {
+    table.cell_text(editing.record, editing.column.field)
+  }
+
+  // The grid leaves the arrows to the open cell's field, where the next number would join this one.
+  fn press_in_cell(key: KeyEvent) {
+    match key.key {
+      "ArrowLeft" | "ArrowRight" if @purpose != :replace => @purpose = :amend
+      "ArrowLeft" | "ArrowRight" | "ArrowUp" | "ArrowDown" => {
+        key.prevent_default()
+        key.stop_propagation()
+        if not cursor.keep() { return }
+        _ = cursor.press(key)
+        Window.focus("{cursor.id}")
+      }
+      else => {}
+    }
+  }
+
+  fn type_in_cell(text: Str) {
+    if @purpose == :undecided { @purpose = :replace }
+    cursor.set_text(text)
   }
 
   // The line under the grid may be out of view by now, and the next edit clears it.
@@ -40,7 +70,7 @@ pub view NumberGrid<T: fields.Fields + Owned + Copy>(
     toasts.show("“{refused.text}” was refused for {place}. {rule}.", kind: :error, duration)
 
     // `cancel` would take the focus back to the grid, and scroll to it.
-    cursor.set_text(table.cell_text(refused.record, refused.column.field))
+    cursor.set_text(old_text(refused))
     _ = cursor.keep()
   }
 
@@ -81,8 +111,22 @@ pub view NumberGrid<T: fields.Fields + Owned + Copy>(
     on.click={if event.touch or event.pen { edit_tapped_cell() }}
   >
     <grid.Grid table={table} cursor={cursor} label={label} cell={cell} class="pin-first figures">
+      // Unlike the grid's own field, this brings up a phone's number pad.
       view editor(editing) {
-        <NumberEditor cursor={cursor} editing={editing} on.leave={leave_cell()}/>
+        <input
+          id={cursor.editor_id}
+          class="number-editor"
+          inputmode="decimal"
+          autocomplete="off"
+          aria-label={editing.column.label}
+          aria-invalid={editing.problem is not none}
+          value={editing.text}
+          on.mount={@purpose = if editing.text == old_text(editing) { :amend } else { :replace }}
+          on.click={@purpose = :amend}
+          on.input={type_in_cell(value)}
+          on.keydown={press_in_cell(event)}
+          on.blur={leave_cell()}
+        />
       }
     </grid.Grid>
   </div>
@@ -90,23 +134,4 @@ pub view NumberGrid<T: fields.Fields + Owned + Copy>(
 
 fn is_digit(key: KeyEvent) -> Bool {
   key.key.size == 1 and key.key[0].is_digit() and not (key.ctrl or key.meta or key.alt)
-}
-
-// The field in a grid's cell. Unlike the grid's own, it brings up a phone's number pad.
-view NumberEditor<T: fields.Fields + Owned + Copy>(
-  cursor: grid.cursor<T>,
-  editing: grid.Editing<T>,
-  on.leave,
-) {
-  <input
-    id={cursor.editor_id}
-    class="number-editor"
-    inputmode="decimal"
-    autocomplete="off"
-    aria-label={editing.column.label}
-    aria-invalid={editing.problem is not none}
-    value={editing.text}
-    on.input={cursor.set_text(value)}
-    on.blur={on.leave()}
-  />
 }

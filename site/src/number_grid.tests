@@ -210,7 +210,8 @@ test "numbers that are typed one after another land as they would in a spreadshe
     }
 
     endings = Ending.all.filter(it => 0 <= row + it.rows < 12 and 0 <= column + it.columns < 2)
-    (number, ending) = (rng.below(100), endings[rng.below(endings.size)])
+    ending = endings.first_where(it => not used.has(it)) else endings[rng.below(endings.size)]
+    number = rng.below(100)
     type_keys(tab, "{number}")
     tab.press(ending.name)
 
