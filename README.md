@@ -223,6 +223,9 @@ worksheet outlasts it, and another looks at what's painted beside the tables, on
 - In a grid, an arrow ends an entry and moves to the next cell that way. But ← and → move within a
   number that's being amended: one opened by Enter, F2 or a double click, or clicked while it's open.
   After a tap, typing replaces the number, unless ← or → comes first.
+- Ctrl+Z and Ctrl+Shift+Z, or ⌘ for Ctrl, do as Undo and Redo do, wherever the focus is. But while
+  an entry is half typed, Ctrl+Z puts back what its field held, and Ctrl+Shift+Z then brings back
+  the typing. A field that's been put back isn't half typed, so a second Ctrl+Z undoes a change.
 - Tabs share one job, so New in one changes them all. A reload, or a change in another tab, ends
   what can be undone. After that, a whole worksheet can be brought back from New, but a pile, a
   sieve or limits that were removed can't.

@@ -1,50 +1,32 @@
 import browser
 import icons { Icon }
-import widgets/shortcuts { Command }
 import widgets/toasts
 import widgets/tooltips
 import ./blend_map { MapSection }
 import ./chart { Chart }
 import ./desk
 import ./limits_grid { LimitsSection }
+import ./number_field { finish_entry }
 import ./passing_table { PassingSection }
 import ./pile_list { PilesSection }
 import ./toolbar { Toolbar }
+import ./undo_keys
 import ./verdict { Verdict }
 import ./weights_grid { WeightsSection }
 
-type Step = back | forward
-
-const commands: List<Command<Step>> = [
-  Command { id: :back, label: "Undo", keys: "mod+z" },
-  Command { id: :forward, label: "Redo", keys: "mod+shift+z" },
-]
-
-// A field hands over its entry when it loses the focus, and closing or printing the page doesn't
-// take the focus away.
-fn finish_entry() {
-  field = document.active_element?.as<HTMLInputElement>() else return
-  field.blur()
-  field.focus()
-}
-
+// Closing or printing the page doesn't take the focus from a field.
 fn finish_entries_in_time() {
   window.on_beforeunload(_ => finish_entry())
   window.on_beforeprint(_ => finish_entry())
 }
 
 view Page() {
-  var listener = shortcuts.Listener()
-
-  fn press(key: KeyEvent) {
-    step = @listener.press(key, commands) else return
-    match step {
-      :back => desk.step_back()
-      :forward => desk.step_forward()
+  <div
+    on.mount={
+      finish_entries_in_time()
+      undo_keys.listen()
     }
-  }
-
-  <div on.keydown={press(event)} on.mount={finish_entries_in_time()}>
+  >
     <TopBar/>
     if desk.is_unreadable {
       <p class="alert warning" role="alert">
@@ -74,6 +56,7 @@ view TopBar() {
       aria-label="Job or customer"
       placeholder="Job or customer"
       value={desk.sheet.job}
+      data-entered={desk.sheet.job}
       on.change={desk.change(sheet => sheet.job = value)}
     />
     <p class="printed-job">{desk.sheet.job}</p>

@@ -6,6 +6,13 @@ import widgets/toasts
 // `locale.decimal_mark` would give the page's mark, and not that of the browser's language.
 pub var local_mark = if NumberFormat(navigator.language).format(0.5).has(',') { "," } else { "." }
 
+// A field hands over its entry when it loses the focus.
+pub fn finish_entry() {
+  field = document.active_element?.as<HTMLInputElement>() else return
+  field.blur()
+  field.focus(prevent_scroll: true)
+}
+
 // A blank is entered as none, unless the number `is_needed`.
 pub view NumberField<T: Shown + Owned + Copy>(
   label: Str,
@@ -16,6 +23,8 @@ pub view NumberField<T: Shown + Owned + Copy>(
   on.enter: T?,
   ...input,
 ) {
+  live text = if number is some(it) { "{it}" } else { "" }
+
   fn finish(typed: Str) {
     found = read(typed)
     if found is none and (is_needed or not typed.is_blank()) {
@@ -28,7 +37,8 @@ pub view NumberField<T: Shown + Owned + Copy>(
   <input
     aria-label={label}
     inputmode="decimal"
-    value={if number is some(it) { "{it}" } else { "" }}
+    value={@text}
+    data-entered={@text}
     on.change={finish(value)}
     ...
   />

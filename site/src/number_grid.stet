@@ -46,9 +46,7 @@ pub view NumberGrid<T: fields.Fields + Owned + Copy>(
       "ArrowLeft" | "ArrowRight" | "ArrowUp" | "ArrowDown" => {
         key.prevent_default()
         key.stop_propagation()
-        if not cursor.keep() { return }
-        _ = cursor.press(key)
-        Window.focus("{cursor.id}")
+        if cursor.keep() { _ = cursor.press(key) }
       }
       else => {}
     }
@@ -79,6 +77,12 @@ pub view NumberGrid<T: fields.Fields + Owned + Copy>(
     if press.target?.as<HTMLInputElement>() is none { leave_cell() }
   }
 
+  // A field that closes while it has the focus leaves that on its cell, where the keys do nothing.
+  fn check_focus(focus: FocusEvent) {
+    if focus.target?.as<HTMLTableCellElement>() is none { return }
+    document.get_element_by_id(cursor.id)?.as<HTMLElement>()?.focus(prevent_scroll: true)
+  }
+
   // One message does for all of a number's digits.
   action refuse_digit() {
     skip if running
@@ -106,6 +110,7 @@ pub view NumberGrid<T: fields.Fields + Owned + Copy>(
     on.mount={
       element.on_paste(paste => check_paste(paste), capture: true)
       element.on_mousedown(press => check_press(press), capture: true)
+      element.on_focusin(focus => check_focus(focus))
     }
     on.keydown={if is_digit(event) and cursor.editing is none { refuse_digit() }}
     on.click={if event.touch or event.pen { edit_tapped_cell() }}
@@ -121,6 +126,7 @@ pub view NumberGrid<T: fields.Fields + Owned + Copy>(
           aria-label={editing.column.label}
           aria-invalid={editing.problem is not none}
           value={editing.text}
+          data-entered={old_text(editing)}
           on.mount={@purpose = if editing.text == old_text(editing) { :amend } else { :replace }}
           on.click={@purpose = :amend}
           on.input={type_in_cell(value)}

@@ -69,6 +69,7 @@ view PileRow(shown: Pile) {
       placeholder="Pile {id}"
       autocomplete="off"
       value={shown.name}
+      data-entered={shown.name}
       on.change={desk.change(sheet => sheet.rename(id, value))}
     />
     <span class="printed-name">{title}</span>

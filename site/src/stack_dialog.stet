@@ -97,6 +97,7 @@ view NewSieve() {
         autofocus
         aria-invalid={not @refusal.is_empty() and not @typed.is_blank()}
         value={edit @typed}
+        data-entered=""
         on.input={@refusal = ""}
       />
     </label>

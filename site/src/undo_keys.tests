@@ -132,3 +132,19 @@ test "while an entry is half typed, the keys touch that entry alone" {
     expect (place, saved(tab) == versions[3]) == (place, true)
   }
 }
+
+test "typing goes on in a cell that was open for Ctrl+Z, or for a printout" {
+  set_time_limit(120s)
+  tab = open_tab("/")
+  enter(tab, "Stone", "25 mm", "5")
+  tab.press("enter")
+  if each(true, false) {
+    tab.press("ctrl+z")
+  } else {
+    for is_printing in [true, false] { tab.set_printing(is_printing) }
+  }
+
+  type_keys(tab, "64")
+  tab.press("enter")
+  expect cell(tab, "Stone", "19 mm") == "64.0"
+}
