@@ -178,9 +178,12 @@ compared with a value that's worked out from drawn digits (entry.tests). The sea
 that the page shows, are also compared with a model that weighs out each batch and sieves it, on
 drawn jobs of one to three piles and one to four sieves, whose samples lose and gain weight, with
 and without drawn stocks, shares and drift (model.tests). The rounding of tonnes is compared with a
-model that loads a tenth at a time (loads.tests). One script kills a real browser to see that the
-worksheet outlasts it, and another looks at what's painted beside the tables, on screen and on paper
-(test/).
+model that loads a tenth at a time (loads.tests). Drawn runs of numbers and keys are compared with a
+model of a spreadsheet, and each way of leaving a cell is tried with a mouse and a finger
+(number_grid.tests). Ctrl+Z is tried from each kind of control (undo_keys.tests). One script kills a
+real browser to see that the worksheet outlasts it, another looks at what's painted beside the
+tables, on screen and on paper, and a third checks that a printout's text is the same whatever was
+done last (test/).
 
 ## Other rules
 
@@ -232,10 +235,28 @@ worksheet outlasts it, and another looks at what's painted beside the tables, on
 - If the saved worksheet can't be read, the page says so, and shows the example. The text stays in
   the browser's storage, and isn't offered as a file.
 
+## Known limits
+
+- In a window under 992 pixels wide, the blend is above the entries, and moves them when its height
+  changes. So a click or a tap straight after typing can miss, or put the next weight on the wrong
+  sieve. Ending the entry with Enter first avoids that.
+- Sizes are checked only if they're pasted in the Sieve column. One column further right, they're
+  taken as figures: the row 19, 70, 92, pasted on Least, gives a least of 19 and a most of 70.
+- Taking out a sieve that a pile wasn't weighed on can let that pile into the blend, with no warning.
+  Only the allowed loss bounds what went unweighed.
+- The ten worksheets under New are versions, and not jobs. Switching between two jobs and changing
+  them fills it with their versions, which are named alike, and pushes other jobs out. Save a job as
+  a file to be sure of keeping it.
+- If the page is closed or reloaded in the middle of an entry that would be refused, the old number
+  stays, and there's no message.
+- Messages are at the foot of the window. The page asks a phone's keyboard not to cover them, which
+  Safari may ignore. Touch has only been tried in emulation, with no keyboard on the screen.
+
 ## Stet's parts
 
 The tables are extra/data_table and its grid, and Undo is extra/undo. The look, icons, uploads,
-dialog, menus, toasts, tooltips and shortcuts are Stet's too. Tabs were left out, so that all the
-tables print together. The stockpiles are a list of small forms, and not a data table. Sieves are
-ordered by size, so there's nothing to sort or drag. Stet has no part for charts, so the chart and
-the map are plain SVG.
+dialog, menus, toasts, tooltips and shortcuts are Stet's too, though shortcuts only names the keys,
+since its listener leaves Ctrl+Z to a text field. Tabs were left out, so that all the tables print
+together. The stockpiles are a list of small forms, and not a data table. Sieves are ordered by
+size, so there's nothing to sort or drag. Stet has no part for charts, so the chart and the map are
+plain SVG.
