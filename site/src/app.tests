@@ -1,13 +1,14 @@
 import json
-import test_tabs { BrowserTab, css, open_blank_tab, open_tab, role }
+import test_tabs { BrowserTab, css, open_blank_tab, open_tab }
 import ./starters
 import ./units { Hundredths, Tenths, Thousandths }
 import ./worksheet { Worksheet }
-import ./driving { answer, cell, cell_target, key_in, enter, fill, select_cell }
+import ./driving {
+  answer, cell, cell_target, enter, example_answer, fill, key_in, saved, select_cell, store,
+  store_text,
+}
 
 with test_tabs
-
-const example_answer = "Cheapest blend that fits 26% 35% 39% 12.93"
 
 test "a whole job, from a blank worksheet to a blend" {
   tab = open_tab("/")
@@ -92,10 +93,6 @@ fn example_with(input: Input, number: Tenths) -> Worksheet {
   sheet
 }
 
-fn saved(tab: BrowserTab) -> Worksheet? {
-  json.try_decode<Worksheet>(try tab.stored(:unsent, "worksheet"))
-}
-
 test "wherever a number goes, either mark gives the same worksheet, in any language" {
   set_time_limit(120s)
   tab = open_blank_tab()
@@ -104,7 +101,7 @@ test "wherever a number goes, either mark gives the same worksheet, in any langu
   for input in Input.all {
     if input == :sieve { tab.click("Change sieves") }
     for (typed, number) in [("7.3", Tenths(7.3)), ("8,1", 8.1)] {
-      tab.store(:unsent, "worksheet", json.encode(starters.example()))
+      store(tab, starters.example())
       give(tab, input, typed)
       expect (input, typed, saved(tab) == example_with(input, number)) == (input, typed, true)
     }
@@ -159,14 +156,14 @@ test "Undo can't erase work that this tab slept through" {
   tab.click("Blend Stone")
   var sheet = starters.example()
   sheet.job = "Mill Lane"
-  tab.store(:unsent, "worksheet", json.encode(sheet), is_heard: false)
+  store(tab, sheet, is_heard: false)
   tab.click("Undo")
   expect tab.value("Job or customer") == "Mill Lane" and tab.is_disabled("Undo")
 }
 
 test "a saved worksheet that's damaged is reported" {
   tab = open_tab("/")
-  tab.store(each(:unsent, :local), "worksheet", `{"sieves":[],"piles":[]}`)
+  store_text(tab, `{"sieves":[],"piles":[]}`, area: each(:unsent, :local))
   tab.reload()
   expect tab.has_text(css(".alert"), "couldn't be read") and answer(tab) == example_answer
   tab.click("Remove Pit run")
@@ -177,7 +174,7 @@ test "a worksheet that an earlier version saved is carried on with" {
   var sheet = starters.example()
   sheet.job = "Mill Lane"
   tab = open_blank_tab()
-  tab.store(:local, "worksheet", json.encode(sheet))
+  store_text(tab, json.encode(sheet), area: :local)
   tab.visit("/")
   tab.click("Remove Pit run")
   tab.reload()
@@ -259,7 +256,7 @@ test "a printout has every pile's column, and the whole of a price" {
   for id in 1..=5 { sheet.rename(id, "Crushed limestone, bench {id}") }
   sheet.set_price(1, 125_000)
   tab = open_tab("/")
-  tab.store(:unsent, "worksheet", json.encode(sheet))
+  store(tab, sheet)
   tab.resize(paper_width, 1000)
   tab.set_printing(true)
   expect not tab.overflows_horizontally(css("html"))
@@ -290,7 +287,7 @@ fn widest_worksheet() -> Worksheet {
 test "no figure or column's name is cut off, on any screen or on paper" {
   set_time_limit(120s)
   tab = open_tab("/")
-  tab.store(:unsent, "worksheet", json.encode(widest_worksheet()))
+  store(tab, widest_worksheet())
   for (width, is_printing) in [(360, false), (1024, false), (1280, false), (paper_width, true)] {
     tab.resize(width, 1000)
     tab.set_printing(is_printing)
@@ -308,7 +305,7 @@ test "the tallest stack shows every sieve, and typing stays in view" {
   var sheet = starters.example()
   for size in 40..58 { sheet.add_sieve(Thousandths(size)) }
   tab = open_tab("/")
-  tab.store(:unsent, "worksheet", json.encode(sheet))
+  store(tab, sheet)
   expect tab.count(css("[data-cell^='Stone passing']")) == 30
 
   select_cell(tab, "Stone", "Whole sample")

@@ -1,5 +1,7 @@
 import test_tabs { BrowserTab, css, open_tab }
-import ./driving { answer, cautions, enter, figures, fill, has_tick, load_misses, tonnes }
+import ./driving {
+  answer, cautions, enter, example_answer, figures, fill, has_tick, load_misses, tonnes,
+}
 
 with test_tabs
 
@@ -85,7 +87,7 @@ test "a drag tries blends until it's let go, and the search's own can be had bac
   expect answer(tab) == "Your own blend fits 40% 28% 32% 13.96"
   expect tab.texts(css("#map .badge")) == ["Fits, at 13.96 a tonne"]
   tab.click("Back to the best blend")
-  expect answer(tab) == "Cheapest blend that fits 26% 35% 39% 12.93"
+  expect answer(tab) == example_answer
 }
 
 test "a slider takes from the other piles in proportion, until the worksheet changes" {
@@ -108,7 +110,7 @@ test "a blend that's picked by hand doesn't come back with the old price" {
   fill(tab, "Price of Stone", "19.50")
   expect answer(tab) == "Cheapest blend that fits 26% 35% 39% 13.19"
   if each(true, false) { tab.click("Undo") } else { fill(tab, "Price of Stone", "18.50") }
-  expect answer(tab) == "Cheapest blend that fits 26% 35% 39% 12.93"
+  expect answer(tab) == example_answer
 }
 
 type Change =
@@ -158,7 +160,7 @@ test "whatever a pick gives way to, in this tab or another, undoing that doesn't
     expect not answer(editor).starts_with("Your own blend")
     editor.click("Undo")
     tab.show()
-    expect (change, answer(tab)) == (change, "Cheapest blend that fits 26% 35% 39% 12.93")
+    expect (change, answer(tab)) == (change, example_answer)
   }
 }
 
@@ -179,7 +181,7 @@ test "a blend that's picked by hand outlasts a new name or order, but not a relo
   fill(tab, "Order, in tonnes", "10")
   expect answer(tab) == "Your own blend fits 40% 28% 32% 13.96"
   tab.reload()
-  expect answer(tab) == "Cheapest blend that fits 26% 35% 39% 12.93"
+  expect answer(tab) == example_answer
 }
 
 test "a pick that can't be made says why, and is judged afresh for a new order" {

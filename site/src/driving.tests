@@ -1,5 +1,27 @@
 // Steps and questions that the page tests share.
-import test_tabs { BrowserTab, css }
+import json
+import test_tabs { BrowserTab, TabStorageArea, css }
+import ./worksheet { Worksheet }
+
+// Saves a worksheet as another tab would.
+pub fn store(tab: BrowserTab, sheet: Worksheet, is_heard: Bool = true) {
+  store_text(tab, json.encode(sheet), is_heard: is_heard)
+}
+
+// Earlier versions of the page saved in `:local`.
+pub fn store_text(
+  tab: BrowserTab,
+  text: Str,
+  area: TabStorageArea = :unsent,
+  is_heard: Bool = true,
+) {
+  tab.store(area, "worksheet", text, is_heard: is_heard)
+}
+
+// It's none until the first change.
+pub fn saved(tab: BrowserTab) -> Worksheet? {
+  json.decode<Worksheet>(try tab.stored(:unsent, "worksheet"))
+}
 
 pub fn cell_target(column: Str, row: Str) -> Text { css("[data-cell='{column}, {row}']") }
 
@@ -7,9 +29,11 @@ pub fn cell(tab: BrowserTab, column: Str, row: Str) -> Text {
   tab.texts(cell_target(column, row)).join("|")
 }
 
-pub fn column(tab: BrowserTab, name: Str) -> Text {
-  tab.texts(css("[data-cell^='{name}, ']")).join(" ")
+pub fn cells(tab: BrowserTab, column: Str) -> List<Text> {
+  tab.texts(css("[data-cell^='{column}, ']"))
 }
+
+pub fn column(tab: BrowserTab, name: Str) -> Text { cells(tab, name).join(" ") }
 
 pub fn select_cell(tab: BrowserTab, column: Str, row: Str) { tab.click(cell_target(column, row)) }
 
@@ -41,6 +65,8 @@ pub fn answer(tab: BrowserTab) -> Text {
     .flat_map(part => tab.texts(css(part)))
     .join(" ")
 }
+
+pub const example_answer = "Cheapest blend that fits 26% 35% 39% 12.93"
 
 // The verdict's shares and cost, and whichever it gives of the leeway, the second count and the
 // largest order.

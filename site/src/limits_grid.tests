@@ -1,5 +1,5 @@
 import test_tabs { css, open_tab }
-import ./driving { answer, cell, column, enter, select_cell, type_keys }
+import ./driving { answer, cell, column, enter, example_answer, select_cell, type_keys }
 
 with test_tabs
 
@@ -48,7 +48,7 @@ test "an arrow ends a limit, and goes on to the next" {
   select_cell(tab, "Least", "0.075 mm")
   for key in ["0", "right", "8", "enter"] { tab.press(key) }
   expect cell(tab, "Least", "0.075 mm") == "0.0" and cell(tab, "Most", "0.075 mm") == "8.0"
-  expect answer(tab) == "Cheapest blend that fits 26% 35% 39% 12.93"
+  expect answer(tab) == example_answer
 }
 
 test "an arrow does as Enter does with a limit that's refused" {

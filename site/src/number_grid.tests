@@ -1,7 +1,7 @@
 import csv
 import random
 import test_tabs { BrowserTab, css, open_blank_tab, open_tab, wait }
-import ./driving { answer, cell, cell_target, enter, select_cell, type_keys }
+import ./driving { answer, cell, cell_target, cells, enter, select_cell, type_keys }
 
 with test_tabs
 
@@ -9,16 +9,12 @@ const sizes: List<Text> = [
   "37.5", "25", "19", "12.5", "9.5", "4.75", "2.36", "1.18", "0.6", "0.3", "0.15", "0.075",
 ]
 
-fn figures(tab: BrowserTab, column: Str) -> List<Text> {
-  tab.texts(css("[data-cell^='{column}, ']"))
-}
-
 // A page is slow to open, so one tab takes all the tables, which are drawn from a seed.
 test "a table that's pasted with its sizes goes on those sieves, or nowhere" {
   set_time_limit(120s)
   (grid, name, first_sieve) = each(("#weights", "Stone", 1), ("#limits", "Least", 0))
   tab = open_tab("/")
-  var rng = random.new(1), expected = figures(tab, name)
+  var rng = random.new(1), expected = cells(tab, name)
   var accepted = 0
   for turn in 1..=16 {
     top = rng.below(9)
@@ -32,7 +28,7 @@ test "a table that's pasted with its sizes goes on those sieves, or nowhere" {
       accepted += 1
     }
 
-    expect figures(tab, name)[..first_sieve + 12] == expected[..first_sieve + 12]
+    expect cells(tab, name)[..first_sieve + 12] == expected[..first_sieve + 12]
   }
 
   expect 4 <= accepted <= 12
@@ -201,7 +197,7 @@ test "numbers that are typed one after another land as they would in a spreadshe
   (left, right, first_sieve) = each(("Stone", "Pea gravel", 1), ("Least", "Most", 0))
   names: List<Text> = [left, right]
   tab = open_narrow(is_touch)
-  var rng = random.new(3), expected = names.map(name => figures(tab, name))
+  var rng = random.new(3), expected = names.map(name => cells(tab, name))
   var row = 5, column = 0, used = Set<Ending>()
   for turn in 0..24 {
     // A tap opens its cell with the old number selected, and a click just makes it the current one.
@@ -217,7 +213,7 @@ test "numbers that are typed one after another land as they would in a spreadshe
 
     expected[column][first_sieve + row] = "{number}.0"
     for i, name in names {
-      expect figures(tab, name)[..first_sieve + 12] == expected[i][..first_sieve + 12]
+      expect cells(tab, name)[..first_sieve + 12] == expected[i][..first_sieve + 12]
     }
 
     (row, column) = (row + ending.rows, column + ending.columns)
@@ -245,5 +241,5 @@ test "however a number is opened to be amended, only the up and down arrows end 
     tab.press(key)
   }
 
-  expect figures(tab, "Stone")[1..4] == ["7.0", "1435.0", "2410.0"]
+  expect cells(tab, "Stone")[1..4] == ["7.0", "1435.0", "2410.0"]
 }

@@ -81,10 +81,6 @@ test "the search agrees with sieving every batch" (piles: [Drawn; 3], above: Sma
   if costs.min() is some(least) { expect proposed(found).cost.units == least * 100 }
 }
 
-fn listed(split: Shares, count: Size) -> List<Int> {
-  [Int(split.first), split.second, split.third][..count]
-}
-
 test "each trial, and the choice among them, agree with the model" (job: Job) {
   set_time_limit(120s)
   sheet = job.worksheet()
@@ -97,13 +93,13 @@ test "each trial, and the choice among them, agree with the model" (job: Job) {
 
   whole = mixer.grading(proposed(found).split).whole
   for it in found.trials {
-    batch = job.batch(listed(it.split, job.heaps.size))
+    batch = job.batch(it.split.listed()[..job.heaps.size])
     expect it.cost.units == batch.price
     expect it.miss * batch.grams == whole * batch.missed() * 1000
   }
 
   // With an expect for each case, `stet test` says so if the drawn jobs never reach one of them.
-  chosen = job.batch(listed(proposed(found).split, job.heaps.size))
+  chosen = job.batch(proposed(found).split.listed()[..job.heaps.size])
   if proposed(found).is_fit() {
     expect chosen.rank() == batches.filter(it => it.missed() == 0).map(it => it.rank()).min()
   } else {
@@ -111,7 +107,7 @@ test "each trial, and the choice among them, agree with the model" (job: Job) {
   }
 }
 
-test "with no stocks, shares or drift, even a full tie goes as it did before them" (job: Job) {
+test "with no stocks, shares or drift, the plant plays no part, even in a full tie" (job: Job) {
   set_time_limit(120s)
   sheet = job.worksheet()
   found = survey(sheet.mixer() else panic("a job has a sound pile"), sheet.sieves)
@@ -134,7 +130,7 @@ test "each leeway, and the choice for a plant, agree with the model" (
 
   leeways = Map.of(runs, it => (it.batch.shares, it.leeway))
   for it in found.trials {
-    modeled = leeways.get(listed(it.split, mixer.count))
+    modeled = leeways.get(it.split.listed()[..mixer.count])
     expect can_make(mixer, terms.order, it.split) == (modeled is not none)
     if modeled is some(leeway) { expect it.leeway.map(points => Int(points)) == leeway }
   }
@@ -143,8 +139,9 @@ test "each leeway, and the choice for a plant, agree with the model" (
   expect (plant.impasse(mixer, terms.order) is none) == not runs.is_empty()
 
   // Here too, each of the search's four cases has an expect of its own.
-  chosen = found.best(terms).map(it => listed(it.split, mixer.count))
-  is_winner = works.winners(runs).any(it => it.batch.shares == chosen)
+  chosen = found.best(terms)?.split
+  is_winner = chosen is some(split)
+    and works.winners(runs).any(it => it.batch.shares == split.listed()[..mixer.count])
   if not works.standing(runs).is_empty() {
     expect is_winner
   } else if runs.any(it => it.leeway is not none) {

@@ -1,5 +1,5 @@
 import test_tabs { css, open_tab, wait }
-import ./driving { answer, cell, enter, fill }
+import ./driving { answer, cell, enter, example_answer, fill }
 
 with test_tabs
 
@@ -12,7 +12,7 @@ test "what a sieve caught falls to the one below when it's taken out" {
   tab.click("Take out 25 mm")
   tab.click("Done")
   expect cell(tab, "Stone", "19 mm") == "3640.0"
-  expect answer(tab) == "Cheapest blend that fits 26% 35% 39% 12.93"
+  expect answer(tab) == example_answer
 }
 
 test "a sieve stays, and the page says why, while its weight would fall onto a blank" {

@@ -1,5 +1,7 @@
+import json
 import test_tabs { BrowserTab, css, open_tab }
-import ./driving { cell, enter, figures, fill, select_cell, type_keys }
+import ./driving { cell, enter, figures, fill, saved, select_cell, type_keys }
+import ./worksheet { Worksheet }
 
 with test_tabs
 
@@ -34,8 +36,6 @@ test "Ctrl+Z in a field that was just entered brings back its old number" {
   tab.press("ctrl+z")
   expect tab.value("Price of Stone") == "18.50" and figures(tab).starts_with("26/35/39 at 12.93")
 }
-
-fn saved(tab: BrowserTab) -> Text { tab.stored(:unsent, "worksheet") else "" }
 
 // Each kind of field that's typed in, and the other places where the focus can be.
 type Place =
@@ -72,8 +72,8 @@ fn go_to(tab: BrowserTab, place: Place) {
 
 // Makes changes in several fields, which the browser's own history would have too. It gives the
 // worksheet after each, which is what Undo and Redo have to step through.
-fn make_history(tab: BrowserTab) -> List<Text> {
-  var versions = List<Text>()
+fn make_history(tab: BrowserTab) -> List<Worksheet?> {
+  var versions = List<Worksheet?>()
   for name in ["Job or customer", "Name of pile 2", "Order, in tonnes", "Price of Stone"] {
     fill(tab, name, "20")
     versions.push(saved(tab))
@@ -103,6 +103,9 @@ test "wherever the focus is, the keys step through the worksheet's changes" {
   }
 }
 
+// The example's weights have some already.
+fn count_21s(sheet: Worksheet?) -> Int { json.encode(sheet).split_text("21").list().size - 1 }
+
 test "while an entry is half typed, the keys touch that entry alone" {
   set_time_limit(240s)
   tab = open_tab("/")
@@ -127,7 +130,7 @@ test "while an entry is half typed, the keys touch that entry alone" {
 
     // What was brought back can be entered, and is then the last change.
     tab.press("enter")
-    expect (place, saved(tab).contains("21") and saved(tab) != versions[3]) == (place, true)
+    expect (place, count_21s(saved(tab))) == (place, count_21s(versions[3]) + 1)
     tab.press("ctrl+z")
     expect (place, saved(tab) == versions[3]) == (place, true)
   }

@@ -1,8 +1,8 @@
 // The expected blends were worked out apart from the page, in exact fractions.
-import json
 import test_tabs { BrowserTab, css, open_tab }
 import ./driving {
-  answer, cautions, cell, column, enter, figures, fill, has_tick, load_misses, tonnes,
+  answer, cautions, cell, column, enter, example_answer, figures, fill, has_tick, load_misses,
+  store, store_text, tonnes,
 }
 import ./model { Batch, Job, Plant }
 import ./units { Tenths }
@@ -11,7 +11,7 @@ with test_tabs
 
 test "the example's cheapest blend, and what an order of it takes" {
   tab = open_tab("/")
-  expect answer(tab) == "Cheapest blend that fits 26% 35% 39% 12.93"
+  expect answer(tab) == example_answer
   expect tab.texts(css(".portion .title")) == ["Stone", "Pea gravel", "Rock dust"]
   expect tab.is_visible("Blends that fit: 310 of 5,151") and tab.is_visible("costs 3,231.88")
   expect tab.texts(css(".portion .muted")) == ["65 t", "87.5 t", "97.5 t"]
@@ -288,7 +288,7 @@ const coarse_and_fine = """
 
 test "a pile that isn't fed doesn't drift" {
   tab = open_tab("/")
-  tab.store(:unsent, "worksheet", coarse_and_fine)
+  store_text(tab, coarse_and_fine)
   expect figures(tab) == "57/43 at 14.30, leeway 3 points, count 15"
   expect tab.is_visible("Blends that fit: 21 of 101")
   tab.click("Blend Mid")
@@ -306,7 +306,7 @@ const one_pile = """
 
 test "in a saved worksheet, a loss counts as passing, and a gain is out of what was recovered" {
   tab = open_tab("/")
-  tab.store(:unsent, "worksheet", one_pile)
+  store_text(tab, one_pile)
   expect column(tab, "Grit passing") == "60.0 8.0"
   expect answer(tab) == "Cheapest blend that fits 100% 10.00"
 
@@ -399,7 +399,7 @@ test "the page's verdict on a drawn job is the model's, and then for a plant" (
 ) {
   set_time_limit(120s)
   tab = open_tab("/")
-  tab.store(:unsent, "worksheet", json.encode(job.worksheet()))
+  store(tab, job.worksheet())
   if job.band.all(it => it.low is none and it.high is none) {
     expect answer(tab) == "No blend yet"
     return
@@ -420,6 +420,6 @@ test "the page's verdict on a drawn job is the model's, and then for a plant" (
     expect tab.texts(css(".verdict h2")) == ["Nothing fits. This comes closest"]
   }
 
-  tab.store(:unsent, "worksheet", json.encode(works.worksheet(job)))
+  store(tab, works.worksheet(job))
   expect_verdict_for_plant(tab, job, works, batches)
 }
