@@ -37,6 +37,15 @@ test "Ctrl+Z in a field that was just entered brings back its old number" {
   expect tab.value("Price of Stone") == "18.50" and figures(tab).starts_with("26/35/39 at 12.93")
 }
 
+test "the keys undo and redo in the grid" {
+  tab = open_tab("/")
+  enter(tab, "Stone", "25 mm", "5")
+  tab.press("ctrl+z")
+  expect cell(tab, "Stone", "25 mm") == "1230.0"
+  tab.press("ctrl+shift+z")
+  expect cell(tab, "Stone", "25 mm") == "5.0"
+}
+
 // Each kind of field that's typed in, and the other places where the focus can be.
 type Place =
   | job

@@ -114,6 +114,14 @@ test "a refused entry doesn't put back a weight that another tab has changed" {
   for tab in [first, second] { expect cell(tab, "Stone", "Pan") == "9.0" }
 }
 
+test "a pile can be removed while one of its cells has a refused entry" {
+  tab = open_tab("/")
+  enter(tab, "Stone", "25 mm", "oops")
+  tab.click("Remove Stone")
+  enter(tab, "Pea gravel", "19 mm", "1")
+  expect cell(tab, "Pea gravel", "19 mm") == "1.0" and cell(tab, "Pea gravel", "25 mm") == "0.0"
+}
+
 test "a weight is kept by leaving its cell, but not after Escape" {
   tab = open_tab("/")
   select_cell(tab, "Stone", "25 mm")

@@ -1,0 +1,134 @@
+// Entering a number, wherever on the page it goes.
+import test_tabs { BrowserTab, css, open_blank_tab, open_tab }
+import ./driving { cell, enter, fill, saved, select_cell, store }
+import ./starters
+import ./units { Hundredths, Tenths, Thousandths }
+import ./worksheet { Worksheet }
+
+with test_tabs
+
+test "a price, the allowed loss, the order and a new sieve take a decimal comma" {
+  set_time_limit(120s)
+  tab = open_tab("/")
+  for (name, typed, kept) in [
+    ("Price of Stone", "19,50", "19.50"),
+    ("Price of Stone", "1,850", "1850.00"),
+    ("Price of Stone", "18.505", "1850.00"),
+    ("Allowed loss, in percent", "0,5%", "0.50"),
+    ("Order, in tonnes", "12,5", "12.5"),
+    ("Order, in tonnes", "1,200", "1200.0"),
+  ] {
+    fill(tab, name, typed)
+    tab.reload()
+    expect tab.value(name) == kept
+  }
+
+  tab.click("Change sieves")
+  for typed in ["0,063", "1,700"] { fill(tab, "New sieve, in mm", typed) }
+  expect tab.texts(css(".sieves li"))[7..]
+    == ["1.7 mm", "1.18 mm", "0.6 mm", "0.3 mm", "0.15 mm", "0.075 mm", "0.063 mm"]
+}
+
+// Every place that takes a decimal, with the range and the decimal places that it wants.
+table Input | range: Str           | places: Str {
+  weight    | "0 to 1,000,000 g"   | "one decimal place"
+  limit     | "0 to 100%"          | "one decimal place"
+  price     | "0 to 10,000,000"    | "two decimal places"
+  allowance | "0 to 10%"           | "two decimal places"
+  order     | "0.1 to 1,000,000 t" | "one decimal place"
+  stock     | "0 to 1,000,000 t"   | "one decimal place"
+  sieve     | "0.001 to 500 mm"    | "three decimal places"
+}
+
+fn give(tab: BrowserTab, input: Input, typed: Str) {
+  match input {
+    :weight => enter(tab, "Stone", "Pan", typed)
+    :limit => enter(tab, "Least", "25 mm", typed)
+    :price => fill(tab, "Price of Stone", typed)
+    :allowance => fill(tab, "Allowed loss, in percent", typed)
+    :order => fill(tab, "Order, in tonnes", typed)
+    :stock => fill(tab, "Stock of Stone", typed)
+    :sieve => fill(tab, "New sieve, in mm", typed)
+  }
+}
+
+fn example_with(input: Input, number: Tenths) -> Worksheet {
+  var sheet = starters.example()
+  match input {
+    :weight => sheet.weigh(1, :pan, number)
+    :limit => sheet.set_limits(25, number, none)
+    :price => sheet.set_price(1, Hundredths.units(number.units * 10))
+    :allowance => sheet.allowance = Hundredths.units(number.units * 10)
+    :order => sheet.order = number
+    :stock => sheet.set_stock(1, number)
+    :sieve => sheet.add_sieve(Thousandths.units(number.units * 100))
+  }
+
+  sheet
+}
+
+test "wherever a number goes, either mark gives the same worksheet, in any language" {
+  set_time_limit(120s)
+  tab = open_blank_tab()
+  tab.set_language(each("en", "de"))
+  tab.visit("/")
+  for input in Input.all {
+    if input == :sieve { tab.click("Change sieves") }
+    for (typed, number) in [("7.3", Tenths(7.3)), ("8,1", 8.1)] {
+      store(tab, starters.example())
+      give(tab, input, typed)
+      expect (input, typed, saved(tab) == example_with(input, number)) == (input, typed, true)
+    }
+  }
+}
+
+test "wherever a number is refused, nothing changes, and the page says what's wanted" {
+  set_time_limit(120s)
+  input = each(Input.all)
+  tab = open_tab("/")
+  for typed in ["many", "20000000", "1.2345"] {
+    tab.reload()
+    if input == :sieve { tab.click("Change sieves") }
+    give(tab, input, typed)
+    expect tab.has_text(css("body"), "from {input.range}, with at most {input.places}")
+    expect tab.is_disabled("Undo") and saved(tab) is none
+  }
+}
+
+test "a weight that's still being typed outlasts a reload" {
+  tab = open_tab("/")
+  select_cell(tab, "Stone", "Pan")
+  tab.press("7")
+  tab.reload()
+  expect cell(tab, "Stone", "Pan") == "7.0"
+}
+
+test "every kind of field keeps an entry that's under way when the page is left" {
+  set_time_limit(120s)
+  tab = open_tab("/")
+  names = [
+    "Job or customer",
+    "Order, in tonnes",
+    "Name of pile 5",
+    "Price of Stone",
+    "Allowed loss, in percent",
+    "Stock of Stone",
+    "Least share of Stone",
+    "Most share of Stone",
+    "Feed drift, in points",
+  ]
+
+  for name in names {
+    tab.type(name, "7")
+    tab.reload()
+  }
+
+  expect names.map(name => tab.value(name))
+    == ["7", "7.0", "7", "7.00", "7.00", "7.0", "7", "7", "7"]
+  for (column, row) in [("Stone", "19 mm"), ("Least", "25 mm")] {
+    select_cell(tab, column, row)
+    tab.press("7")
+    tab.reload()
+    expect cell(tab, column, row) == "7.0"
+  }
+}
