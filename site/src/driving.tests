@@ -99,3 +99,19 @@ pub fn load_misses(tab: BrowserTab) -> List<Text> {
   expect is_warned == not sieves.is_empty()
   sieves
 }
+
+pub const map = css("#map svg")
+
+pub fn pick_at(tab: BrowserTab, x: F64, y: F64) {
+  tab.point_at(map, x, y)
+  tab.pointer_down()
+  tab.pointer_up()
+}
+
+pub fn marks(tab: BrowserTab, kind: Str, shade: Int) -> Text {
+  tab.attribute(css("path.{kind}.shade-{shade}"), "d") else ""
+}
+
+pub fn count_marks(tab: BrowserTab, kind: Str) -> Int {
+  [0, 1, 2, 3, 4].sum(shade => marks(tab, kind, shade).bytes.count(it => it == 'M'))
+}
