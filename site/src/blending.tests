@@ -1,8 +1,8 @@
 // A blend that's picked by hand: how long it lasts, and how it's judged.
 import test_tabs { BrowserTab, css, open_tab }
 import ./driving {
-  answer, cautions, count_marks, enter, example_answer, figures, fill, has_tick, load_misses, map,
-  pick_at, tonnes,
+  answer, badge, cautions, count_marks, enter, example_answer, figures, fill, has_tick, load_misses,
+  map, pick_at, tonnes,
 }
 
 with test_tabs
@@ -151,6 +151,23 @@ test "a pick gets the tick only if its shares fit, and its rounded tonnes do too
   pick_at(tab, 190.0, 274.5)
   expect figures(tab).starts_with("45/25/30 ") and not has_tick(tab)
   expect tab.texts(css(".misses li")) == ["4.75 mm: 0.37 under 35%"] and cautions(tab).is_empty()
+}
+
+test "a pick that can't be made, and whose rounded tonnes miss, gets both warnings" {
+  set_time_limit(120s)
+  tab = open_tab("/")
+  fill(tab, "Order, in tonnes", "2.5")
+  fill(tab, "Most share of Stone", "30")
+  pick_at(tab, 210.0, 274.5)
+  expect answer(tab) == "Your own blend fits, but can't be made 40% 30% 30% 14.08"
+  expect tonnes(tab) == ["1 t", "0.8 t", "0.7 t"]
+  expect load_misses(tab) == ["4.75 mm: 1.07 under 35%"]
+  expect cautions(tab) == [
+    "The shares fit, but the rounded tonnes miss the customer's limits.",
+    "It has more of Stone than its most share, of 30%.",
+  ]
+
+  expect badge(tab) == "Fits, but can't be made"
 }
 
 test "a pick that's short of the drift gets a warning" {

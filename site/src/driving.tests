@@ -90,6 +90,7 @@ pub fn figures(tab: BrowserTab) -> Text {
 
 pub fn tonnes(tab: BrowserTab) -> List<Text> { tab.texts(css(".portion .muted")) }
 pub fn cautions(tab: BrowserTab) -> List<Text> { tab.texts(css(".caution")) }
+pub fn badge(tab: BrowserTab) -> Text { tab.texts(css("#map .badge")).join("|") }
 pub fn has_tick(tab: BrowserTab) -> Bool { tab.count(css(".verdict header.suitable")) > 0 }
 
 // The sieves that the rounded tonnes are said to miss, if there's a warning about them.

@@ -29,6 +29,27 @@ test "a price, the allowed loss, the order and a new sieve take a decimal comma"
     == ["1.7 mm", "1.18 mm", "0.6 mm", "0.3 mm", "0.15 mm", "0.075 mm", "0.063 mm"]
 }
 
+test "a price or an order may have decimals and an exponent, but a weight or a share may not" {
+  set_time_limit(120s)
+  tab = open_tab("/")
+  for (name, typed, kept) in [
+    ("Price of Stone", "1.5e1", "15.00"),
+    ("Order, in tonnes", "1.5e2", "150.0"),
+    ("Most share of Stone", "3.5e1", ""),
+    ("Most share of Stone", "40.00%", "40"),
+  ] {
+    fill(tab, name, typed)
+    expect tab.value(name) == kept
+  }
+
+  expect tab.count(css(".toast")) == 1 and tab.has_text(css(".toast"), "Most share of Stone must")
+  enter(tab, "Stone", "Pan", "2e1")
+  enter(tab, "Stone", "Pan", "1.5e1")
+  expect tab.has_text(css("#weights"), "Stone: must be")
+  tab.press("escape")
+  expect cell(tab, "Stone", "Pan") == "20.0"
+}
+
 // Every place that takes a decimal, with the range and the decimal places that it wants.
 table Input | range: Str           | places: Str {
   weight    | "0 to 1,000,000 g"   | "one decimal place"

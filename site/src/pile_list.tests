@@ -1,5 +1,5 @@
 import test_tabs { BrowserTab, css, open_blank_tab, open_tab }
-import ./driving { cell, enter, fill }
+import ./driving { cautions, cell, cells, enter, fill, select_cell }
 
 with test_tabs
 
@@ -15,6 +15,17 @@ test "each pile says why it's kept out" {
     "Weights add up",
     "Kept out: lost 62.0 g, limit 15.0 g",
   ]
+}
+
+test "a sample that weighs nothing has no percentages, and is kept out" {
+  set_time_limit(120s)
+  tab = open_tab("/")
+  for button in ["New", "Blank worksheet"] { tab.click(button) }
+  select_cell(tab, "Pile 1", "Whole sample")
+  tab.paste(css(":focus"), "0\n".repeat(14))
+  expect tab.texts(css(".piles .status")) == ["The sample weighs nothing"]
+  expect cells(tab, "Pile 1 passing") == List.filled(12, "–")
+  expect cautions(tab) == ["Pile 1 isn't used. The sample weighs nothing."]
 }
 
 test "a fourth pile can be ticked only after another is unticked" {

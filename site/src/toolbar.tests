@@ -34,6 +34,12 @@ test "any other file changes nothing" {
   expect tab.has_text(css(".toasts"), "isn't a worksheet") and tab.is_disabled("Undo")
 }
 
+test "opening the worksheet that's already open leaves nothing to undo" {
+  tab = open_tab("/")
+  start(tab, "The example")
+  expect tab.is_visible("That worksheet is already open.") and tab.is_disabled("Undo")
+}
+
 test "a job isn't lost when a second tab is opened to start another" {
   first = open_tab("/")
   fill(first, "Job or customer", "Mill Lane")

@@ -145,6 +145,23 @@ test "while an entry is half typed, the keys touch that entry alone" {
   }
 }
 
+test "typing that was taken back is gone for good once a change is undone" {
+  set_time_limit(120s)
+  tab = open_tab("/")
+  fill(tab, "Order, in tonnes", "100")
+  tab.click("Stock of Stone")
+  type_keys(tab, "20")
+  for (keys, order) in [
+    ("ctrl+z", "100.0"), ("ctrl+z", "250.0"), ("ctrl+shift+z", "100.0"), ("ctrl+shift+z", "100.0"),
+  ] {
+    tab.press(keys)
+    expect tab.value("Stock of Stone") == "" and tab.value("Order, in tonnes") == order
+  }
+
+  tab.click(css("h1"))
+  expect tab.value("Stock of Stone") == ""
+}
+
 test "typing goes on in a cell that was open for Ctrl+Z, or for a printout" {
   set_time_limit(120s)
   tab = open_tab("/")

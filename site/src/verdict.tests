@@ -1,8 +1,8 @@
 // The expected blends were worked out apart from the page, in exact fractions.
 import test_tabs { BrowserTab, css, open_tab }
 import ./driving {
-  answer, cautions, cell, column, enter, example_answer, figures, fill, has_tick, load_misses,
-  store_text, tonnes,
+  answer, badge, cautions, cell, column, enter, example_answer, figures, fill, has_tick,
+  load_misses, map, store_text, tonnes,
 }
 
 with test_tabs
@@ -194,6 +194,22 @@ test "a drift asks for leeway, and past the most that there is, the page warns" 
   expect tab.is_visible("Blends that fit: 310 of 5,151")
 }
 
+test "a blend that's short of the drift, and whose rounded tonnes miss, gets both warnings" {
+  set_time_limit(120s)
+  tab = open_tab("/")
+  fill(tab, order, "0.4")
+  fill(tab, drift, "6")
+  expect answer(tab) == "Blend that fits with the most leeway 31% 35% 34% 13.44"
+  expect tonnes(tab) == ["0.1 t", "0.2 t", "0.1 t"] and not has_tick(tab)
+  expect load_misses(tab) == ["4.75 mm: 0.86 under 35%", "0.6 mm: 0.69 under 12%"]
+  expect cautions(tab) == [
+    "The shares fit, but the rounded tonnes miss the customer's limits.",
+    "It's short of the drift of 6 points. Its leeway is only 5.",
+  ]
+
+  expect badge(tab) == "Short of drift, at 13.44"
+}
+
 test "a stock holds its pile's share down, while there's an order" {
   set_time_limit(120s)
   tab = open_tab("/")
@@ -242,6 +258,20 @@ test "when the blends that fit can't be made, the closest that can is given" {
   expect cautions(tab) == ["310 blends fit, but the stock or the shares rule them out."]
 }
 
+test "when the only blend that fits can't be made, the page says so" {
+  set_time_limit(120s)
+  tab = open_tab("/")
+  tab.click("Blend Pea gravel")
+  enter(tab, "Most", "0.075 mm", "9")
+  expect answer(tab) == "Cheapest blend that fits 55% 45% 13.89" and has_tick(tab)
+  expect tab.is_visible("Blends that fit: 1 of 101")
+
+  fill(tab, "Most share of Stone", "50")
+  expect answer(tab) == "Nothing that can be made fits. This comes closest 50% 50% 13.38"
+  expect tab.texts(css(".misses li")) == ["0.075 mm: 0.91 over 9%"]
+  expect cautions(tab) == ["1 blend fits, but the stock or the shares rule it out."]
+}
+
 test "when the stocks fall short, no blend is given, and the order can still be changed" {
   set_time_limit(120s)
   tab = open_tab("/")
@@ -272,6 +302,20 @@ test "when the leasts can't be met, the page says which, with the figures" {
   fill(tab, "Stock of Stone", "70")
   expect answer(tab) == "No blend can be made"
   expect tab.is_visible("Stone has a least share of 30%, but its stock allows only 28%.")
+}
+
+test "with no limits there's no search, and so no word of leasts that can't be met" {
+  set_time_limit(120s)
+  tab = open_tab("/")
+  fill(tab, "Least share of Stone", "60")
+  fill(tab, "Least share of Pea gravel", "41")
+  expect answer(tab) == "No blend can be made" and badge(tab) == "No blend can be made"
+  expect tab.count(map) == 1 and tab.is_visible(order) and tab.screen().contains("least shares")
+
+  tab.click("Clear the limits")
+  expect answer(tab) == "No blend yet" and badge(tab) == ""
+  expect tab.count(map) == 0 and not tab.is_visible(order)
+  expect not tab.screen().contains("least shares")
 }
 
 const coarse_and_fine = """

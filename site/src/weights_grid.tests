@@ -1,5 +1,5 @@
 import test_tabs { css, open_blank_tab, open_tab, wait }
-import ./driving { cell, cell_target, enter, fill, key_in, select_cell, type_keys }
+import ./driving { cell, cell_target, cells, enter, fill, key_in, select_cell, type_keys }
 
 with test_tabs
 
@@ -41,6 +41,25 @@ test "an arrow ends a weight, and goes on to the next" {
   tab.press("enter")
   expect cell(tab, "Stone", "25 mm") == "1000.0" and cell(tab, "Stone", "19 mm") == "2640.0"
   expect tab.texts(css(".piles .pile-1 .status")) == ["Weights add up"]
+}
+
+test "an arrow ends a weight at the edge of the grid, and above the sums" {
+  set_time_limit(120s)
+  tab = open_tab("/")
+  select_cell(tab, "Pit run", "Whole sample")
+  type_keys(tab, "4950")
+  tab.press("up")
+  expect cell(tab, "Pit run", "Whole sample") == "4950.0"
+  expect tab.texts(css(".piles .pile-5 .status")) == ["Weights add up"]
+
+  type_keys(tab, "4940")
+  tab.press("right")
+  expect cells(tab, "Pit run")[..2] == ["4940.0", "210.0"]
+
+  select_cell(tab, "Stone", "Pan")
+  for key in ["2", "3", "down", "5", "5"] { tab.press(key) }
+  expect cell(tab, "Stone", "Pan") == "23.0" and cell(tab, "Stone", "Recovered") == "7989.0"
+  expect tab.count(css(".toast")) == 1 and tab.has_text(css(".toast"), "That cell can't be edited")
 }
 
 test "in a cell that was opened to amend its weight, the left arrow moves within it" {
