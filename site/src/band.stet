@@ -34,14 +34,14 @@ spec fn shortfall(sieve: Sieve, parts: Int, whole: Int) -> Int {
 }
 
 // How far it's above the most that may pass, or 0 if it isn't.
-spec fn excess(sieve: Sieve, parts: Int, whole: Int) -> Int {
+spec fn overshoot(sieve: Sieve, parts: Int, whole: Int) -> Int {
   if sieve.high is some(high) { max(0, parts * 1000 - high.units * whole) } else { 0 }
 }
 
 // Whether a standing gives the side on which a fraction misses, and by how much. Only crossed
 // limits can be missed on both sides, and that counts as under.
 pub spec fn describes(standing: Standing, sieve: Sieve, parts: Int, whole: Int) -> Bool {
-  (under, over) = (shortfall(sieve, parts, whole), excess(sieve, parts, whole))
+  (under, over) = (shortfall(sieve, parts, whole), overshoot(sieve, parts, whole))
   match standing {
     :within => under == 0 and over == 0
     :under(distance) => distance == under and under > 0
@@ -51,7 +51,7 @@ pub spec fn describes(standing: Standing, sieve: Sieve, parts: Int, whole: Int) 
 
 spec fn outside(sieve: Sieve, parts: Int, whole: Int) -> Int {
   under = shortfall(sieve, parts, whole)
-  if under > 0 { under } else { excess(sieve, parts, whole) }
+  if under > 0 { under } else { overshoot(sieve, parts, whole) }
 }
 
 // The distances outside the limits, added up over the sieves.
@@ -149,7 +149,7 @@ pub fn off_center(curve: Grading, sieves: [Sieve]) -> i128 {
 }
 
 // A distance in percentage points, to the nearest hundredth, for showing.
-pub fn points(distance: i128, curve: Grading) -> Hundredths {
+pub fn rounded_distance(distance: i128, curve: Grading) -> Hundredths {
   claim if distance >= 0 {
     -curve.whole < 2 * (result.units * curve.whole - 10 * distance) <= curve.whole
   }

@@ -1,7 +1,7 @@
 // The curve and the cost of a mixture of piles.
 import ./grading { Grading }
 import ./pile { Ingredient }
-import ./shares { Shares, most_piles }
+import ./shares { Shares, max_blended_piles }
 
 // The exact cost of a tonne. A whole percentage of a price has four decimal places.
 pub type Cost = Decimal(4)
@@ -14,13 +14,13 @@ pub type Mixer {
   pub readonly second: Ingredient,
   pub readonly third: Ingredient,
 }
-  claim 1 <= @count <= most_piles
+  claim 1 <= @count <= max_blended_piles
   claim (@count >= 2 or @second == @first) and (@count >= 3 or @third == @first)
   claim @second.grading.passing.size == @first.grading.passing.size
   claim @third.grading.passing.size == @first.grading.passing.size
 
 pub fn Mixer.new(piles: [Ingredient]) -> Mixer {
-  require 1 <= piles.size <= most_piles
+  require 1 <= piles.size <= max_blended_piles
   proved require every it in piles { it.grading.passing.size == piles[0].grading.passing.size }
   claim result.ingredients() == piles
 

@@ -21,7 +21,7 @@ svg {
 .name.right { text-align: right }
 .name.top { text-align: center }
 
-.fitting { --from: light-dark(#046a38, #7af0a8); --to: light-dark(#86d79b, #23864e) }
+.suitable { --from: light-dark(#046a38, #7af0a8); --to: light-dark(#86d79b, #23864e) }
 .missing { --from: light-dark(#a3937f, #8a7d6d); --to: light-dark(#e9e3da, #302c27) }
 .short { --ink: light-dark(#e59500, #f0b43c) }
 .unmakeable { --ink: light-dark(#c4baac, #655d52) }
@@ -38,7 +38,7 @@ path {
   stroke-linecap: round;
 }
 
-path.fitting { stroke-width: 3.8 }
+path.suitable { stroke-width: 3.8 }
 path.short { stroke: var(--ink) }
 path.unmakeable { stroke: var(--ink); stroke-width: 0.9; stroke-linecap: butt }
 path.unmakeable.fits { stroke-width: 1.3 }

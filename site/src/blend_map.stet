@@ -77,7 +77,7 @@ view BlendMap(mixer: Mixer, survey: Survey, terms: Terms) {
     <path class="short" d={@marks.short}/>
     for shade in 0..triangle.shades {
       <path class="missing shade-{shade}" d={@marks.missing[shade]}/>
-      <path class="fitting shade-{shade}" d={@marks.fitting[shade]}/>
+      <path class="suitable shade-{shade}" d={@marks.suitable[shade]}/>
     }
     <Corners mixer={mixer}/>
     if blending.best is some(best) {
@@ -130,7 +130,7 @@ view Key(marks: Marks) {
         if blending.is_narrowed { "Fits, can be made and stands the drift, " } else { "Fits, " }
         <span>
           "from {words.per_tonne(cheapest)} "
-          <i class="fitting"></i>
+          <i class="suitable"></i>
           " to {words.per_tonne(dearest)}"
         </span>
       </li>

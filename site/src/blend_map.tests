@@ -7,12 +7,12 @@ const names = css("#map svg [class^='pile-']")
 
 test "every blend has a mark, and the cheapest is ringed" {
   tab = open_tab("/")
-  expect count_marks(tab, "fitting") == 310 and count_marks(tab, "missing") == 5151 - 310
+  expect count_marks(tab, "suitable") == 310 and count_marks(tab, "missing") == 5151 - 310
   expect tab.texts(names) == ["Stone", "Pea gravel", "Rock dust"]
   expect tab.has_text(css(".key"), "from 12.93") and tab.has_text(css(".key"), "to 14.46")
 
   // 35% of the second pile and 39% of the third are 218 along and 135.1 up.
-  expect marks(tab, "fitting", 0).contains("M248 243.3v")
+  expect marks(tab, "suitable", 0).contains("M248 243.3v")
   expect tab.count(css("#map circle[cx='248'][cy='243']")) == 2
 }
 
@@ -25,12 +25,12 @@ test "the map tells apart what suits the plant, what's short of the drift and wh
   tab = open_tab("/")
   expect tab.count(css(".key li")) == 2
   fill(tab, "Feed drift, in points", "2")
-  expect count_marks(tab, "fitting") == 149 and count_in(tab, ".short") == 310 - 149
+  expect count_marks(tab, "suitable") == 149 and count_in(tab, ".short") == 310 - 149
 
   // A most of 25 rules out 75 + 74 + … + 1 blends.
   fill(tab, "Most share of Pea gravel", "25")
   (fitting, missing) = (count_in(tab, ".unmakeable.fits"), count_in(tab, ".unmakeable:not(.fits)"))
-  expect count_marks(tab, "fitting") == 49 and fitting + missing == 2850
+  expect count_marks(tab, "suitable") == 49 and fitting + missing == 2850
   expect count_in(tab, ".short") + fitting == 310 - 49
   expect count_marks(tab, "missing") + missing == 5151 - 310
   expect tab.texts(css(".key li"))[0]
@@ -98,7 +98,7 @@ test "two piles make a strip, and one makes no map" {
   for name in ["Pea gravel", "Rock dust"] { tab.click("Blend {name}") }
   expect tab.count(map) == 0
   tab.click("Blend Sharp sand")
-  expect count_marks(tab, "fitting") == 11 and count_marks(tab, "missing") == 90
+  expect count_marks(tab, "suitable") == 11 and count_marks(tab, "missing") == 90
   tab.type("Share of Sharp sand", "56")
   expect answer(tab) == "Your own blend doesn't fit 44% 56% 14.30"
 }

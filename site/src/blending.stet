@@ -2,7 +2,7 @@
 import ./band { Sieve }
 import ./blend { Mixer }
 import ./desk
-import ./outcome { Load, Outcome, judge, misload }
+import ./outcome { LoadedMix, Outcome, judge, find_missed_mix }
 import ./plant { Impasse, Refusal }
 import ./recipe { Recipe }
 import ./search { Survey, Terms }
@@ -77,8 +77,8 @@ pub live refusals: List<Refusal> = if @mixer is some(mixer) and @split is some(s
   []
 }
 
-pub live missed_load: Load? = if @mixer is some(mixer) and @split is some(split) {
-  misload(mixer, @sieves, split, @terms.order)
+pub live missed_mix: LoadedMix? = if @mixer is some(mixer) and @split is some(split) {
+  find_missed_mix(mixer, @sieves, split, @terms.order)
 } else {
   none
 }

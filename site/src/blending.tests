@@ -1,8 +1,8 @@
 // A blend that's picked by hand: how long it lasts, and how it's judged.
 import test_tabs { BrowserTab, css, open_tab }
 import ./driving {
-  answer, badge, cautions, count_marks, enter, example_answer, figures, fill, has_tick, load_misses,
-  map, pick_at, tonnes,
+  answer, badge, cautions, count_marks, enter, example_answer, figures, fill, has_tick, map,
+  mix_misses, pick_at, tonnes,
 }
 
 with test_tabs
@@ -143,9 +143,9 @@ test "a pick gets the tick only if its shares fit, and its rounded tonnes do too
 
   pick_at(tab, 210.0, 274.5)
   expect figures(tab).starts_with("40/30/30 ") and tonnes(tab) == ["1 t", "0.8 t", "0.7 t"]
-  expect not has_tick(tab) and load_misses(tab) == ["4.75 mm: 1.07 under 35%"]
+  expect not has_tick(tab) and mix_misses(tab) == ["4.75 mm: 1.07 under 35%"]
   expect tab.texts(css("#map .badge.warning")) == ["Fits, but its tonnes miss"]
-  expect count_marks(tab, "fitting") == 310
+  expect count_marks(tab, "suitable") == 310
 
   // These tonnes would fit.
   pick_at(tab, 190.0, 274.5)
@@ -161,7 +161,7 @@ test "a pick that can't be made, and whose rounded tonnes miss, gets both warnin
   pick_at(tab, 210.0, 274.5)
   expect answer(tab) == "Your own blend fits, but can't be made 40% 30% 30% 14.08"
   expect tonnes(tab) == ["1 t", "0.8 t", "0.7 t"]
-  expect load_misses(tab) == ["4.75 mm: 1.07 under 35%"]
+  expect mix_misses(tab) == ["4.75 mm: 1.07 under 35%"]
   expect cautions(tab) == [
     "The shares fit, but the rounded tonnes miss the customer's limits.",
     "It has more of Stone than its most share, of 30%.",

@@ -62,7 +62,7 @@ view Axes() {
       y={plot.bottom + 20.0}
       text-anchor="middle"
     >
-      {words.short("{desk.sheet.sieves[row].opening}")}
+      {words.trim_zeros("{desk.sheet.sieves[row].opening}")}
     </text>
   }
   <text x="16" y="13">"Percent passing"</text>

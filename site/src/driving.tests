@@ -94,9 +94,9 @@ pub fn badge(tab: BrowserTab) -> Text { tab.texts(css("#map .badge")).join("|") 
 pub fn has_tick(tab: BrowserTab) -> Bool { tab.count(css(".verdict header.suitable")) > 0 }
 
 // The sieves that the rounded tonnes are said to miss, if there's a warning about them.
-pub fn load_misses(tab: BrowserTab) -> List<Text> {
+pub fn mix_misses(tab: BrowserTab) -> List<Text> {
   is_warned = cautions(tab).any(it => it.contains("rounded tonnes miss"))
-  sieves = tab.texts(css(".load .misses li"))
+  sieves = tab.texts(css(".mix .misses li"))
   expect is_warned == not sieves.is_empty()
   sieves
 }

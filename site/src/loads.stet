@@ -3,7 +3,7 @@ import ./shares { Shares }
 import ./units { Tenths, Tonnes }
 
 // How far a pile's load is above its exact share of an order, in thousandths of a tonne.
-pub spec fn excess(load: Tenths, share: Int, order: Tonnes) -> Int {
+pub spec fn rounding_error(load: Tenths, share: Int, order: Tonnes) -> Int {
   100 * load.units - share * order.units
 }
 
@@ -18,7 +18,9 @@ pub fn divide(order: Tonnes, split: Shares) -> List<Tenths> {
   claim result.sum(load => load.units) == order.units
 
   // Each load is less than 0.1 t from its exact share, so one that's in whole tenths isn't changed.
-  claim every i, load in result { load >= 0 and -100 < excess(load, shares[i], order) < 100 }
+  claim every i, load in result {
+    load >= 0 and -100 < rounding_error(load, shares[i], order) < 100
+  }
 
   // Each is its nearest tenth, with a half going up, whenever those total the order.
   spec nearest = shares.map(share => (share * order.units + 50) / 100)
@@ -30,7 +32,8 @@ pub fn divide(order: Tonnes, split: Shares) -> List<Tenths> {
   // it would leave them as close, the earlier pile has it.
   claim every i in 0..3 {
     every j in 0..3 {
-      lead = excess(result[i], shares[i], order) - excess(result[j], shares[j], order)
+      lead =
+        rounding_error(result[i], shares[i], order) - rounding_error(result[j], shares[j], order)
       lead < 100 or (lead == 100 and i < j)
     }
   }

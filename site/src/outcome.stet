@@ -12,7 +12,7 @@ import ./units { Tenths, Tonnes }
 pub type Outcome = suitable | misloaded | short | unmakeable | missing
 
 // Whether these tonnes of the piles, tipped together, are within every limit.
-spec fn load_fits(mixer: Mixer, tonnes: [Tenths], sieves: [Sieve]) -> Bool {
+spec fn mix_fits(mixer: Mixer, tonnes: [Tenths], sieves: [Sieve]) -> Bool {
   require mixer.sieve_count() == sieves.size
 
   every i, sieve in sieves {
@@ -22,26 +22,26 @@ spec fn load_fits(mixer: Mixer, tonnes: [Tenths], sieves: [Sieve]) -> Bool {
 }
 
 // The exact mix of a blend's rounded tonnes, and how it stands at each sieve.
-pub data Load { curve: Grading, standings: List<Standing> }
+pub data LoadedMix { curve: Grading, standings: List<Standing> }
 
-// The load, if it misses a limit that the shares give no warning of.
-pub fn misload(mixer: Mixer, sieves: [Sieve], split: Shares, order: Tonnes?) -> Load? {
+// The loaded mix, if it misses a limit that the shares give no warning of.
+pub fn find_missed_mix(mixer: Mixer, sieves: [Sieve], split: Shares, order: Tonnes?) -> LoadedMix? {
   require split.suits(mixer.count) and mixer.sieve_count() == sieves.size
   spec shown = Recipe(mixer, sieves, split)
   claim never panics
   claim (result is not none)
     == (fits(shown.curve, sieves)
       and order is some(ordered)
-      and not load_fits(mixer, shown.tonnes(ordered), sieves))
+      and not mix_fits(mixer, shown.tonnes(ordered), sieves))
 
   // Each miss that's reported is the tonnes' own, on the right side and of the right size.
-  claim if result is some(load) and order is some(ordered) {
-    load.curve.passing.size == sieves.size
-      and load.standings.size == sieves.size
+  claim if result is some(mix) and order is some(ordered) {
+    mix.curve.passing.size == sieves.size
+      and mix.standings.size == sieves.size
       and every i, sieve in sieves {
-        (parts, whole) = (load.curve.passing[i], load.curve.whole)
+        (parts, whole) = (mix.curve.passing[i], mix.curve.whole)
         (parts, whole) == fraction(mixer, shown.tonnes(ordered).map(it => it.units), i)
-          and describes(load.standings[i], sieve, parts, whole)
+          and describes(mix.standings[i], sieve, parts, whole)
       }
   }
 
@@ -49,7 +49,7 @@ pub fn misload(mixer: Mixer, sieves: [Sieve], split: Shares, order: Tonnes?) -> 
   if not Recipe(mixer, sieves, split).is_fit() { return none }
   curve = mixer.mixture(tonnes[0].units, tonnes[1].units, tonnes[2].units)
   standings = band.standings(curve, sieves)
-  if standings.all(it => it == :within) { none } else { Load { curve, standings } }
+  if standings.all(it => it == :within) { none } else { LoadedMix { curve, standings } }
 }
 
 pub fn judge(
@@ -62,7 +62,7 @@ pub fn judge(
   require split.suits(mixer.count) and mixer.sieve_count() == sieves.size
   spec shown = Recipe(mixer, sieves, split)
   spec is_accepted = fits(shown.curve, sieves)
-    and if order is some(ordered) { load_fits(mixer, shown.tonnes(ordered), sieves) }
+    and if order is some(ordered) { mix_fits(mixer, shown.tonnes(ordered), sieves) }
 
   // The customer can't reject a blend that has the tick, by its shares or by the tonnes shown.
   claim if result == :suitable { is_accepted }
@@ -75,5 +75,5 @@ pub fn judge(
   if not plant.can_make(mixer, order, split) { return :unmakeable }
   if not Recipe(mixer, sieves, split).is_fit() { return :missing }
   if is_short { return :short }
-  if misload(mixer, sieves, split, order) is none { :suitable } else { :misloaded }
+  if find_missed_mix(mixer, sieves, split, order) is none { :suitable } else { :misloaded }
 }

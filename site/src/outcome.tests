@@ -4,7 +4,7 @@ import ./search { Terms }
 
 type SmallOrder = Int where 1 <= it <= 60
 
-test "the cheapest blend gets the tick just when the model's load of it fits" (
+test "the cheapest blend gets the tick just when the model's mix of its tonnes fits" (
   drawn: Job,
   margin: Margin,
   tenths: SmallOrder,

@@ -7,7 +7,7 @@ import ./pile { Pile }
 import ./section { Section }
 import ./supply { Supply }
 import ./words
-import ./worksheet { max_piles }
+import ./worksheet { max_listed_piles }
 
 fn add_pile() {
   desk.change(sheet => sheet.add_pile())
@@ -40,7 +40,11 @@ pub view PilesSection() {
         />
         "points"
       </label>
-      <button class="small" disabled={desk.sheet.piles.size >= max_piles} on.click={add_pile()}>
+      <button
+        class="small"
+        disabled={desk.sheet.piles.size >= max_listed_piles}
+        on.click={add_pile()}
+      >
         <Icon name={icons.plus}/>"Add a pile"
       </button>
     }

@@ -2,7 +2,7 @@
 import ./band { Sieve, Standing, describes, fits, meets }
 import ./blend { Cost, Mixer }
 import ./grading { Grading }
-import ./loads { excess }
+import ./loads { rounding_error }
 import ./shares { Share, Shares }
 import ./units { Hundredths, Tenths, Tonnes }
 
@@ -76,7 +76,7 @@ pub fn Recipe.tonnes(self, order: Tonnes) -> List<Tenths> {
   claim result.size == @portions.size and result.sum(it => it.units) == order.units
   claim every i, portion in @portions {
     result[i] == loads.divide(order, @split)[i]
-      and -100 < excess(result[i], portion.share, order) < 100
+      and -100 < rounding_error(result[i], portion.share, order) < 100
   }
 
   loads.divide(order, @split)[..@portions.size]

@@ -1,6 +1,6 @@
 // How a blend is divided among up to three piles.
 
-pub const most_piles = 3
+pub const max_blended_piles = 3
 
 pub type Share = Int where 0 <= it <= 100
 
@@ -19,7 +19,7 @@ pub fn Shares.listed(self) -> [Share; 3] { [@first, @second, @third] }
 
 // Whether these shares can be used when there are only `count` piles.
 pub fn Shares.suits(self, count: Int) -> Bool {
-  1 <= count <= most_piles and (count >= 2 or @second == 0) and (count >= 3 or @third == 0)
+  1 <= count <= max_blended_piles and (count >= 2 or @second == 0) and (count >= 3 or @third == 0)
 }
 
 // The most by which any pile's share differs.
@@ -32,7 +32,7 @@ pub fn Shares.distance(self, other: Shares) -> Int {
 
 // Gives one pile a new share. The others divide the rest in the proportion that they had.
 pub fn Shares.adjusted(self, position: Size, share: Share, count: Int) -> Shares {
-  require 2 <= count <= most_piles and position < count
+  require 2 <= count <= max_blended_piles and position < count
   claim result.suits(count)
   claim [result.first, result.second, result.third][position] == share
 
@@ -58,7 +58,7 @@ fn part_of(rest: Share, own: Share, other: Share) -> Share {
 
 // Every way to divide a blend among `count` piles in whole percentages. For three there are 5,151.
 pub fn every_split(count: Int) -> List<Shares> {
-  require 1 <= count <= most_piles
+  require 1 <= count <= max_blended_piles
   claim every split in result { split.suits(count) }
   claim every split: Shares {
     if split.suits(count) { result.has(split) }

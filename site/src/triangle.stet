@@ -12,7 +12,7 @@ pub const top = 32.0
 
 const rise = side * 0.866
 
-// Blends that fit have this many shades by cost, and the others as many by how far they miss.
+// Suitable blends have this many shades by cost, and those that miss as many by how far.
 pub const shades = 5
 
 pub fn base(count: Int) -> F64 {
@@ -32,23 +32,23 @@ pub fn split_at(x: F64, y: F64, count: Int) -> Shares {
   Shares(along.round().to_int_clamped(0, 100 - third), third)
 }
 
-// The least and the most that a blend which fits can cost.
+// The costs of the cheapest and the dearest of some blends.
 pub fn cost_range(trials: [Trial]) -> (Cost, Cost)? {
-  claim (result is none) == not trials.any(it => it.is_fit())
+  claim (result is none) == trials.is_empty()
   claim if result is some((cheapest, dearest)) {
-    (every it in trials { not it.is_fit() or cheapest <= it.cost <= dearest })
-      and (any it in trials { it.is_fit() and it.cost == cheapest })
-      and (any it in trials { it.is_fit() and it.cost == dearest })
+    (every it in trials { cheapest <= it.cost <= dearest })
+      and (any it in trials { it.cost == cheapest })
+      and (any it in trials { it.cost == dearest })
   }
 
-  costs = trials.filter(it => it.is_fit()).map(it => it.cost)
+  costs = trials.map(it => it.cost)
   (try costs.min(), try costs.max())
 }
 
 // All the marks of one shade are a single path, since 5,151 elements would be slow to draw.
-// `fitting` has the blends that also can be made and stand the drift, and `costs` is their range.
+// The `suitable` blends fit, can be made and stand the drift, and `costs` is their range.
 pub data Marks {
-  fitting: List<Text> = List.filled(shades, ""),
+  suitable: List<Text> = List.filled(shades, ""),
   costs: (Cost, Cost)?,
   short: Text = "",
   missing: List<Text> = List.filled(shades, ""),
@@ -67,7 +67,7 @@ pub fn marks(trials: [Trial], count: Int, drift: Points, can_make: fn(Shares) ->
       path.add(slash(it.split, count))
     } else if it.stands_drift(drift) {
       shade = (it.cost - cheapest).units * shades / ((dearest - cheapest).units + 1)
-      paths.fitting[shade].add(mark(it.split, count))
+      paths.suitable[shade].add(mark(it.split, count))
     } else if it.is_fit() {
       paths.short.add(mark(it.split, count))
     } else {
@@ -118,7 +118,7 @@ test "a mark is at its blend's place, shaded by its cost if it fits, or else by 
   ]
 
   drawn = marks(trials, 3, 0, _ => true)
-  expect drawn.fitting == ["M30 378.4v0", "", "M70 378.4v0", "", "M110 378.4v0"]
+  expect drawn.suitable == ["M30 378.4v0", "", "M70 378.4v0", "", "M110 378.4v0"]
   expect drawn.missing == ["M230 378.4v0", "", "M430 378.4v0", "", "M230 32.0v0"]
 }
 
@@ -131,7 +131,7 @@ test "a blend that's short of the drift, or can't be made, is marked apart, and 
   ]
 
   drawn = marks(trials, 3, 2, split => split.second < 20)
-  expect drawn.fitting.join("") == "M70 378.4v0" and drawn.costs == some((15, 15))
+  expect drawn.suitable.join("") == "M70 378.4v0" and drawn.costs == some((15, 15))
   expect drawn.short == "M30 378.4v0" and drawn.missing.join("") == ""
   expect drawn.unmakeable_fitting == "M109 380.1l2 -3.5"
   expect drawn.unmakeable_missing == "M229 380.1l2 -3.5"

@@ -64,7 +64,7 @@ hgroup p { color: var(--muted-foreground) }
 .misses li, .caution { margin: 0; padding: 0.2rem 0.6rem; border-radius: 6px; font-size: 0.85rem }
 .misses li { background: var(--destructive-soft); color: var(--destructive) }
 
-.load { display: grid; gap: 0.35rem }
+.mix { display: grid; gap: 0.35rem }
 
 .caution {
   display: flex;

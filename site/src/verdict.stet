@@ -43,10 +43,10 @@ pub view Verdict() {
       if blending.shown is some(blend) and not blend.is_fit() {
         <Misses curve={blend.curve} standings={blend.standings}/>
       }
-      if blending.missed_load is some(load) {
-        <div class="load">
+      if blending.missed_mix is some(mix) {
+        <div class="mix">
           <Caution>"The shares fit, but the rounded tonnes miss the customer's limits."</Caution>
-          <Misses curve={load.curve} standings={load.standings}/>
+          <Misses curve={mix.curve} standings={mix.standings}/>
         </div>
       }
       <Cautions/>

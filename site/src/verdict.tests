@@ -1,8 +1,8 @@
 // The expected blends were worked out apart from the page, in exact fractions.
 import test_tabs { BrowserTab, css, open_tab }
 import ./driving {
-  answer, badge, cautions, cell, column, enter, example_answer, figures, fill, has_tick,
-  load_misses, map, store_text, tonnes,
+  answer, badge, cautions, cell, column, enter, example_answer, figures, fill, has_tick, map,
+  mix_misses, store_text, tonnes,
 }
 
 with test_tabs
@@ -146,17 +146,17 @@ test "a blend whose rounded tonnes miss gets a warning and no tick, on screen an
     tab.set_printing(is_printing)
     expect figures(tab) == "26/35/39 at 12.93, leeway 0 points" and tab.is_visible("costs 32.32")
     expect tonnes(tab) == ["0.6 t", "0.9 t", "1 t"] and not has_tick(tab)
-    expect load_misses(tab) == ["9.5 mm: 0.98 over 70%", "0.075 mm: 0.05 over 8%"]
+    expect mix_misses(tab) == ["9.5 mm: 0.98 over 70%", "0.075 mm: 0.05 over 8%"]
     expect tab.is_visible("Blends that fit: 310 of 5,151")
   }
 
   fill(tab, order, "4")
-  expect load_misses(tab) == ["9.5 mm: 0.28 over 70%", "0.075 mm: 0.05 over 8%"]
+  expect mix_misses(tab) == ["9.5 mm: 0.28 over 70%", "0.075 mm: 0.05 over 8%"]
   fill(tab, order, "7.8")
-  expect load_misses(tab) == ["0.075 mm: <0.01 over 8%"] and not has_tick(tab)
+  expect mix_misses(tab) == ["0.075 mm: <0.01 over 8%"] and not has_tick(tab)
   for size in ["5", "7.9", "12.5", "250", ""] {
     fill(tab, order, size)
-    expect has_tick(tab) and cautions(tab).is_empty() and load_misses(tab).is_empty()
+    expect has_tick(tab) and cautions(tab).is_empty() and mix_misses(tab).is_empty()
   }
 }
 
@@ -171,7 +171,7 @@ test "the rounded tonnes are held to the customer's limits, and not to a least o
 
   enter(tab, "Most", "9.5 mm", "69.4")
   expect figures(tab).starts_with("26/35/39 ") and tonnes(tab) == ["3.2 t", "4.4 t", "4.9 t"]
-  expect load_misses(tab) == ["9.5 mm: 0.30 over 69.4%"] and not has_tick(tab)
+  expect mix_misses(tab) == ["9.5 mm: 0.30 over 69.4%"] and not has_tick(tab)
   fill(tab, order, "250")
   expect has_tick(tab)
 }
@@ -201,7 +201,7 @@ test "a blend that's short of the drift, and whose rounded tonnes miss, gets bot
   fill(tab, drift, "6")
   expect answer(tab) == "Blend that fits with the most leeway 31% 35% 34% 13.44"
   expect tonnes(tab) == ["0.1 t", "0.2 t", "0.1 t"] and not has_tick(tab)
-  expect load_misses(tab) == ["4.75 mm: 0.86 under 35%", "0.6 mm: 0.69 under 12%"]
+  expect mix_misses(tab) == ["4.75 mm: 0.86 under 35%", "0.6 mm: 0.69 under 12%"]
   expect cautions(tab) == [
     "The shares fit, but the rounded tonnes miss the customer's limits.",
     "It's short of the drift of 6 points. Its leeway is only 5.",

@@ -1,6 +1,6 @@
 // Compares the verdict that the page shows with model.tests, on drawn jobs.
 import test_tabs { BrowserTab, css, open_tab }
-import ./driving { answer, has_tick, load_misses, store, tonnes }
+import ./driving { answer, has_tick, mix_misses, store, tonnes }
 import ./model { Batch, Job, Plant }
 import ./units { Tenths }
 
@@ -48,7 +48,7 @@ fn expect_verdict_for_plant(tab: BrowserTab, job: Job, works: Plant, batches: [B
     missed = expected_misses(job, job.batch(tenths))
   }
 
-  expect load_misses(tab) == missed and has_tick(tab) == (standing > 0 and missed.is_empty())
+  expect mix_misses(tab) == missed and has_tick(tab) == (standing > 0 and missed.is_empty())
 }
 
 fn expect_tonnes_fill_order(tenths: [Int], works: Plant, shares: [Int]) {

@@ -10,13 +10,13 @@ import ./units { Hundredths, Opening, Tenths }
 import ./worksheet { Worksheet }
 
 // Drops the zeros at the end of a decimal, as in 4.750 or 19.000.
-pub fn short(number: Str) -> Text {
+pub fn trim_zeros(number: Str) -> Text {
   (whole, some(fraction)) = number.cut('.') else return number
   last = fraction.bytes.find_last_where(digit => digit != '0') else return whole
   "{whole}.{fraction.first_bytes(last + 1)}"
 }
 
-pub fn sieve_size(opening: Opening) -> Text { short("{opening}") + " mm" }
+pub fn sieve_size(opening: Opening) -> Text { trim_zeros("{opening}") + " mm" }
 
 expect [Opening(100), 37.5, 0.075].map(sieve_size) == ["100 mm", "37.5 mm", "0.075 mm"]
 
@@ -37,7 +37,7 @@ pub fn money(amount: Hundredths) -> Text {
 pub fn per_tonne(cost: Cost) -> Text { money(recipe.cost_of(1, cost)) }
 
 pub fn tonnes(amount: Tenths) -> Text {
-  short("{(amount.units / 10).with_commas()}.{amount.units % 10}") + " t"
+  trim_zeros("{(amount.units / 10).with_commas()}.{amount.units % 10}") + " t"
 }
 
 expect [Tenths(0), 250, 1200.5].map(tonnes) == ["0 t", "250 t", "1,200.5 t"]
@@ -71,14 +71,14 @@ pub fn points(count: Int) -> Text { count.with_noun("point", "points") }
 pub fn standing(found: Standing, sieve: Sieve, curve: Grading) -> Text {
   match found {
     :within => if sieve.has_limits() { "Within" } else { "" }
-    :under(distance) => "{gap(distance, curve)} under {short("{sieve.lowest()}")}%"
-    :over(distance) => "{gap(distance, curve)} over {short("{sieve.highest()}")}%"
+    :under(distance) => "{gap(distance, curve)} under {trim_zeros("{sieve.lowest()}")}%"
+    :over(distance) => "{gap(distance, curve)} over {trim_zeros("{sieve.highest()}")}%"
   }
 }
 
 // A miss is never shown as nothing, however small it is.
 fn gap(distance: i128, curve: Grading) -> Text {
-  rounded = band.points(distance, curve)
+  rounded = band.rounded_distance(distance, curve)
   if rounded == 0 { "<0.01" } else { "{rounded}" }
 }
 

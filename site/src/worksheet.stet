@@ -4,12 +4,12 @@ import ./band { Sieve }
 import ./blend { Mixer }
 import ./pile { Ingredient, Pile, passed_its_test }
 import ./sample { Sample, Snag, has_fallen, has_new_blank }
-import ./shares { Share, most_piles }
+import ./shares { Share, max_blended_piles }
 import ./supply { Supply }
 import ./units { Allowance, Grams, Opening, Percent, Points, Price, Stock, Tonnes, max_sieves }
 
 // A pile's id picks its color, and there are eight that can be told apart.
-pub const max_piles = 8
+pub const max_listed_piles = 8
 
 pub type Worksheet {
   pub job: Text = "",
@@ -23,13 +23,13 @@ pub type Worksheet {
   // Each sieve is finer than the one above it.
   claim every i in 1..@sieves.size { @sieves[i].opening < @sieves[i - 1].opening }
   claim every it in @piles {
-    it.sample.caught.size == @sieves.size and 1 <= it.id <= max_piles
+    it.sample.caught.size == @sieves.size and 1 <= it.id <= max_listed_piles
   }
   // allow(slow-guard): There are only eight ids, so this stops by the ninth pile.
   claim every later in 0..@piles.size {
     every earlier in 0..later { @piles[earlier].id != @piles[later].id }
   }
-  claim @piles.count(it => it.is_chosen) <= most_piles
+  claim @piles.count(it => it.is_chosen) <= max_blended_piles
 
 pub Worksheet is Json
 
@@ -48,7 +48,7 @@ pub fn Worksheet.new(opening: Opening) -> Worksheet {
 // The piles that go into the search.
 pub fn Worksheet.ingredients(self) -> List<Ingredient> {
   claim never panics
-  claim result.size <= most_piles
+  claim result.size <= max_blended_piles
 
   // A sample that lost more than the allowed weight is kept out, even if its pile is chosen.
   claim every used in result {
@@ -104,7 +104,9 @@ pub fn Worksheet.row_of(self, opening: Opening) -> Size? {
   @sieves.find_where(it => it.opening == opening)
 }
 
-pub fn Worksheet.can_choose_more(self) -> Bool { @piles.count(it => it.is_chosen) < most_piles }
+pub fn Worksheet.can_choose_more(self) -> Bool {
+  @piles.count(it => it.is_chosen) < max_blended_piles
+}
 
 // A change to the allowance could let a spilled sample into a blend.
 spec fn same_settings(before: Worksheet, after: Worksheet) -> Bool {
@@ -132,7 +134,7 @@ pub fn Worksheet.add_pile(edit self) {
       and added.supply == Supply {}
       and added.sample == Sample { caught: List.filled(@sieves.size, none) })
 
-  for id in 1..=max_piles {
+  for id in 1..=max_listed_piles {
     if @piles.any(it => it.id == id) { continue }
     blank = Sample { caught: List.filled(@sieves.size, none) }
     is_chosen = @can_choose_more()
@@ -206,7 +208,7 @@ pub fn Worksheet.set_most(edit self, id: Int, most: Share?) {
 }
 
 pub fn Worksheet.choose(edit self, id: Int, is_chosen: Bool) {
-  spec is_refused = is_chosen and (old @piles).count(it => it.is_chosen) == most_piles
+  spec is_refused = is_chosen and (old @piles).count(it => it.is_chosen) == max_blended_piles
   claim only_pile_differs(old self, self, id)
   claim every column, it in old @piles {
     if it.id == id {
