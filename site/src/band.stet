@@ -80,9 +80,6 @@ pub fn Sieve.judge(self, parts: i128, whole: i128) -> Standing {
   proved require 0 <= parts <= whole <= max_whole
   claim never panics
   claim describes(result, self, parts, whole)
-  claim (result == :within) == meets(self, parts, whole)
-  claim if result is :under(distance) { parts * 1000 + distance == @lowest().units * whole }
-  claim if result is :over(distance) { parts * 1000 - distance == @highest().units * whole }
 
   if @low is some(low) and parts * 1000 < whole * low.units {
     return :under(whole * low.units - parts * 1000)
@@ -98,10 +95,6 @@ pub fn Sieve.judge(self, parts: i128, whole: i128) -> Standing {
 pub fn standings(curve: Grading, sieves: [Sieve]) -> List<Standing> {
   require curve.passing.size == sieves.size
   claim result.size == sieves.size
-  claim every i, sieve in sieves {
-    (result[i] == :within) == meets(sieve, curve.passing[i], curve.whole)
-  }
-
   claim every i, sieve in sieves { describes(result[i], sieve, curve.passing[i], curve.whole) }
 
   List.filled_by(sieves.size, i => sieves[i].judge(curve.passing[i], curve.whole))

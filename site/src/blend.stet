@@ -38,7 +38,7 @@ pub fn Mixer.sieve_count(self) -> Size { @first.grading.passing.size }
 
 // What 100 tonnes of a blend cost, in hundredths, when each pile gives its share in tonnes.
 pub spec fn batch_price(mixer: Mixer, split: Shares) -> Int {
-  (piles, tonnes) = (mixer.ingredients(), [split.first, split.second, split.third])
+  (piles, tonnes) = (mixer.ingredients(), split.listed())
   range_list(0, mixer.count).sum(i => tonnes[i] * piles[i].price.units)
 }
 
@@ -81,7 +81,7 @@ pub fn Mixer.grading(self, split: Shares) -> Grading {
   claim result.passing.size == @sieve_count()
   claim result.whole == 100 * @first.grading.whole * @second.grading.whole * @third.grading.whole
   claim every i, parts in result.passing {
-    (parts, result.whole) == fraction(self, [split.first, split.second, split.third], i)
+    (parts, result.whole) == fraction(self, split.listed(), i)
   }
 
   @mixture(split.first, split.second, split.third)

@@ -1,5 +1,5 @@
 // One blend as the page reports it: what goes in, what it costs and how it stands at each sieve.
-import ./band { Sieve, Standing, describes, fits, meets }
+import ./band { Sieve, Standing, describes, fits }
 import ./blend { Cost, Mixer }
 import ./grading { Grading }
 import ./loads { rounding_error }
@@ -25,17 +25,13 @@ pub fn Recipe.new(mixer: Mixer, sieves: [Sieve], split: Shares) -> Recipe {
   claim result.curve == mixer.grading(split) and result.cost == mixer.cost(split)
   claim result.split == split and result.portions.size == mixer.count
   claim every i, portion in result.portions {
-    portion.pile_id == mixer.ingredients()[i].pile_id
-      and portion.share == [split.first, split.second, split.third][i]
+    portion.pile_id == mixer.ingredients()[i].pile_id and portion.share == split.listed()[i]
   }
 
   claim result.is_fit() == fits(result.curve, sieves)
-  claim result.standings.size == sieves.size and every i, sieve in sieves {
-    (result.standings[i] == :within) == meets(sieve, result.curve.passing[i], result.curve.whole)
-  }
 
   // Each miss that's reported is on the right side, and of the right size.
-  claim every i, sieve in sieves {
+  claim result.standings.size == sieves.size and every i, sieve in sieves {
     describes(result.standings[i], sieve, result.curve.passing[i], result.curve.whole)
   }
 

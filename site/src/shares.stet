@@ -34,7 +34,7 @@ pub fn Shares.distance(self, other: Shares) -> Int {
 pub fn Shares.adjusted(self, position: Size, share: Share, count: Int) -> Shares {
   require 2 <= count <= max_blended_piles and position < count
   claim result.suits(count)
-  claim [result.first, result.second, result.third][position] == share
+  claim result.listed()[position] == share
 
   rest = 100 - share
   if count == 2 {
