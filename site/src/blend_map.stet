@@ -2,6 +2,7 @@
 import ./blend { Mixer }
 import ./blending
 import ./desk
+import ./outcome { Outcome }
 import ./plant
 import ./search { Survey, Terms }
 import ./section { Section }
@@ -17,20 +18,8 @@ pub view MapSection() {
   >
     // On a small screen, the verdict is too far away to be seen from here.
     view tools() {
-      if blending.shown is some(blend) {
-        match blending.outcome {
-          :suitable => <span class="badge success">
-            "Fits, at {words.per_tonne(blend.cost)} a tonne"
-          </span>
-          :misloaded => <span class="badge warning">"Fits, but its tonnes miss"</span>
-          :short => <span class="badge warning">
-            "Short of drift, at {words.per_tonne(blend.cost)}"
-          </span>
-          :unmakeable => <span class="badge danger">
-            if blend.is_fit() { "Fits, but can't be made" } else { "Misses, and can't be made" }
-          </span>
-          :missing => <span class="badge danger">"Doesn't fit"</span>
-        }
+      if blending.judgment is some(judged) {
+        <Badge outcome={judged.outcome} cost={words.per_tonne(judged.recipe.cost)}/>
       } else if blending.impasse is not none {
         <span class="badge danger">"No blend can be made"</span>
       }
@@ -42,6 +31,17 @@ pub view MapSection() {
       <p class="empty">"The map appears when two or three piles are being blended."</p>
     }
   </Section>
+}
+
+view Badge(outcome: Outcome, cost: Str) {
+  match outcome {
+    :suitable => <span class="badge success">"Fits, at {cost} a tonne"</span>
+    :misloaded => <span class="badge warning">"Fits, but its tonnes miss"</span>
+    :short => <span class="badge warning">"Short of drift, at {cost}"</span>
+    :missing => <span class="badge danger">"Doesn't fit"</span>
+    :unmakeable_fitting => <span class="badge danger">"Fits, but can't be made"</span>
+    :unmakeable_missing => <span class="badge danger">"Misses, and can't be made"</span>
+  }
 }
 
 view BlendMap(mixer: Mixer, survey: Survey, terms: Terms) {

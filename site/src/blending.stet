@@ -2,12 +2,12 @@
 import ./band { Sieve }
 import ./blend { Mixer }
 import ./desk
-import ./outcome { LoadedMix, Outcome, judge, find_missed_mix }
-import ./plant { Impasse, Refusal }
+import ./outcome { Judgment, judge }
+import ./plant { Impasse }
 import ./recipe { Recipe }
 import ./search { Survey, Terms }
 import ./shares { Shares }
-import ./units { Opening, Points, Tenths }
+import ./units { Opening, Points }
 
 // Why there's nothing to search.
 pub type Obstacle = no_piles | no_limits | crossed(Opening)
@@ -61,39 +61,14 @@ pub live split: Shares? = match @pick {
 
 pub live is_own = @split != @best
 
-pub live shown: Recipe? = if @mixer is some(mixer) and @split is some(split) {
-  Recipe(mixer, @sieves, split)
+pub live judgment: Judgment? = if @survey is some(found) and @split is some(split) {
+  judge(found, @terms, split)
 } else {
   none
 }
 
-pub live leeway: Points? = if @split is some(split) { @survey?.leeway(split) } else { none }
-
-pub live is_short = @leeway is some(points) and points < @terms.drift
-
-pub live refusals: List<Refusal> = if @mixer is some(mixer) and @split is some(split) {
-  plant.refusals(mixer, @terms.order, split)
-} else {
-  []
-}
-
-pub live missed_mix: LoadedMix? = if @mixer is some(mixer) and @split is some(split) {
-  find_missed_mix(mixer, @sieves, split, @terms.order)
-} else {
-  none
-}
-
-pub live outcome: Outcome = if @mixer is some(mixer) and @split is some(split) {
-  judge(mixer, @sieves, split, @terms.order, @is_short)
-} else {
-  :unmakeable
-}
-
-pub live largest_order: Tenths? = if @mixer is some(mixer) and @split is some(split) {
-  plant.largest_order(mixer, split)
-} else {
-  none
-}
+// The chart and the limits read only this, so they aren't drawn again for a change of order.
+pub live shown: Recipe? = @judgment?.recipe
 
 pub fn try_out(picked: Shares) {
   @pick = Pick { mixer: @mixer, sieves: @sieves, drift: @terms.drift, split: picked }

@@ -33,6 +33,8 @@ pub fn Trial.stands_drift(self, drift: Points) -> Bool {
   @leeway is some(points) and points >= drift
 }
 
+pub fn Trial.is_short_of(self, drift: Points) -> Bool { @is_fit() and not @stands_drift(drift) }
+
 // Whether each figure in a trial is the right one for its blend.
 spec fn is_accurate(tried: Trial, mixer: Mixer, sieves: [Sieve]) -> Bool {
   require mixer.sieve_count() == sieves.size
@@ -112,11 +114,12 @@ pub fn survey(mixer: Mixer, sieves: [Sieve]) -> Survey {
   Survey { mixer, sieves, trials }
 }
 
-pub fn Survey.leeway(self, split: Shares) -> Points? {
+pub fn Survey.trial_of(self, split: Shares) -> Trial {
   require split.suits(@mixer.count)
-  claim is_leeway(result, @mixer, @sieves, split)
+  claim result.split == split and @trials.has(result)
+  claim is_leeway(result.leeway, @mixer, @sieves, split)
 
-  @trials.first_where(it => it.split == split)?.leeway
+  @trials.first_where(it => it.split == split) else panic("every blend was tried")
 }
 
 pub fn Survey.fitting(self) -> Size {

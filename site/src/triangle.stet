@@ -68,7 +68,7 @@ pub fn marks(trials: [Trial], count: Int, drift: Points, can_make: fn(Shares) ->
     } else if it.stands_drift(drift) {
       shade = (it.cost - cheapest).units * shades / ((dearest - cheapest).units + 1)
       paths.suitable[shade].add(mark(it.split, count))
-    } else if it.is_fit() {
+    } else if it.is_short_of(drift) {
       paths.short.add(mark(it.split, count))
     } else {
       // The root gives more of the shades to near misses.

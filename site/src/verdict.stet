@@ -6,7 +6,7 @@ import ./desk
 import ./entry
 import ./grading { Grading }
 import ./number_field { NumberField }
-import ./outcome { Outcome }
+import ./outcome { Judgment, Outcome }
 import ./recipe { Recipe, cost_of }
 import ./words
 
@@ -18,38 +18,29 @@ fn advice(obstacle: Obstacle) -> Text {
   }
 }
 
-table proposal_heading(outcome: Outcome, is_narrowed: Bool) -> Str {
-  :suitable or :misloaded | false => "Cheapest blend that fits"
-  :suitable or :misloaded | true  => "Cheapest blend that fits and suits the plant"
-  :short                  | _     => "Blend that fits with the most leeway"
-  :missing                | false => "Nothing fits. This comes closest"
-  :missing                | true  => "Nothing that can be made fits. This comes closest"
-  :unmakeable             | _     => "No blend can be made"
-}
-
-table own_heading(outcome: Outcome, is_fit: Bool) -> Str {
-  :suitable or :misloaded or :short | _     => "Your own blend fits"
-  :missing                          | _     => "Your own blend doesn't fit"
-  :unmakeable                       | true  => "Your own blend fits, but can't be made"
-  :unmakeable                       | false => "Your own blend doesn't fit, and can't be made"
+// Only a blend that's picked by hand can be unmakeable.
+table heading(outcome: Outcome, is_own: Bool, is_narrowed: Bool) -> Str {
+  :suitable or :misloaded | false | false => "Cheapest blend that fits"
+  :suitable or :misloaded | false | true  => "Cheapest blend that fits and suits the plant"
+  :short                  | false | _     => "Blend that fits with the most leeway"
+  :missing                | false | false => "Nothing fits. This comes closest"
+  :missing                | false | true  => "Nothing that can be made fits. This comes closest"
+  :suitable or :misloaded | true  | _     => "Your own blend fits"
+  :short                  | true  | _     => "Your own blend fits"
+  :missing                | true  | _     => "Your own blend doesn't fit"
+  :unmakeable_fitting     | _     | _     => "Your own blend fits, but can't be made"
+  :unmakeable_missing     | _     | _     => "Your own blend doesn't fit, and can't be made"
 }
 
 pub view Verdict() {
   <div class="verdict">
     if blending.survey is not none {
-      <Headline blend={blending.shown}/>
+      <Headline judgment={blending.judgment}/>
       <Portions blend={blending.shown}/>
-      <Room/>
-      if blending.shown is some(blend) and not blend.is_fit() {
-        <Misses curve={blend.curve} standings={blend.standings}/>
+      if blending.judgment is some(judged) {
+        <Room judged={judged}/>
+        <Cautions judged={judged}/>
       }
-      if blending.missed_mix is some(mix) {
-        <div class="mix">
-          <Caution>"The shares fit, but the rounded tonnes miss the customer's limits."</Caution>
-          <Misses curve={mix.curve} standings={mix.standings}/>
-        </div>
-      }
-      <Cautions/>
     }
     if blending.obstacle is some(obstacle) {
       <hgroup role="status"><h2>"No blend yet"</h2><p>{advice(obstacle)}</p></hgroup>
@@ -62,23 +53,24 @@ pub view Verdict() {
   </div>
 }
 
-view Headline(blend: Recipe?) {
+// There's no judgment when no blend can be made.
+view Headline(judgment: Judgment?) {
   live tried = blending.survey?.trials.size else 0
 
-  <header role="status" class={blending.outcome.name}>
+  <header role="status" class={judgment?.outcome.name}>
     <span class="seal">
-      match blending.outcome {
-        :suitable => <Icon name={icons.check}/>
-        :misloaded | :short => <Icon name={icons.triangle_alert}/>
-        :unmakeable | :missing => <Icon name={icons.x}/>
+      match judgment?.outcome {
+        some(:suitable) => <Icon name={icons.check}/>
+        some(:misloaded | :short) => <Icon name={icons.triangle_alert}/>
+        else => <Icon name={icons.x}/>
       }
     </span>
     <hgroup>
       <h2>
-        if blending.is_own {
-          {own_heading(blending.outcome, blend?.is_fit() == true)}
+        if judgment is some(judged) {
+          {heading(judged.outcome, blending.is_own, blending.is_narrowed)}
         } else {
-          {proposal_heading(blending.outcome, blending.is_narrowed)}
+          "No blend can be made"
         }
       </h2>
       if blending.is_own {
@@ -97,8 +89,8 @@ view Headline(blend: Recipe?) {
         }
       }
     </hgroup>
-    if blend is some(priced) {
-      <p class="cost"><strong>{words.per_tonne(priced.cost)}</strong>" a tonne"</p>
+    if judgment is some(judged) {
+      <p class="cost"><strong>{words.per_tonne(judged.recipe.cost)}</strong>" a tonne"</p>
     }
   </header>
 }
@@ -152,14 +144,14 @@ view Order(blend: Recipe?) {
 }
 
 // How far the shares may drift, and how far the order may grow.
-view Room() {
-  if blending.leeway is none and blending.largest_order is none { return }
+view Room(judged: Judgment) {
+  if judged.leeway is none and judged.largest_order is none { return }
 
   <div class="room">
-    if blending.leeway is some(leeway) {
+    if judged.leeway is some(leeway) {
       <p class="leeway">"Leeway on each share: " <b>{words.points(leeway)}</b></p>
     }
-    if blending.largest_order is some(largest) {
+    if judged.largest_order is some(largest) {
       <p class="largest">
         "Largest order from stock: " <b>{words.tonnes(largest)}</b>
       </p>
@@ -167,8 +159,17 @@ view Room() {
   </div>
 }
 
-view Cautions() {
-  for it in blending.refusals {
+view Cautions(judged: Judgment) {
+  if judged.outcome is :missing | :unmakeable_missing {
+    <Misses curve={judged.recipe.curve} standings={judged.recipe.standings}/>
+  }
+  if judged.missed_mix is some(mix) {
+    <div class="mix">
+      <Caution>"The shares fit, but the rounded tonnes miss the customer's limits."</Caution>
+      <Misses curve={mix.curve} standings={mix.standings}/>
+    </div>
+  }
+  for it in judged.refusals {
     <Caution class="refusal">
       {words.objection(it.objection, desk.sheet.title_of(it.pile_id))}
     </Caution>
@@ -176,12 +177,12 @@ view Cautions() {
   if blending.is_own and blending.impasse is some(impasse) {
     <Caution class="refusal">"No blend can be made. {words.impasse(impasse, desk.sheet)}"</Caution>
   }
-  if blending.is_short and blending.leeway is some(leeway) {
+  if judged.is_short and judged.leeway is some(leeway) {
     <Caution>
       "It's short of the drift of {words.points(blending.terms.drift)}. Its leeway is only {leeway}."
     </Caution>
   }
-  if not blending.is_own and blending.outcome == :missing and blending.fitting > 0 {
+  if not blending.is_own and judged.outcome == :missing and blending.fitting > 0 {
     <Caution>
       if blending.fitting == 1 {
         "1 blend fits, but the stock or the shares rule it out."
