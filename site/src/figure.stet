@@ -1,4 +1,5 @@
-// The numbers in the grids' cells. A grid reads what's typed or pasted by the type of its cell.
+// The numbers in the grids' cells. A grid reads what's typed or pasted by the type of its cell,
+// so this is where each grid's kind of number is named.
 import ./entry
 import ./units { Grams, Percent, Tenths }
 
@@ -10,9 +11,9 @@ pub Weight is Shown {
 }
 
 pub Weight is FromText {
-  misfit = entry.weight_wanted
+  misfit = entry.weight.wanted
 
-  fn read(text: Str) -> Weight? { Weight { value: try entry.weight(text) } }
+  fn read(text: Str) -> Weight? { Weight { value: try entry.weight.read(text) } }
 }
 
 pub data Bound { value: Percent }
@@ -22,9 +23,9 @@ pub Bound is Shown {
 }
 
 pub Bound is FromText {
-  misfit = entry.limit_wanted
+  misfit = entry.limit.wanted
 
-  fn read(text: Str) -> Bound? { Bound { value: try entry.limit(text) } }
+  fn read(text: Str) -> Bound? { Bound { value: try entry.limit.read(text) } }
 }
 
 pub fn weight(grams: Tenths?) -> Weight? { Weight { value: try grams } }

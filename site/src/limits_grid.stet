@@ -6,7 +6,6 @@ import extra/data_table/grid
 import ./band { Sieve }
 import ./blending
 import ./desk
-import ./entry
 import ./figure { Bound }
 import ./number_grid { NumberGrid }
 import ./recipe { Recipe }
@@ -89,7 +88,7 @@ view LimitsGrid() {
     table={@table}
     cursor={@cursor}
     label="Limits in percent"
-    rule="A limit {entry.limit_wanted}"
+    rule="A limit {Bound.misfit}"
   >
     view cell(row, field) {
       match field {

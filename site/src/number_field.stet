@@ -2,9 +2,10 @@
 // decimal marks, and can't say what it wants.
 import browser
 import widgets/toasts
+import ./entry { Kind }
 
 // `locale.decimal_mark` would give the page's mark, and not that of the browser's language.
-pub var local_mark = if NumberFormat(navigator.language).format(0.5).has(',') { "," } else { "." }
+var local_mark = if NumberFormat(navigator.language).format(0.5).has(',') { "," } else { "." }
 
 // A field hands over its entry when it loses the focus.
 pub fn finish_entry() {
@@ -17,8 +18,7 @@ pub fn finish_entry() {
 pub view NumberField<T: Shown + Owned + Copy>(
   label: Str,
   number: T?,
-  read: fn(Str) -> T?,
-  wanted: Str,
+  kind: Kind<T>,
   is_needed: Bool = false,
   on.enter: T?,
   ...input,
@@ -26,9 +26,9 @@ pub view NumberField<T: Shown + Owned + Copy>(
   live text = if number is some(it) { "{it}" } else { "" }
 
   fn finish(typed: Str) {
-    found = read(typed)
+    found = kind.read(typed, local_mark: @local_mark)
     if found is none and (is_needed or not typed.is_blank()) {
-      return toasts.show("{label} {wanted}. It wasn't changed.", kind: :error, duration: 15s)
+      return toasts.show("{label} {kind.wanted}. It wasn't changed.", kind: :error, duration: 15s)
     }
 
     on.enter(found)

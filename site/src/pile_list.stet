@@ -1,11 +1,10 @@
 // The stockpiles, with their prices, what the plant can supply of each, and how their tests stand.
 import icons { Icon }
 import ./desk
-import ./entry
+import ./entry { Kind }
 import ./number_field { NumberField }
 import ./pile { Pile }
 import ./section { Section }
-import ./supply { Supply }
 import ./words
 import ./worksheet { max_listed_piles }
 
@@ -33,8 +32,7 @@ pub view PilesSection() {
         <NumberField
           label="Feed drift, in points"
           number={desk.sheet.drift}
-          read={entry.drift}
-          wanted={entry.drift_wanted}
+          kind={entry.drift}
           is_needed
           on.enter={if value is some(points) { desk.change(sheet => sheet.drift = points) }}
         />
@@ -90,8 +88,7 @@ view PileRow(shown: Pile) {
         label="Price of {title}"
         placeholder="Price"
         number={shown.price}
-        read={typed => entry.price(typed, number_field.local_mark)}
-        wanted={entry.price_wanted}
+        kind={entry.price}
         on.enter={desk.change(sheet => sheet.set_price(id, value))}
       />
       <span class="muted">"a tonne"</span>
@@ -103,44 +100,49 @@ view PileRow(shown: Pile) {
     >
       <Icon name={icons.x}/>
     </button>
-    <SupplyFields id={id} title={title} shown={shown.supply}/>
+    <div class="supply">
+      <SupplyField
+        class="stock"
+        name="Stock"
+        label="Stock of {title}"
+        unit="t"
+        number={shown.supply.stock}
+        kind={entry.stock}
+        on.enter={desk.change(sheet => sheet.set_stock(id, value))}
+      />
+      <SupplyField
+        name="Least"
+        label="Least share of {title}"
+        unit="%"
+        number={shown.supply.least}
+        kind={entry.share}
+        on.enter={desk.change(sheet => sheet.set_least(id, value))}
+      />
+      <SupplyField
+        name="Most"
+        label="Most share of {title}"
+        unit="%"
+        number={shown.supply.most}
+        kind={entry.share}
+        on.enter={desk.change(sheet => sheet.set_most(id, value))}
+      />
+    </div>
   </li>
 }
 
-view SupplyFields(id: Int, title: Str, shown: Supply) {
-  <div class="supply">
-    <label class="inline-field stock" class.blank={shown.stock is none}>
-      <span class="muted">"Stock"</span>
-      <NumberField
-        label="Stock of {title}"
-        number={shown.stock}
-        read={typed => entry.stock(typed, number_field.local_mark)}
-        wanted={entry.stock_wanted}
-        on.enter={desk.change(sheet => sheet.set_stock(id, value))}
-      />
-      <span class="muted">"t"</span>
-    </label>
-    <label class="inline-field" class.blank={shown.least is none}>
-      <span class="muted">"Least"</span>
-      <NumberField
-        label="Least share of {title}"
-        number={shown.least}
-        read={entry.share}
-        wanted={entry.share_wanted}
-        on.enter={desk.change(sheet => sheet.set_least(id, value))}
-      />
-      <span class="muted">"%"</span>
-    </label>
-    <label class="inline-field" class.blank={shown.most is none}>
-      <span class="muted">"Most"</span>
-      <NumberField
-        label="Most share of {title}"
-        number={shown.most}
-        read={entry.share}
-        wanted={entry.share_wanted}
-        on.enter={desk.change(sheet => sheet.set_most(id, value))}
-      />
-      <span class="muted">"%"</span>
-    </label>
-  </div>
+// A blank one is left off the printout.
+view SupplyField<T: Shown + Owned + Copy>(
+  name: Str,
+  label: Str,
+  unit: Str,
+  number: T?,
+  kind: Kind<T>,
+  on.enter: T?,
+  ...label,
+) {
+  <label class="inline-field" class.blank={number is none} ...>
+    <span class="muted">{name}</span>
+    <NumberField label={label} number={number} kind={kind} on.enter={on.enter(value)}/>
+    <span class="muted">{unit}</span>
+  </label>
 }

@@ -73,8 +73,8 @@ view NewSieve() {
   var refusal = ""
 
   fn add() {
-    opening = entry.opening(@typed) else {
-      @refusal = "A sieve's size {entry.opening_wanted}."
+    opening = entry.opening.read(@typed) else {
+      @refusal = "A sieve's size {entry.opening.wanted}."
       return
     }
 

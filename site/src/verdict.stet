@@ -131,8 +131,7 @@ view Order(blend: Recipe?) {
       <NumberField
         label="Order, in tonnes"
         number={desk.sheet.order}
-        read={typed => entry.order(typed, number_field.local_mark)}
-        wanted={entry.order_wanted}
+        kind={entry.order}
         on.enter={desk.change(sheet => sheet.order = value)}
       />
       "t"

@@ -63,8 +63,7 @@ pub view WeightsSection() {
         <NumberField
           label="Allowed loss, in percent"
           number={desk.sheet.allowance}
-          read={entry.allowance}
-          wanted={entry.allowance_wanted}
+          kind={entry.allowance}
           is_needed
           on.enter={if value is some(percent) { desk.change(sheet => sheet.allowance = percent) }}
         />
@@ -89,7 +88,7 @@ view WeightsGrid() {
     table={@table}
     cursor={@cursor}
     label="Weights in grams"
-    rule="A weight {entry.weight_wanted}"
+    rule="A weight {Weight.misfit}"
   >
     view cell(row, field) {
       if per_pile.owner(desk.sheet.piles, field) is some(owner) {
