@@ -6,9 +6,9 @@ import ./blend_map { MapSection }
 import ./chart { Chart }
 import ./desk
 import ./limits_grid { LimitsSection }
-import ./number_field { finish_entry }
 import ./passing_table { PassingSection }
 import ./pile_list { PilesSection }
+import ./text_field { TextField, finish_entry }
 import ./toolbar { Toolbar }
 import ./undo_keys
 import ./verdict { Verdict }
@@ -51,12 +51,11 @@ view Page() {
 view TopBar() {
   <header class="top-bar">
     <h1><Icon name={icons.layers}/>"Gravel Sieve Worksheet"</h1>
-    <input
+    <TextField
       class="job"
       aria-label="Job or customer"
       placeholder="Job or customer"
-      value={desk.sheet.job}
-      data-entered={desk.sheet.job}
+      entered={desk.sheet.job}
       on.change={desk.change(sheet => sheet.job = value)}
     />
     <p class="printed-job">{desk.sheet.job}</p>

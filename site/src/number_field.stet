@@ -3,16 +3,10 @@
 import browser
 import widgets/toasts
 import ./entry { Kind }
+import ./text_field { TextField }
 
 // `locale.decimal_mark` would give the page's mark, and not that of the browser's language.
 var local_mark = if NumberFormat(navigator.language).format(0.5).has(',') { "," } else { "." }
-
-// A field hands over its entry when it loses the focus.
-pub fn finish_entry() {
-  field = document.active_element?.as<HTMLInputElement>() else return
-  field.blur()
-  field.focus(prevent_scroll: true)
-}
 
 // A blank is entered as none, unless the number `is_needed`.
 pub view NumberField<T: Shown + Owned + Copy>(
@@ -34,12 +28,5 @@ pub view NumberField<T: Shown + Owned + Copy>(
     on.enter(found)
   }
 
-  <input
-    aria-label={label}
-    inputmode="decimal"
-    value={@text}
-    data-entered={@text}
-    on.change={finish(value)}
-    ...
-  />
+  <TextField aria-label={label} inputmode="decimal" entered={@text} on.change={finish(value)} .../>
 }

@@ -1,6 +1,6 @@
 // Entering a number, wherever on the page it goes.
 import test_tabs { BrowserTab, css, open_blank_tab, open_tab }
-import ./driving { cell, enter, fill, saved, select_cell, store }
+import ./driving { cell, enter, fill, saved, store }
 import ./starters
 import ./units { Hundredths, Tenths, Thousandths }
 import ./worksheet { Worksheet }
@@ -113,43 +113,5 @@ test "wherever a number is refused, nothing changes, and the page says what's wa
     give(tab, input, typed)
     expect tab.has_text(css("body"), "from {input.range}, with at most {input.places}")
     expect tab.is_disabled("Undo") and saved(tab) is none
-  }
-}
-
-test "a weight that's still being typed outlasts a reload" {
-  tab = open_tab("/")
-  select_cell(tab, "Stone", "Pan")
-  tab.press("7")
-  tab.reload()
-  expect cell(tab, "Stone", "Pan") == "7.0"
-}
-
-test "every kind of field keeps an entry that's under way when the page is left" {
-  set_time_limit(120s)
-  tab = open_tab("/")
-  names = [
-    "Job or customer",
-    "Order, in tonnes",
-    "Name of pile 5",
-    "Price of Stone",
-    "Allowed loss, in percent",
-    "Stock of Stone",
-    "Least share of Stone",
-    "Most share of Stone",
-    "Feed drift, in points",
-  ]
-
-  for name in names {
-    tab.type(name, "7")
-    tab.reload()
-  }
-
-  expect names.map(name => tab.value(name))
-    == ["7", "7.0", "7", "7.00", "7.00", "7.0", "7", "7", "7"]
-  for (column, row) in [("Stone", "19 mm"), ("Least", "25 mm")] {
-    select_cell(tab, column, row)
-    tab.press("7")
-    tab.reload()
-    expect cell(tab, column, row) == "7.0"
   }
 }

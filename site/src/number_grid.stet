@@ -5,6 +5,7 @@ import extra/data_table
 import extra/data_table/grid
 import widgets/toasts
 import ./pasting
+import ./text_field { TextField }
 
 // What a cell was opened for. After a tap, that depends on what's done next.
 type Purpose = replace | amend | undecided
@@ -118,15 +119,15 @@ pub view NumberGrid<T: fields.Fields + Owned + Copy>(
     <grid.Grid table={table} cursor={cursor} label={label} cell={cell} class="pin-first figures">
       // Unlike the grid's own field, this brings up a phone's number pad.
       view editor(editing) {
-        <input
+        <TextField
           id={cursor.editor_id}
           class="number-editor"
           inputmode="decimal"
           autocomplete="off"
           aria-label={editing.column.label}
           aria-invalid={editing.problem is not none}
-          value={editing.text}
-          data-entered={old_text(editing)}
+          entered={old_text(editing)}
+          typed={editing.text}
           on.mount={@purpose = if editing.text == old_text(editing) { :amend } else { :replace }}
           on.click={@purpose = :amend}
           on.input={type_in_cell(value)}

@@ -5,6 +5,7 @@ import ./entry { Kind }
 import ./number_field { NumberField }
 import ./pile { Pile }
 import ./section { Section }
+import ./text_field { TextField }
 import ./words
 import ./worksheet { max_listed_piles }
 
@@ -64,14 +65,13 @@ view PileRow(shown: Pile) {
       on.change={desk.change(sheet => sheet.choose(id, checked))}
     />
     <span class="heap"></span>
-    <input
+    <TextField
       id="pile-name-{id}"
       class="name"
       aria-label="Name of pile {id}"
       placeholder="Pile {id}"
       autocomplete="off"
-      value={shown.name}
-      data-entered={shown.name}
+      entered={shown.name}
       on.change={desk.change(sheet => sheet.rename(id, value))}
     />
     <span class="printed-name">{title}</span>

@@ -3,6 +3,7 @@ import icons { Icon }
 import widgets/dialog
 import ./desk
 import ./entry
+import ./text_field { TextField }
 import ./units { Opening, max_sieves }
 import ./words
 import ./worksheet { Stuck }
@@ -92,13 +93,16 @@ view NewSieve() {
   <form on.submit={add()}>
     <label class="inline-field">
       "New sieve, in mm"
-      <input
+      <TextField
         inputmode="decimal"
         autofocus
         aria-invalid={not @refusal.is_empty() and not @typed.is_blank()}
-        value={edit @typed}
-        data-entered=""
-        on.input={@refusal = ""}
+        entered=""
+        typed={@typed}
+        on.input={
+          @typed = value
+          @refusal = ""
+        }
       />
     </label>
     <button class="small">"Add"</button>

@@ -1,12 +1,9 @@
 // Ctrl+Z and Ctrl+Shift+Z. The browser's own Undo is never let run, since its history goes through
 // every field of the page, and would change one that was entered long ago.
-//
-// A text field gives the text that it stands for in `data-entered`. It's half typed while it has
-// any other.
 import browser
 import widgets/shortcuts
 import ./desk
-import ./number_field { finish_entry }
+import ./text_field { entered_in, finish_entry }
 
 type Step = back | forward
 
@@ -45,7 +42,7 @@ fn hear_menu(input: InputEvent) {
 fn take_step(step: Step, cause: Event) {
   cause.prevent_default()
   if document.active_element?.as<HTMLInputElement>() is some(field)
-      and field.get_attribute("data-entered") is some(entered) {
+      and entered_in(field) is some(entered) {
     if field.value != entered {
       if step == :back {
         @taken_back = field.value
